@@ -1,0 +1,57 @@
+// A calculation as the student wrote it, and the answers that it has. The answers are worked out
+// here with no machine at all, so that the machines can be checked against them.
+import ./word { Operator, Word }
+
+pub const max_variables = 0x8000
+
+// A variable's number, which is also its address on every machine.
+pub type Variable = u16 where it < max_variables
+
+pub type Expression = constant(Word) | variable(Variable) | binary(Operator, Expression, Expression)
+
+pub type Action = assign(Variable, Expression) | repeat(Expression, List<Statement>)
+
+// A loop's text is just its heading, such as "repeat n".
+pub data Statement { line: Int, text: Text, action: Action }
+
+pub data Calculation {
+  names: List<Text>,
+  given: Map<Variable, Word>,  // These are in memory at the start. Other variables start at 0.
+  statements: List<Statement>,
+}
+
+pub data DivisionByZero { line: Int }
+
+// Returns the value that each variable ends with.
+pub fn Calculation.answers(self) -> List<Word> {
+  var values = List.filled(@names.size, i32(0))
+  for variable, value in @given { values[variable] = value }
+  perform(@statements, edit values)
+  values
+}
+
+fn perform(statements: [Statement], edit values: [Word]) {
+  for statement in statements {
+    match statement.action {
+      :assign(variable, expression) => {
+        values[variable] = evaluate(expression, values, statement.line)
+      }
+      :repeat(count, body) => {
+        for _ in 0..Int(evaluate(count, values, statement.line)) { perform(body, edit values) }
+      }
+    }
+  }
+}
+
+fn evaluate(expression: Expression, values: [Word], line: Int) -> Word {
+  match expression {
+    :constant(value) => value
+    :variable(variable) => values[variable]
+    :binary(operator, left, right) => {
+      left_value = evaluate(left, values, line)
+      right_value = evaluate(right, values, line)
+      if right_value == 0 and operator is :divide | :remainder { fail DivisionByZero { line } }
+      operator.apply(left_value, right_value)
+    }
+  }
+}

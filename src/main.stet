@@ -1,0 +1,37 @@
+// The command: reads a calculation, and prints its answers.
+import cli
+import io
+import scan
+import system
+import ./calculation { DivisionByZero }
+import ./parser
+
+// Runs a calculation on four invented processors, and compares their code and memory traffic.
+data Options {
+  file: cli.FileOrDash?,  // the calculation, which is read from standard input if there's no file
+}
+
+Options is cli.Cli { file as "FILE" }
+
+fn run(options: Options) {
+  bytes = io.reader_or_stdin(options.file?.path()).read_all()
+  source = parser.parse(bytes.utf8_lossy())
+  for variable, answer in source.answers() { Console.print("{source.names[variable]} = {answer}") }
+}
+
+fn complain(exit_code: u8, message: Str) -> u8 {
+  io.report(exit_code, "four-ways: {system.unquoted_line(message)}")
+}
+
+fn main() -> u8 {
+  options = cli.read<Options>("four-ways") catch e { return cli.report(e) }
+  run(options) catch failure {
+    return match failure {
+      scan.ParseError(e) => complain(1, "line {e.line}, column {e.column}: {e.message}")
+      DivisionByZero(e) => complain(1, "line {e.line}: division by zero")
+      io.Error(e) => complain(2, "{e}")
+    }
+  }
+
+  0
+}

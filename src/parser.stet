@@ -1,0 +1,209 @@
+// Reads a calculation. A statement ends at a line break or a semicolon, and # starts a comment.
+//
+//   statement  = "given" NAME "=" NUMBER {"," NAME "=" NUMBER}
+//              | NAME "=" sum
+//              | "repeat" sum "{" {statement} "}"
+//   sum        = product {("+" | "-") product}
+//   product    = factor {("*" | "/" | "%") factor}
+//   factor     = NUMBER | NAME | "-" factor | "(" sum ")"
+import scan
+import ./calculation { Action, Calculation, Expression, Statement, Variable, max_variables }
+import ./word { Operator, Word }
+
+// No calculation with more operators than this fits in the memory-to-memory machine, which takes at
+// least 5 bytes for each. Stopping here keeps every later walk of a tree within the stack.
+const max_operators = 65_536 / 5
+
+// How deep loops or parentheses may go, so that the parser stays within the stack too.
+const max_nesting = 4096
+
+const blanks = ascii_set(" \t\r")
+const digits = ascii_set("0123456789")
+const name_letters = ascii_set_where(c => c is 'a'..='z' | 'A'..='Z' | '0'..='9' | '_')
+const sum_operators = [Operator.add, Operator.subtract]
+const product_operators = [Operator.multiply, Operator.divide, Operator.remainder]
+
+type Parser {
+  input: scan.Scanner,
+  lines: scan.LineIndex,
+  variables: Map<Text, Variable> = Map(),
+  given: Map<Variable, Word> = Map(),
+  operator_count: Int = 0,
+}
+
+pub fn parse(source: Str) -> Calculation {
+  text = source.trim_prefix("\u{feff}")
+  var parser = Parser { input: scan.new(text), lines: scan.LineIndex.new(text) }
+  statements = parser.block(is_in_loop: false) catch TooDeep {} {
+    fail parser.input.error("this is nested too deeply")
+  }
+
+  if not parser.input.is_at_end() { fail parser.input.error("this \} closes no loop") }
+  Calculation { names: parser.variables.keys(), given: parser.given, statements }
+}
+
+// Reads statements up to a closing brace or the end of the text.
+fn Parser.block(edit self, is_in_loop: Bool) -> List<Statement> {
+  max_depth max_nesting
+
+  var statements = List<Statement>()
+  loop {
+    while @eat("\n") or @eat(";") {}
+    if @peek() is none | some('}') { return statements }
+
+    start = @input.offset()
+    line = @lines.line_at(start)
+    name = @name("expected an assignment, a repeat or a given")
+    if name == "given" {
+      if is_in_loop {
+        fail @input.error_at(start, "a given can't be inside a loop")
+      }
+
+      @givens()
+    } else if name == "repeat" {
+      count = @sum()
+      text = @text_since(start)
+      @require_symbol("\{")
+      body = @block(is_in_loop: true)
+      if not @eat("\}") { fail @input.error_at(start, "this loop has no closing \}") }
+      statements.push(Statement { line, text, action: :repeat(count, body) })
+    } else {
+      @require_symbol("=")
+      value = @sum()
+      variable = @define(name, start)
+      statements.push(Statement {
+        line,
+        text: @text_since(start),
+        action: :assign(variable, value),
+      })
+    }
+
+    if @peek() is not (none | some('\n' | ';' | '}')) {
+      fail @input.error("expected the end of the statement")
+    }
+  }
+}
+
+fn Parser.givens(edit self) {
+  loop {
+    _ = @peek()
+    start = @input.offset()
+    name = @name("expected a name")
+    if name is "given" | "repeat" { fail @input.error_at(start, "{name} can't be a name") }
+    if @variables.has(name) { fail @input.error_at(start, "{name} already has a value") }
+    @require_symbol("=")
+    is_negative = @eat("-")
+    value = @number(is_negative)
+    variable = @define(name, start)
+    @given[variable] = value
+    if not @eat(",") { return }
+  }
+}
+
+fn Parser.sum(edit self) -> Expression {
+  var result = @product()
+  while @operator(sum_operators) is some(operator) {
+    result = :binary(operator, result, @product())
+  }
+
+  result
+}
+
+fn Parser.product(edit self) -> Expression {
+  var result = @factor()
+  while @operator(product_operators) is some(operator) {
+    result = :binary(operator, result, @factor())
+  }
+
+  result
+}
+
+fn Parser.factor(edit self) -> Expression {
+  max_depth max_nesting
+
+  if @eat("(") {
+    inner = @sum()
+    @require_symbol(")")
+    return inner
+  }
+
+  is_negative = @eat("-")
+  if @peek() is some('0'..='9') { return :constant(@number(is_negative)) }
+  if is_negative {
+    @count_operator()
+    return :binary(:subtract, :constant(0), @factor())
+  }
+
+  start = @input.offset()
+  name = @name("expected a number, a name or (")
+  :variable(@variables.get(name) else fail @input.error_at(start, "{name} has no value yet"))
+}
+
+fn Parser.operator(edit self, choices: [Operator]) -> Operator? {
+  for operator in choices {
+    if @eat(operator.symbol) {
+      @count_operator()
+      return operator
+    }
+  }
+
+  none
+}
+
+fn Parser.count_operator(edit self) {
+  @operator_count += 1
+  if @operator_count > max_operators {
+    fail @input.error("there are too many operators to fit in a machine's code")
+  }
+}
+
+fn Parser.number(edit self, is_negative: Bool) -> Word {
+  _ = @peek()
+  start = @input.offset()
+  written = @input.eat_while(digits)
+  if written.is_empty() { fail @input.error("expected a number") }
+  if written.to_int() is some(size)
+      and i32.of(if is_negative { -size } else { size }) is some(value) {
+    return value
+  }
+
+  fail @input.error_at(start, "a number has to be from -2147483648 to 2147483647")
+}
+
+fn Parser.name(edit self, complaint: Str) -> Text {
+  if @peek() is not some('a'..='z' | 'A'..='Z' | '_') { fail @input.error(complaint) }
+  @input.eat_while(name_letters)
+}
+
+// Returns the variable with this name, which is added if it's new.
+fn Parser.define(edit self, name: Str, offset: Size) -> Variable {
+  if @variables.get(name) is some(known) { return known }
+  if @variables.size >= max_variables {
+    fail @input.error_at(offset, "a machine has room for only {max_variables} variables")
+  }
+
+  variable = u16(@variables.size)
+  @variables[name] = variable
+  variable
+}
+
+// Returns what has been read since an offset, with no comment and with single spaces.
+fn Parser.text_since(self, start: Size) -> Text {
+  @input.text_since(start).cut('#').0.words().list().join(" ")
+}
+
+// Skips blanks and a comment, but not a line break, and returns the next byte.
+fn Parser.peek(edit self) -> u8? {
+  @input.skip_while(blanks)
+  if @input.eat("#") { _ = @input.eat_until('\n') }
+  @input.peek_byte()
+}
+
+fn Parser.eat(edit self, symbol: Str) -> Bool {
+  _ = @peek()
+  @input.eat(symbol)
+}
+
+fn Parser.require_symbol(edit self, symbol: Str) {
+  if not @eat(symbol) { fail @input.error("expected {symbol}") }
+}

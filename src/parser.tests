@@ -1,0 +1,58 @@
+fn answers(source: Str) -> List<Word> { parse(source).answers() }
+
+fn complaint(source: Str) -> Text {
+  _ = parse(source) catch e { return "{e.line}:{e.column} {e.message}" }
+  "accepted"
+}
+
+test "operators have their usual precedence, and group to the left" {
+  expect answers("a = 2 + 3 * 4; b = (2 + 3) * 4; c = 10 - 3 - 2") == [14, 20, 5]
+  expect answers("a = 100 / 10 / 5; b = 2 * 7 % 4; c = -a * -b; d = 1 - -1; e = --3")
+    == [2, 2, 4, 2, 3]
+}
+
+test "givens, comments, blank lines and Windows files" {
+  expect answers("\u{feff}given a = -2147483648, b = 7 # in\r\n\r\nc = a - b\r\n")
+    == [-2_147_483_648, 7, 2_147_483_641]
+
+  expect answers("# nothing") == []
+  expect parse("\n  x =\t1  + 2 # three").statements.map(s => "{s.line} {s.text}")
+    == ["2 x = 1 + 2"]
+}
+
+test "a loop's count is worked out once, and one below 1 skips the loop" {
+  expect answers("n = 3; repeat n \{ n = n + 1 \}") == [6]
+  expect answers("repeat 0 \{ a = 1 \}; repeat -5 \{ b = 1 \}") == [0, 0]
+  expect answers("s = 0\nrepeat 3 \{\n  repeat 4 \{ s = s + 1 \}\n\}") == [12]
+}
+
+test "dividing by zero fails only if it's reached" {
+  expect answers("a = 0\nb = 1 / a") fails calculation.DivisionByZero { line: 2 }
+  expect answers("repeat 1 % 0 \{\}") fails calculation.DivisionByZero { line: 1 }
+  expect answers("repeat 0 \{ a = 1 / 0 \}") == [0]
+}
+
+test "a mistake is reported where it is" {
+  expect complaint("x = x + 1") == "1:5 x has no value yet"
+  expect complaint("x = 1\ny = (x") == "2:7 expected )"
+  expect complaint("x = 1 +\n2") == "1:8 expected a number, a name or ("
+  expect complaint("x = 1 y = 2") == "1:7 expected the end of the statement"
+  expect complaint("x 1") == "1:3 expected ="
+  expect complaint("3 = x") == "1:1 expected an assignment, a repeat or a given"
+  expect complaint("repeat 2\nx = 1") == "1:9 expected \{"
+  expect complaint("repeat 2 \{\nx = 1") == "1:1 this loop has no closing \}"
+  expect complaint("x = 1\n\}") == "2:1 this \} closes no loop"
+  expect complaint("repeat 2 \{ given a = 1 \}") == "1:12 a given can't be inside a loop"
+  expect complaint("a = 1; given a = 2") == "1:14 a already has a value"
+  expect complaint("given repeat = 2") == "1:7 repeat can't be a name"
+  expect complaint("given a = b") == "1:11 expected a number"
+  number = each("2147483648", "-2147483649", "99999999999999999999")
+  expect complaint("x = {number}").ends_with("a number has to be from -2147483648 to 2147483647")
+}
+
+test "damaged text is read or refused" (position: u8, new_byte: u8?) {
+  var source = copy "given a = -1, b = 2\nrepeat b \{ c = (a + 3) * -b # c\n\}; d = c % 7".bytes
+  index = Int(position) % source.size
+  if new_byte is some(byte) { source[index] = byte } else { source.truncate(index) }
+  _ = complaint(source.utf8_lossy())
+}

@@ -1,0 +1,36 @@
+// The numbers that all four machines work with, and their arithmetic.
+
+pub type Word = i32
+
+pub const word_bytes = 4
+
+pub table Operator | symbol: Str | mnemonic: Str | is_commutative: Bool {
+  add              | "+"         | "add"         | true
+  subtract         | "-"         | "sub"         | false
+  multiply         | "*"         | "mul"         | true
+  divide           | "/"         | "div"         | false
+  remainder        | "%"         | "rem"         | false
+}
+
+// Results wrap to 32 bits, and division rounds toward zero. As on RISC-V, the hardware has an
+// answer for a zero divisor, though a calculation that has one is refused before any machine runs
+// it.
+pub fn Operator.apply(self, left: Word, right: Word) -> Word {
+  match self {
+    :add => left +% right
+    :subtract => left -% right
+    :multiply => left *% right
+    :divide => if right == 0 { -1 } else { i32.wrap(Int(left) / Int(right)) }
+    :remainder => if right == 0 { left } else { i32(Int(left) % Int(right)) }
+  }
+}
+
+test "arithmetic wraps, and division rounds toward zero" {
+  expect Operator.add.apply(2_147_483_647, 1) == -2_147_483_648
+  expect Operator.subtract.apply(-2_147_483_648, 1) == 2_147_483_647
+  expect Operator.multiply.apply(65_536, 65_537) == 65_536
+  expect Operator.divide.apply(-2_147_483_648, -1) == -2_147_483_648
+  expect Operator.remainder.apply(-2_147_483_648, -1) == 0
+  expect Operator.divide.apply(-7, 2) == -3 and Operator.remainder.apply(-7, 2) == -1
+  expect Operator.divide.apply(7, 0) == -1 and Operator.remainder.apply(7, 0) == 7
+}
