@@ -1,0 +1,23 @@
+import ./calculation { Variable }
+import ./cpu { Cpu, InstructionSet }
+import ./word { Word }
+
+// Runs bytes on a machine whose memory starts with these words.
+pub fn run_bytes<I: InstructionSet>(
+  code: [u8],
+  words: [Word],
+  registers: cpu.RegisterCount,
+) -> Cpu {
+  var given = Map<Variable, Word>()
+  for address, value in words { given[u16(address)] = value }
+  var processor = Cpu.new(registers, given)
+  while not processor.is_halted { processor.step<I>(code) }
+  processor
+}
+
+// An instruction reads back whatever follows it, and doesn't when it's cut short.
+pub fn check_round_trip<I: InstructionSet + Equal>(instruction: I, rest: [u8]) {
+  bytes = instruction.encode()
+  expect I.decode(bytes + rest) == (instruction, bytes.size)
+  for size in 0..bytes.size { expect I.decode(bytes[..size]) is none }
+}
