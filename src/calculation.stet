@@ -1,5 +1,6 @@
 // A calculation as the student wrote it, and the answers that it has. The answers are worked out
 // here with no machine at all, so that the machines can be checked against them.
+import ./cpu { Operand }
 import ./word { Operator, Word }
 
 pub const max_variables = 0x8000
@@ -8,6 +9,15 @@ pub const max_variables = 0x8000
 pub type Variable = u16 where it < max_variables
 
 pub type Expression = constant(Word) | variable(Variable) | binary(Operator, Expression, Expression)
+
+// Returns how an instruction can name this expression, or none if it has to be computed.
+pub fn Expression.operand(self) -> Operand? {
+  match self {
+    :constant(value) => :constant(value)
+    :variable(variable) => :memory(variable)
+    :binary(_, _, _) => none
+  }
+}
 
 pub type Action = assign(Variable, Expression) | repeat(Expression, List<Statement>)
 

@@ -32,6 +32,8 @@ pub data Counts {
   temporaries_stored: Int = 0,
 }
 
+pub fn Counts.traffic(self) -> Int { @bytes_fetched + @bytes_read + @bytes_written }
+
 // Only this module can change a Cpu, so no machine can reach memory without being counted.
 pub type Cpu {
   pub readonly memory: List<Word>,

@@ -1,10 +1,13 @@
-// The command: reads a calculation, and prints its answers.
+// The command: reads a calculation, runs it on each machine, and prints what they did.
 import cli
 import io
 import scan
 import system
 import ./calculation { DivisionByZero }
+import ./machines { Machine, TooMuchCode }
 import ./parser
+import ./plan { NoRoomForCounter, Plan }
+import ./report
 
 // Runs a calculation on four invented processors, and compares their code and memory traffic.
 data Options {
@@ -16,7 +19,11 @@ Options is cli.Cli { file as "FILE" }
 fn run(options: Options) {
   bytes = io.reader_or_stdin(options.file?.path()).read_all()
   source = parser.parse(bytes.utf8_lossy())
-  for variable, answer in source.answers() { Console.print("{source.names[variable]} = {answer}") }
+  job = Plan(source)
+  programs = Machine.all.map(machine => machine.compile(job))
+  answers = source.answers()
+  runs = programs.map(program => program.run(job, answers))
+  io.with_stdout(add => add(report.summary(job, runs)))
 }
 
 fn complain(exit_code: u8, message: Str) -> u8 {
@@ -29,6 +36,8 @@ fn main() -> u8 {
     return match failure {
       scan.ParseError(e) => complain(1, "line {e.line}, column {e.column}: {e.message}")
       DivisionByZero(e) => complain(1, "line {e.line}: division by zero")
+      TooMuchCode(e) => complain(1, "the {e.machine.title} machine's code is over 65,536 bytes")
+      NoRoomForCounter(e) => complain(1, "line {e.line}: there's no room for this loop's counter")
       io.Error(e) => complain(2, "{e}")
     }
   }

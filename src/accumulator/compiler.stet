@@ -1,0 +1,49 @@
+// Compiles for the accumulator machine. When both sides of an operator have to be computed, the
+// right side goes first, and waits in memory.
+import ../calculation { Expression }
+import ../cpu { Operand, Temporary, first_temporary }
+import ../plan { Work }
+import ./machine { Instruction }
+
+pub fn compile(work: Work, edit code: List<Instruction>) {
+  match work {
+    :start => {}
+    :assign(variable, value) => {
+      compute(value, first_temporary, edit code)
+      code.push(:store(variable))
+    }
+    :branch(condition, counter, _) => {
+      load(:memory(counter), edit code)
+      code.push(:jump(condition, 0))
+    }
+    :finish => code.push(:halt)
+  }
+}
+
+// Leaves the expression's value in the accumulator. Temporaries below `spare` are in use.
+fn compute(expression: Expression, spare: Temporary, edit code: List<Instruction>) {
+  match expression {
+    :constant(value) => load(:constant(value), edit code)
+    :variable(variable) => load(:memory(variable), edit code)
+    :binary(operator, left, right) => {
+      if right.operand() is some(operand) {
+        compute(left, spare, edit code)
+        code.push(:compute(operator, operand))
+      } else if operator.is_commutative and left.operand() is some(operand) {
+        compute(right, spare, edit code)
+        code.push(:compute(operator, operand))
+      } else {
+        compute(right, spare, edit code)
+        code.push(:store(spare))
+        compute(left, spare + 1, edit code)
+        code.push(:compute(operator, :memory(spare)))
+      }
+    }
+  }
+}
+
+// What was just stored is still in the accumulator, so it isn't loaded again.
+fn load(operand: Operand, edit code: List<Instruction>) {
+  if code.last() is some(:store(address)) and operand == :memory(address) { return }
+  code.push(:load(operand))
+}

@@ -1,0 +1,44 @@
+// The machines side by side: compiling for any of them, and running the result.
+import ./accumulator/compiler as accumulator_compiler
+import ./accumulator/machine as accumulator
+import ./assembler { Binary, assemble }
+import ./cpu { Counts, Cpu, max_registers }
+import ./plan { Plan }
+import ./word { Word }
+
+pub table Machine | title: Str {
+  accumulator     | "accumulator"
+}
+
+pub data Program { machine: Machine, binary: Binary }
+
+pub data Run { machine: Machine, code_bytes: Size, counts: Counts, answers: List<Word> }
+
+pub data TooMuchCode { machine: Machine }
+
+pub fn Machine.compile(self, job: Plan) -> Program {
+  binary = match self {
+    :accumulator => assemble<accumulator.Instruction>(job, accumulator_compiler.compile)
+  }
+
+  Program { machine: self, binary: binary else fail TooMuchCode { machine: self } }
+}
+
+// Executes the next instruction.
+pub inline fn Program.step(self, edit processor: Cpu) {
+  match @machine {
+    :accumulator => processor.step<accumulator.Instruction>(@binary.code)
+  }
+}
+
+// Runs the code until it halts. A machine that ends with other answers than the expected ones has
+// been given wrong code, so its figures are never reported.
+pub fn Program.run(self, job: Plan, expected: [Word]) -> Run {
+  claim result.answers == expected
+
+  var processor = Cpu.new(max_registers, job.given)
+  while not processor.is_halted { @step(edit processor) }
+  answers = copy processor.memory[..job.answer_count]
+  if answers != expected { panic("the {@machine.title} machine's answers are wrong") }
+  Run { machine: @machine, code_bytes: @binary.code.size, counts: processor.counts, answers }
+}

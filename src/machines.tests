@@ -1,0 +1,53 @@
+import ./parser
+
+fn run_on(machine: Machine, source: Str, expected: [Word]) -> Run {
+  job = Plan(parser.parse(source))
+  machine.compile(job).run(job, expected)
+}
+
+// Code bytes, instructions run, bytes fetched, read and written, and temporaries stored.
+fn figures(machine: Machine, source: Str) -> [Int; 6] {
+  run = run_on(machine, source, parser.parse(source).answers())
+  counts = run.counts
+  [
+    run.code_bytes,
+    counts.instructions,
+    counts.bytes_fetched,
+    counts.bytes_read,
+    counts.bytes_written,
+    counts.temporaries_stored,
+  ]
+}
+
+const product = "given a = 1, b = 2, c = 7, d = 3; x = (a + b) * (c - d)"
+const countdown = "given s = 0; repeat 10 \{ s = s + 1000 \}"
+
+test "the accumulator machine's figures, worked by hand" {
+  // load c, sub d, store t, load a, add b, mul t, store x, halt
+  expect figures(:accumulator, product) == [22, 8, 22, 20, 8, 1]
+
+  // Setting the counter takes 5 bytes, and each pass takes 7 instructions in 22 bytes.
+  expect figures(:accumulator, countdown) == [28, 73, 226, 80, 84, 0]
+}
+
+test "loops that are skipped, nested, empty or change their own count" {
+  machine = each(Machine.all)
+  _ = run_on(machine, "given n = -2147483648; repeat n \{ n = 1 \}", [-2_147_483_648])
+  _ = run_on(machine, "repeat 0 \{ a = 1 \}; repeat 1 - 1 \{ b = 1 \}; repeat 3 \{\}", [0, 0])
+  _ = run_on(machine, "n = 3; repeat n \{ n = n + 1 \}; m = n", [6, 6])
+  _ = run_on(machine, "given i = 0, s = 0; repeat 4 \{ repeat i \{ s = s + i \}; i = i + 1 \}", [
+    4, 14,
+  ])
+}
+
+test "arithmetic wraps on every machine" {
+  source = "given top = 2147483647; a = top + 1; b = a / -1; c = top * top; d = a % -1; e = -a - 1"
+  _ = run_on(each(Machine.all), source, [
+    2_147_483_647, -2_147_483_648, -2_147_483_648, 1, 0, 2_147_483_647,
+  ])
+}
+
+test "a calculation that doesn't fit is refused" {
+  machine = each(Machine.all)
+  expect machine.compile(Plan(parser.parse("a = 1000\n".repeat(11_000)))) fails TooMuchCode { .. }
+}
