@@ -39,6 +39,7 @@ pub type Cpu {
   pub readonly memory: List<Word>,
   pub readonly registers: [Word; max_registers] = [0; max_registers],
   pub readonly register_count: RegisterCount,
+  pub readonly depth: Size = 0,  // how many of the registers are in use as a stack
   pub readonly pc: Size = 0,
   pub readonly is_halted: Bool = false,
   pub readonly counts: Counts = Counts {},
@@ -96,6 +97,20 @@ pub fn Cpu.set_register(edit self, register: Register, value: Word) {
   require register < @register_count
 
   @registers[register] = value
+}
+
+pub fn Cpu.push(edit self, value: Word) {
+  require @depth < @register_count
+
+  @registers[@depth] = value
+  @depth += 1
+}
+
+pub fn Cpu.pop(edit self) -> Word {
+  require @depth > 0
+
+  @depth -= 1
+  @registers[@depth]
 }
 
 pub fn Cpu.jump_if(edit self, condition: Condition, value: Word, target: CodeAddress) {

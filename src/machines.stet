@@ -2,32 +2,39 @@
 import ./accumulator/compiler as accumulator_compiler
 import ./accumulator/machine as accumulator
 import ./assembler { Binary, assemble }
-import ./cpu { Counts, Cpu, max_registers }
+import ./cpu { Counts, Cpu, RegisterCount }
 import ./plan { Plan }
+import ./stack/compiler as stack_compiler
+import ./stack/machine as stack
 import ./word { Word }
 
 pub table Machine | title: Str {
   accumulator     | "accumulator"
+  stack           | "stack"
 }
 
-pub data Program { machine: Machine, binary: Binary }
+pub data Program { machine: Machine, registers: RegisterCount, binary: Binary }
 
 pub data Run { machine: Machine, code_bytes: Size, counts: Counts, answers: List<Word> }
 
 pub data TooMuchCode { machine: Machine }
 
-pub fn Machine.compile(self, job: Plan) -> Program {
+pub fn Machine.compile(self, job: Plan, registers: RegisterCount) -> Program {
   binary = match self {
     :accumulator => assemble<accumulator.Instruction>(job, accumulator_compiler.compile)
+    :stack => assemble<stack.Instruction>(job, (work, edit code) => {
+      stack_compiler.compile(work, registers, edit code)
+    })
   }
 
-  Program { machine: self, binary: binary else fail TooMuchCode { machine: self } }
+  Program { machine: self, registers, binary: binary else fail TooMuchCode { machine: self } }
 }
 
 // Executes the next instruction.
 pub inline fn Program.step(self, edit processor: Cpu) {
   match @machine {
     :accumulator => processor.step<accumulator.Instruction>(@binary.code)
+    :stack => processor.step<stack.Instruction>(@binary.code)
   }
 }
 
@@ -36,7 +43,7 @@ pub inline fn Program.step(self, edit processor: Cpu) {
 pub fn Program.run(self, job: Plan, expected: [Word]) -> Run {
   claim result.answers == expected
 
-  var processor = Cpu.new(max_registers, job.given)
+  var processor = Cpu.new(@registers, job.given)
   while not processor.is_halted { @step(edit processor) }
   answers = copy processor.memory[..job.answer_count]
   if answers != expected { panic("the {@machine.title} machine's answers are wrong") }

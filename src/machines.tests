@@ -1,13 +1,13 @@
 import ./parser
 
-fn run_on(machine: Machine, source: Str, expected: [Word]) -> Run {
+fn run_on(machine: Machine, source: Str, expected: [Word], registers: RegisterCount = 8) -> Run {
   job = Plan(parser.parse(source))
-  machine.compile(job).run(job, expected)
+  machine.compile(job, registers).run(job, expected)
 }
 
 // Code bytes, instructions run, bytes fetched, read and written, and temporaries stored.
-fn figures(machine: Machine, source: Str) -> [Int; 6] {
-  run = run_on(machine, source, parser.parse(source).answers())
+fn figures(machine: Machine, source: Str, registers: RegisterCount = 8) -> [Int; 6] {
+  run = run_on(machine, source, parser.parse(source).answers(), registers)
   counts = run.counts
   [
     run.code_bytes,
@@ -30,6 +30,15 @@ test "the accumulator machine's figures, worked by hand" {
   expect figures(:accumulator, countdown) == [28, 73, 226, 80, 84, 0]
 }
 
+test "the stack machine's figures, worked by hand" {
+  // push a, push b, add, push c, push d, sub, mul, pop x, halt
+  expect figures(:stack, product, registers: 3) == [19, 9, 19, 16, 4, 0]
+
+  // With two registers, c - d is popped and pushed again.
+  expect figures(:stack, product, registers: 2) == [25, 11, 25, 20, 8, 1]
+  expect figures(:stack, countdown) == [33, 103, 276, 120, 84, 0]
+}
+
 test "loops that are skipped, nested, empty or change their own count" {
   machine = each(Machine.all)
   _ = run_on(machine, "given n = -2147483648; repeat n \{ n = 1 \}", [-2_147_483_648])
@@ -49,5 +58,7 @@ test "arithmetic wraps on every machine" {
 
 test "a calculation that doesn't fit is refused" {
   machine = each(Machine.all)
-  expect machine.compile(Plan(parser.parse("a = 1000\n".repeat(11_000)))) fails TooMuchCode { .. }
+  expect machine.compile(Plan(parser.parse("a = 1000\n".repeat(11_000))), 8) fails TooMuchCode {
+    ..,
+  }
 }

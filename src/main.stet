@@ -4,6 +4,7 @@ import io
 import scan
 import system
 import ./calculation { DivisionByZero }
+import ./cpu
 import ./machines { Machine, TooMuchCode }
 import ./parser
 import ./plan { NoRoomForCounter, Plan }
@@ -12,15 +13,16 @@ import ./report
 // Runs a calculation on four invented processors, and compares their code and memory traffic.
 data Options {
   file: cli.FileOrDash?,  // the calculation, which is read from standard input if there's no file
+  registers: cpu.RegisterCount = 8,  // how many the stack and load-store machines have
 }
 
-Options is cli.Cli { file as "FILE" }
+Options is cli.Cli { file as "FILE", registers as "-r --registers" }
 
 fn run(options: Options) {
   bytes = io.reader_or_stdin(options.file?.path()).read_all()
   source = parser.parse(bytes.utf8_lossy())
   job = Plan(source)
-  programs = Machine.all.map(machine => machine.compile(job))
+  programs = Machine.all.map(machine => machine.compile(job, options.registers))
   answers = source.answers()
   runs = programs.map(program => program.run(job, answers))
   io.with_stdout(add => add(report.summary(job, runs)))

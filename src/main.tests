@@ -22,5 +22,6 @@ test "each kind of mistake has a message and an exit code" with scenarios {
     expect run_command("", input: "a = b") == refusal(1, "line 1, column 5: b has no value yet")
     expect run_command("", input: "\na = 1 / 0") == refusal(1, "line 2: division by zero")
     expect run_command("x") == refusal(2, "\"x\": no such file or folder")
+    expect run_command("sum --registers {each(1, 17)}").exit_code == 2
   })
 }

@@ -1,0 +1,58 @@
+// The stack machine keeps its working values on a stack of registers. Arithmetic names no operands,
+// and costs no memory traffic.
+//
+//   halt          00
+//   push x        1m x        push x
+//   pop a         20 a        pop a value into memory[a]
+//   jgt, jle t    30, 40 t    pop a value, and jump if it's positive, or isn't
+//   add … rem     50 … 90     pop y, pop x, and push x op y
+import ../cpu { Address, CodeAddress, Condition, Cpu, InstructionSet, Operand }
+import ../encoding { Opcode, address_bytes, mode_of, operand_bytes, read_opcode, read_operand }
+import ../word { Operator }
+
+pub type Instruction =
+  | halt
+  | push(Operand)
+  | pop(Address)
+  | jump(Condition, CodeAddress)
+  | compute(Operator)
+
+pub Instruction is InstructionSet {
+  fn encode(self) -> List<u8> {
+    match self {
+      :halt => [Opcode { operation: :halt }.byte()]
+      :push(source) =>
+        [Opcode { operation: :load, second: mode_of(source) }.byte()] + operand_bytes(source)
+      :pop(address) => [Opcode { operation: :store }.byte()] + address_bytes(address)
+      :jump(condition, target) =>
+        [Opcode { operation: :jump(condition) }.byte()] + address_bytes(target)
+      :compute(operator) => [Opcode { operation: :compute(operator) }.byte()]
+    }
+  }
+
+  fn decode(bytes: [u8]) -> (Instruction, Size)? {
+    Opcode { operation, first: :unused, second: mode } = try read_opcode(bytes) else return none
+    match (operation, mode) {
+      (:halt, :unused) => (:halt, 1)
+      (:load, _) => (:push(try read_operand(bytes, 1, mode)), 1 + mode.size)
+      (:store, :unused) => (:pop(try bytes.le16(1)), 3)
+      (:jump(condition), :unused) => (:jump(condition, try bytes.le16(1)), 3)
+      (:compute(operator), :unused) => (:compute(operator), 1)
+      else => none
+    }
+  }
+
+  fn execute(self, edit cpu: Cpu) {
+    match self {
+      :halt => cpu.halt()
+      :push(source) => cpu.push(cpu.fetch(source))
+      :pop(address) => cpu.store(address, cpu.pop())
+      :jump(condition, target) => cpu.jump_if(condition, cpu.pop(), target)
+      :compute(operator) => {
+        right = cpu.pop()
+        left = cpu.pop()
+        cpu.push(operator.apply(left, right))
+      }
+    }
+  }
+}

@@ -1,0 +1,26 @@
+import ../helpers { check_round_trip, run_bytes }
+
+test "bytes that were assembled by hand" {
+  code: List<u8> = [
+    0x13, 0xe8, 3, 0, 0,  //  0 push 1000
+    0x11, 0, 0,           //  5 push [0]
+    0x60,                 //  8 sub
+    0x12, 0xfe,           //  9 push -2
+    0x40, 15, 0,          // 11 jle 15
+    0xff,                 // 14
+    0x20, 1, 0,           // 15 pop [1]
+    0x00,                 // 18 halt
+  ]
+  after = run_bytes<Instruction>(code, [7], 2)
+  expect after.memory[..2] == [7, 993] and after.depth == 0
+  expect after.counts
+    == cpu.Counts { instructions: 7, bytes_fetched: 18, bytes_read: 4, bytes_written: 4 }
+}
+
+test "an instruction reads back" (instruction: Instruction, rest: List<u8>) {
+  check_round_trip(instruction, rest)
+}
+
+test "other opcodes are illegal" {
+  expect Instruction.decode([each(0x01, 0x10, 0x15, 0x21, 0x51, 0xa0), 0, 0, 0, 0]) is none
+}
