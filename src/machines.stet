@@ -3,6 +3,8 @@ import ./accumulator/compiler as accumulator_compiler
 import ./accumulator/machine as accumulator
 import ./assembler { Binary, assemble }
 import ./cpu { Counts, Cpu, RegisterCount }
+import ./memory/compiler as memory_compiler
+import ./memory/machine as memory
 import ./plan { Plan }
 import ./stack/compiler as stack_compiler
 import ./stack/machine as stack
@@ -11,6 +13,7 @@ import ./word { Word }
 pub table Machine | title: Str {
   accumulator     | "accumulator"
   stack           | "stack"
+  memory          | "memory-memory"
 }
 
 pub data Program { machine: Machine, registers: RegisterCount, binary: Binary }
@@ -25,6 +28,7 @@ pub fn Machine.compile(self, job: Plan, registers: RegisterCount) -> Program {
     :stack => assemble<stack.Instruction>(job, (work, edit code) => {
       stack_compiler.compile(work, registers, edit code)
     })
+    :memory => assemble<memory.Instruction>(job, memory_compiler.compile)
   }
 
   Program { machine: self, registers, binary: binary else fail TooMuchCode { machine: self } }
@@ -35,6 +39,7 @@ pub inline fn Program.step(self, edit processor: Cpu) {
   match @machine {
     :accumulator => processor.step<accumulator.Instruction>(@binary.code)
     :stack => processor.step<stack.Instruction>(@binary.code)
+    :memory => processor.step<memory.Instruction>(@binary.code)
   }
 }
 

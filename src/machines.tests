@@ -39,6 +39,12 @@ test "the stack machine's figures, worked by hand" {
   expect figures(:stack, countdown) == [33, 103, 276, 120, 84, 0]
 }
 
+test "the memory-to-memory machine's figures, worked by hand" {
+  // add t1 a b, sub t2 c d, mul x t1 t2, halt
+  expect figures(:memory, product) == [22, 4, 22, 24, 12, 2]
+  expect figures(:memory, countdown) == [25, 32, 205, 120, 84, 0]
+}
+
 test "loops that are skipped, nested, empty or change their own count" {
   machine = each(Machine.all)
   _ = run_on(machine, "given n = -2147483648; repeat n \{ n = 1 \}", [-2_147_483_648])
