@@ -3,6 +3,8 @@ import ./accumulator/compiler as accumulator_compiler
 import ./accumulator/machine as accumulator
 import ./assembler { Binary, assemble }
 import ./cpu { Counts, Cpu, RegisterCount }
+import ./load_store/compiler as load_store_compiler
+import ./load_store/machine as load_store
 import ./memory/compiler as memory_compiler
 import ./memory/machine as memory
 import ./plan { Plan }
@@ -14,6 +16,7 @@ pub table Machine | title: Str {
   accumulator     | "accumulator"
   stack           | "stack"
   memory          | "memory-memory"
+  load_store      | "load-store"
 }
 
 pub data Program { machine: Machine, registers: RegisterCount, binary: Binary }
@@ -29,6 +32,10 @@ pub fn Machine.compile(self, job: Plan, registers: RegisterCount) -> Program {
       stack_compiler.compile(work, registers, edit code)
     })
     :memory => assemble<memory.Instruction>(job, memory_compiler.compile)
+    :load_store => {
+      compiler = load_store_compiler.Compiler { scratch_count: registers }
+      assemble<load_store.Instruction>(job, (work, edit code) => compiler.compile(work, edit code))
+    }
   }
 
   Program { machine: self, registers, binary: binary else fail TooMuchCode { machine: self } }
@@ -40,6 +47,7 @@ pub inline fn Program.step(self, edit processor: Cpu) {
     :accumulator => processor.step<accumulator.Instruction>(@binary.code)
     :stack => processor.step<stack.Instruction>(@binary.code)
     :memory => processor.step<memory.Instruction>(@binary.code)
+    :load_store => processor.step<load_store.Instruction>(@binary.code)
   }
 }
 

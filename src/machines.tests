@@ -45,6 +45,15 @@ test "the memory-to-memory machine's figures, worked by hand" {
   expect figures(:memory, countdown) == [25, 32, 205, 120, 84, 0]
 }
 
+test "the load-store machine's figures, worked by hand" {
+  // Four loads, three operations, a store and a halt.
+  expect figures(:load_store, product, registers: 3) == [30, 9, 30, 16, 4, 0]
+
+  // With two registers, a + b is stored and loaded again.
+  expect figures(:load_store, product, registers: 2) == [38, 11, 38, 20, 8, 1]
+  expect figures(:load_store, countdown, registers: 2) == [37, 73, 298, 80, 84, 0]
+}
+
 test "loops that are skipped, nested, empty or change their own count" {
   machine = each(Machine.all)
   _ = run_on(machine, "given n = -2147483648; repeat n \{ n = 1 \}", [-2_147_483_648])

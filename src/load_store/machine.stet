@@ -1,0 +1,91 @@
+// The load-store machine computes only in registers, and reaches memory only by loads and stores.
+// A register's number takes four bits, and instructions are padded to whole bytes with zeros.
+//
+//   halt                00
+//   load r, x           1m r0 x         r = x
+//   move r, s           10 rs           r = s
+//   store a, r          20 r0 a         memory[a] = r
+//   jgt, jle r, t       30, 40 r0 t     jump if r is positive, or isn't
+//   add … rem r, s, u   50 … 90 rs u0   r = s op u
+//   add … rem r, s, c   5m … 9m rs c    r = s op a constant
+import ../cpu { Address, CodeAddress, Condition, Cpu, InstructionSet, Operand, Register }
+import ../encoding { Opcode, address_bytes, mode_of, operand_bytes, read_opcode, read_operand }
+import ../word { Operator, Word }
+
+pub type Instruction =
+  | halt
+  | load(Register, Operand)
+  | move(Register, Register)
+  | store(Address, Register)
+  | jump(Condition, Register, CodeAddress)
+  | compute(Operator, Register, Register, Register)
+  | compute_constant(Operator, Register, Register, Word)
+
+pub Instruction is InstructionSet {
+  fn encode(self) -> List<u8> {
+    match self {
+      :halt => [Opcode { operation: :halt }.byte()]
+      :load(target, source) => {
+        opcode = Opcode { operation: :load, second: mode_of(source) }
+        [opcode.byte(), pair(target, 0)] + operand_bytes(source)
+      }
+      :move(target, source) => [Opcode { operation: :load }.byte(), pair(target, source)]
+      :store(address, source) =>
+        [Opcode { operation: :store }.byte(), pair(source, 0)] + address_bytes(address)
+      :jump(condition, tested, target) =>
+        [Opcode { operation: :jump(condition) }.byte(), pair(tested, 0)] + address_bytes(target)
+      :compute(operator, target, left, right) => [
+        Opcode { operation: :compute(operator) }.byte(),
+        pair(target, left),
+        pair(right, 0),
+      ]
+      :compute_constant(operator, target, left, right) => {
+        opcode = Opcode { operation: :compute(operator), second: mode_of(:constant(right)) }
+        [opcode.byte(), pair(target, left)] + operand_bytes(:constant(right))
+      }
+    }
+  }
+
+  fn decode(bytes: [u8]) -> (Instruction, Size)? {
+    Opcode { operation, first: :unused, second: mode } = try read_opcode(bytes) else return none
+    if (operation, mode) is (:halt, :unused) { return (:halt, 1) }
+
+    (high, low) = try read_pair(bytes, 1)
+    match (operation, mode, low) {
+      (:load, :unused, _) => (:move(high, low), 2)
+      (:load, _, 0) => (:load(high, try read_operand(bytes, 2, mode)), 2 + mode.size)
+      (:store, :unused, 0) => (:store(try bytes.le16(2), high), 4)
+      (:jump(condition), :unused, 0) => (:jump(condition, high, try bytes.le16(2)), 4)
+      (:compute(operator), :unused, _) => {
+        (right, 0) = try read_pair(bytes, 2) else return none
+        (:compute(operator, high, low, right), 3)
+      }
+      (:compute(operator), _, _) => {
+        :constant(right) = try read_operand(bytes, 2, mode) else return none
+        (:compute_constant(operator, high, low, right), 2 + mode.size)
+      }
+      else => none
+    }
+  }
+
+  fn execute(self, edit cpu: Cpu) {
+    match self {
+      :halt => cpu.halt()
+      :load(target, source) => cpu.set_register(target, cpu.fetch(source))
+      :move(target, source) => cpu.set_register(target, cpu.register(source))
+      :store(address, source) => cpu.store(address, cpu.register(source))
+      :jump(condition, tested, target) => cpu.jump_if(condition, cpu.register(tested), target)
+      :compute(operator, target, left, right) =>
+        cpu.set_register(target, operator.apply(cpu.register(left), cpu.register(right)))
+      :compute_constant(operator, target, left, right) =>
+        cpu.set_register(target, operator.apply(cpu.register(left), right))
+    }
+  }
+}
+
+fn pair(high: Register, low: Register) -> u8 { high * 16 + low }
+
+fn read_pair(bytes: [u8], at: Int) -> (Register, Register)? {
+  byte = try bytes.get(at)
+  (byte / 16, byte % 16)
+}
