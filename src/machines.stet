@@ -3,7 +3,7 @@ import ./accumulator/compiler as accumulator_compiler
 import ./accumulator/machine as accumulator
 import ./assembler { Binary, assemble }
 import ./cpu { Counts, Cpu, RegisterCount }
-import ./load_store/compiler as load_store_compiler
+import ./load_store/allocation { allocate }
 import ./load_store/machine as load_store
 import ./memory/compiler as memory_compiler
 import ./memory/machine as memory
@@ -33,7 +33,7 @@ pub fn Machine.compile(self, job: Plan, registers: RegisterCount) -> Program {
     })
     :memory => assemble<memory.Instruction>(job, memory_compiler.compile)
     :load_store => {
-      compiler = load_store_compiler.Compiler { scratch_count: registers }
+      compiler = allocate(job, registers)
       assemble<load_store.Instruction>(job, (work, edit code) => compiler.compile(work, edit code))
     }
   }

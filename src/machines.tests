@@ -54,6 +54,20 @@ test "the load-store machine's figures, worked by hand" {
   expect figures(:load_store, countdown, registers: 2) == [37, 73, 298, 80, 84, 0]
 }
 
+test "the load-store machine keeps busy variables in the registers that are left over" {
+  // The counter gets the first, and s is then loaded and stored just once.
+  expect figures(:load_store, countdown, registers: 3) == [25, 52, 214, 40, 40, 0]
+  expect figures(:load_store, countdown, registers: 4) == [25, 34, 142, 4, 4, 0]
+
+  // A partial result isn't pushed out to memory to make room for a variable.
+  expect figures(:load_store, "{product}; y = x; z = x", registers: 3)[5] == 0
+}
+
+test "a variable isn't overwritten while its own assignment still reads it" {
+  source = "given a = 5, b = 3; a = (a - b) * (b - a) - a; b = a - (b - a * b); a = a"
+  _ = run_on(each(Machine.all), source, [-9, -39], registers: each(2..=6))
+}
+
 test "loops that are skipped, nested, empty or change their own count" {
   machine = each(Machine.all)
   _ = run_on(machine, "given n = -2147483648; repeat n \{ n = 1 \}", [-2_147_483_648])

@@ -10,7 +10,7 @@ pub type Work =
   | branch(Condition, Variable, target: Size)  // The target is a step's position.
   | finish
 
-pub data Step { work: Work }
+pub data Step { work: Work, loop_depth: Size = 0 }
 
 pub data Plan {
   names: List<Text>,   // the calculation's variables, and then a counter for each depth of loop
@@ -38,22 +38,23 @@ pub fn Plan.new(source: Calculation) -> Plan {
 fn Plan.add_block(edit self, statements: [Statement], loop_depth: Size) {
   for statement in statements {
     match statement.action {
-      :assign(variable, value) => @steps.push(Step { work: :assign(variable, value) })
+      :assign(variable, value) => @steps.push(Step { work: :assign(variable, value), loop_depth })
       :repeat(count, body) => {
         counter = @counter(loop_depth) else fail NoRoomForCounter { line: statement.line }
-        @steps.push(Step { work: :assign(counter, count) })
+        @steps.push(Step { work: :assign(counter, count), loop_depth })
 
         // The test on the way in is left out if the loop is sure to run.
         may_be_skipped = count is not :constant(1..=2_147_483_647)
         if may_be_skipped {
-          @steps.push(Step { work: :branch(:not_positive, counter, 0) })
+          @steps.push(Step { work: :branch(:not_positive, counter, 0), loop_depth })
         }
 
         top = @steps.size
-        @add_block(body, loop_depth + 1)
+        inside = loop_depth + 1
+        @add_block(body, inside)
         one_less = Expression.binary(:subtract, :variable(counter), :constant(1))
-        @steps.push(Step { work: :assign(counter, one_less) })
-        @steps.push(Step { work: :branch(:positive, counter, top) })
+        @steps.push(Step { work: :assign(counter, one_less), loop_depth: inside })
+        @steps.push(Step { work: :branch(:positive, counter, top), loop_depth: inside })
         if may_be_skipped {
           @steps[top - 1].work = :branch(:not_positive, counter, @steps.size)
         }

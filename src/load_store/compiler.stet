@@ -1,7 +1,7 @@
 // Compiles for the load-store machine, by Sethi and Ullman's method: the side of an operator that
 // needs more registers goes first, and waits in memory only if the other side needs them all too.
-import ../calculation { Expression }
-import ../cpu { Register, RegisterCount, Temporary, first_temporary }
+import ../calculation { Expression, Variable }
+import ../cpu { Register, RegisterCount, Temporary, first_temporary, max_registers }
 import ../plan { Work }
 import ./machine { Instruction }
 
@@ -10,21 +10,58 @@ data Spare { register: Int, temporary: Temporary }
 
 const all_spare = Spare { register: 0, temporary: first_temporary }
 
-pub data Compiler { scratch_count: RegisterCount }
+// A variable that lives in a register. One that isn't loaded starts at 0, as its register does.
+pub data Resident {
+  variable: Variable,
+  is_loaded: Bool,  // at the start
+  is_stored: Bool,  // at the end
+}
+
+// The first registers are for partial results, and the residents have those that follow, in order.
+pub data Compiler { scratch_count: RegisterCount, residents: List<Resident> }
+  where scratch_count + residents.size <= max_registers
 
 pub fn Compiler.compile(self, work: Work, edit code: List<Instruction>) {
   match work {
-    :start => {}
+    :start => for position, resident in @residents {
+      if resident.is_loaded {
+        code.push(:load(u8(@scratch_count + position), :memory(resident.variable)))
+      }
+    }
     :assign(variable, value) => {
-      source = @fetch(value, all_spare, edit code)
-      code.push(:store(variable, source))
+      if @home(:variable(variable)) is some(home) {
+        @compute(value, home, all_spare, edit code)
+      } else {
+        source = @fetch(value, all_spare, edit code)
+        code.push(:store(variable, source))
+      }
     }
     :branch(condition, counter, _) => {
       tested = @fetch(:variable(counter), all_spare, edit code)
       code.push(:jump(condition, tested, 0))
     }
-    :finish => code.push(:halt)
+    :finish => {
+      for position, resident in @residents {
+        if resident.is_stored {
+          code.push(:store(resident.variable, u8(@scratch_count + position)))
+        }
+      }
+
+      code.push(:halt)
+    }
   }
+}
+
+// Whether a step can be compiled with no value waiting in memory.
+pub fn Compiler.fits_in_registers(self, work: Work) -> Bool {
+  work is not :assign(_, value) or @need(value) <= @scratch_count
+}
+
+// Returns the register that the expression lives in, if it's a resident variable.
+fn Compiler.home(self, expression: Expression) -> Register? {
+  :variable(variable) = expression else return none
+  position = try @residents.find_where(resident => resident.variable == variable)
+  u8(@scratch_count + position)
 }
 
 // Returns a register that has the expression's value.
@@ -34,12 +71,14 @@ fn Compiler.fetch(
   spare: Spare,
   edit code: List<Instruction>,
 ) -> Register {
+  if @home(expression) is some(home) { return home }
   target = u8(spare.register)
   @compute(expression, target, spare, edit code)
   target
 }
 
-// Leaves the expression's value in `target`.
+// Leaves the expression's value in `target`. Only the last instruction writes there, so it may be
+// the home of a variable that the expression reads.
 fn Compiler.compute(
   self,
   expression: Expression,
@@ -49,6 +88,7 @@ fn Compiler.compute(
 ) {
   match expression {
     :constant(value) => code.push(:load(target, :constant(value)))
+    :variable(_) if @home(expression) is some(home) => code.push(:move(target, home))
     :variable(variable) => load(target, variable, edit code)
     :binary(operator, left, right) => {
       if right is :constant(value) {
@@ -77,6 +117,8 @@ fn Compiler.fetch_both(
   edit code: List<Instruction>,
 ) -> (Register, Register) {
   a = @fetch(first, spare, edit code)
+  if @home(first) is not none { return (a, @fetch(second, spare, edit code)) }
+
   next = spare.register + 1
   if next + @need(second) <= @scratch_count {
     return (a, @fetch(second, Spare { ..spare, register: next }, edit code))
@@ -97,11 +139,12 @@ fn load(target: Register, address: cpu.Address, edit code: List<Instruction>) {
   }
 }
 
-// How many registers `fetch` takes if no value waits in memory.
+// How many scratch registers `fetch` takes if no value waits in memory.
 fn Compiler.need(self, expression: Expression) -> Int {
+  if @home(expression) is not none { return 0 }
   :binary(operator, left, right) = expression else return 1
-  if right is :constant(_) { return @need(left) }
-  if operator.is_commutative and left is :constant(_) { return @need(right) }
+  if right is :constant(_) { return max(@need(left), 1) }
+  if operator.is_commutative and left is :constant(_) { return max(@need(right), 1) }
   (a, b) = (@need(left), @need(right))
   if a == b { a + 1 } else { max(a, b) }
 }

@@ -1,0 +1,51 @@
+// Chooses which variables live in the load-store machine's registers for the whole run. The busiest
+// ones get the registers that no expression needs for its partial results.
+import ../calculation { Expression, Variable }
+import ../cpu { RegisterCount }
+import ../plan { Plan }
+import ./compiler { Compiler, Resident }
+
+pub fn allocate(job: Plan, registers: RegisterCount) -> Compiler {
+  candidates = busy_variables(job)
+  for count in reverse 1..=min(candidates.size, registers - 2) {
+    compiler = Compiler { scratch_count: registers - count, residents: candidates[..count] }
+    if job.steps.all(step => compiler.fits_in_registers(step.work)) { return compiler }
+  }
+
+  Compiler { scratch_count: registers, residents: [] }
+}
+
+// Returns the variables that are worth a register, busiest first. One that's used just once isn't.
+fn busy_variables(job: Plan) -> List<Resident> {
+  var counts = Map<Variable, F64>(), assigned = Set<Variable>()
+  for step in job.steps {
+    weight = F64(10).powi(step.loop_depth)  // This guesses that a loop runs ten times.
+    match step.work {
+      :start | :finish => {}
+      :assign(variable, value) => {
+        count_uses(value, weight, edit counts)
+        counts.get_or_insert(variable, 0.0) += weight
+        _ = assigned.add(variable)
+      }
+      :branch(_, counter, _) => counts.get_or_insert(counter, 0.0) += weight
+    }
+  }
+
+  busy = counts.entry_list().filter(entry => entry.value > 1.0).sorted_by(entry => -entry.value)
+  busy.map(entry => Resident {
+    variable: entry.key,
+    is_loaded: job.given.has(entry.key),
+    is_stored: assigned.has(entry.key) and entry.key < job.answer_count,
+  })
+}
+
+fn count_uses(expression: Expression, weight: F64, edit counts: Map<Variable, F64>) {
+  match expression {
+    :constant(_) => {}
+    :variable(variable) => counts.get_or_insert(variable, 0.0) += weight
+    :binary(_, left, right) => {
+      count_uses(left, weight, edit counts)
+      count_uses(right, weight, edit counts)
+    }
+  }
+}
