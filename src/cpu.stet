@@ -19,6 +19,17 @@ pub type RegisterCount = Int where 2 <= it <= max_registers
 
 pub type Operand = memory(Address) | constant(Word)
 
+pub fn Operand.assembly(self, names: [Text]) -> Text {
+  match self {
+    :memory(address) => address_name(address, names)
+    :constant(value) => "#{value}"
+  }
+}
+
+pub fn address_name(address: Address, names: [Text]) -> Text {
+  if address < first_temporary { names[address] } else { "%t{address - first_temporary + 1}" }
+}
+
 pub table Condition | mnemonic: Str {
   positive          | "jgt"
   not_positive      | "jle"
@@ -53,6 +64,9 @@ pub trait InstructionSet {
   decode(bytes: [u8]) -> (Self, Size)?
 
   execute(self, edit cpu: Cpu)
+
+  // Returns the instruction in assembly language, given the variables' names.
+  assembly(self, names: [Text]) -> Text
 }
 
 pub fn Cpu.new(register_count: RegisterCount, given: Map<Variable, Word>) -> Cpu {

@@ -2,7 +2,7 @@
 import ./accumulator/compiler as accumulator_compiler
 import ./accumulator/machine as accumulator
 import ./assembler { Binary, assemble }
-import ./cpu { Counts, Cpu, RegisterCount }
+import ./cpu { Counts, Cpu, InstructionSet, RegisterCount }
 import ./load_store/allocation { allocate }
 import ./load_store/machine as load_store
 import ./memory/compiler as memory_compiler
@@ -49,6 +49,22 @@ pub inline fn Program.step(self, edit processor: Cpu) {
     :memory => processor.step<memory.Instruction>(@binary.code)
     :load_store => processor.step<load_store.Instruction>(@binary.code)
   }
+}
+
+// Returns the instruction at an address in assembly language, and its size.
+pub fn Program.disassemble(self, address: Size, names: [Text]) -> (Text, Size) {
+  bytes = @binary.code[address..]
+  match @machine {
+    :accumulator => disassemble_as<accumulator.Instruction>(bytes, names)
+    :stack => disassemble_as<stack.Instruction>(bytes, names)
+    :memory => disassemble_as<memory.Instruction>(bytes, names)
+    :load_store => disassemble_as<load_store.Instruction>(bytes, names)
+  }
+}
+
+fn disassemble_as<I: InstructionSet>(bytes: [u8], names: [Text]) -> (Text, Size) {
+  (instruction, size) = I.decode(bytes) else panic("illegal instruction")
+  (instruction.assembly(names), size)
 }
 
 // Runs the code until it halts. A machine that ends with other answers than the expected ones has

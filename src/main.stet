@@ -5,6 +5,7 @@ import scan
 import system
 import ./calculation { DivisionByZero }
 import ./cpu
+import ./listing { listing }
 import ./machines { Machine, TooMuchCode }
 import ./parser
 import ./plan { NoRoomForCounter, Plan }
@@ -14,9 +15,12 @@ import ./report
 data Options {
   file: cli.FileOrDash?,  // the calculation, which is read from standard input if there's no file
   registers: cpu.RegisterCount = 8,  // how many the stack and load-store machines have
+  code: Bool,  // list each machine's code bytes
 }
 
-Options is cli.Cli { file as "FILE", registers as "-r --registers" }
+Options is cli.Cli {
+  file as "FILE", registers as "-r --registers", code as "-c --code"
+}
 
 fn run(options: Options) {
   bytes = io.reader_or_stdin(options.file?.path()).read_all()
@@ -25,7 +29,13 @@ fn run(options: Options) {
   programs = Machine.all.map(machine => machine.compile(job, options.registers))
   answers = source.answers()
   runs = programs.map(program => program.run(job, answers))
-  io.with_stdout(add => add(report.summary(job, runs)))
+  io.with_stdout(add => {
+    if options.code {
+      for program in programs { add("{listing(job, program)}\n") }
+    }
+
+    add(report.summary(job, runs))
+  })
 }
 
 fn complain(exit_code: u8, message: Str) -> u8 {

@@ -10,7 +10,8 @@ pub type Work =
   | branch(Condition, Variable, target: Size)  // The target is a step's position.
   | finish
 
-pub data Step { work: Work, loop_depth: Size = 0 }
+// A step with no heading belongs under the heading of the one before it.
+pub data Step { work: Work, loop_depth: Size, heading: Text? }
 
 pub data Plan {
   names: List<Text>,   // the calculation's variables, and then a counter for each depth of loop
@@ -29,38 +30,40 @@ pub fn Plan.new(source: Calculation) -> Plan {
     steps: [],
   }
 
-  plan.steps.push(Step { work: :start })
+  plan.add(:start, 0, "start")
   plan.add_block(source.statements, 0)
-  plan.steps.push(Step { work: :finish })
+  plan.add(:finish, 0, "finish")
   plan
 }
 
 fn Plan.add_block(edit self, statements: [Statement], loop_depth: Size) {
   for statement in statements {
+    heading = "line {statement.line}: {statement.text}"
     match statement.action {
-      :assign(variable, value) => @steps.push(Step { work: :assign(variable, value), loop_depth })
+      :assign(variable, value) => @add(:assign(variable, value), loop_depth, heading)
       :repeat(count, body) => {
         counter = @counter(loop_depth) else fail NoRoomForCounter { line: statement.line }
-        @steps.push(Step { work: :assign(counter, count), loop_depth })
+        @add(:assign(counter, count), loop_depth, heading)
 
         // The test on the way in is left out if the loop is sure to run.
         may_be_skipped = count is not :constant(1..=2_147_483_647)
-        if may_be_skipped {
-          @steps.push(Step { work: :branch(:not_positive, counter, 0), loop_depth })
-        }
+        if may_be_skipped { @add(:branch(:not_positive, counter, 0), loop_depth, none) }
 
         top = @steps.size
-        inside = loop_depth + 1
-        @add_block(body, inside)
+        @add_block(body, loop_depth + 1)
         one_less = Expression.binary(:subtract, :variable(counter), :constant(1))
-        @steps.push(Step { work: :assign(counter, one_less), loop_depth: inside })
-        @steps.push(Step { work: :branch(:positive, counter, top), loop_depth: inside })
+        @add(:assign(counter, one_less), loop_depth + 1, "{heading} (count down)")
+        @add(:branch(:positive, counter, top), loop_depth + 1, none)
         if may_be_skipped {
           @steps[top - 1].work = :branch(:not_positive, counter, @steps.size)
         }
       }
     }
   }
+}
+
+fn Plan.add(edit self, take work: Work, loop_depth: Size, take heading: Text?) {
+  @steps.push(Step { work, loop_depth, heading })
 }
 
 // Loops at the same depth never run at once, so they share a counter.

@@ -6,7 +6,9 @@
 //   store a       20 a        memory[a] = accumulator
 //   jgt, jle t    30, 40 t    jump if the accumulator is positive, or isn't
 //   add … rem x   5m … 9m x   accumulator = accumulator op x
-import ../cpu { Address, CodeAddress, Condition, Cpu, InstructionSet, Operand, Register }
+import ../cpu {
+  Address, CodeAddress, Condition, Cpu, InstructionSet, Operand, Register, address_name,
+}
 import ../encoding { Opcode, address_bytes, mode_of, operand_bytes, read_opcode, read_operand }
 import ../word { Operator }
 
@@ -53,6 +55,16 @@ pub Instruction is InstructionSet {
       :jump(condition, target) => cpu.jump_if(condition, value, target)
       :compute(operator, source) =>
         cpu.set_register(accumulator, operator.apply(value, cpu.fetch(source)))
+    }
+  }
+
+  fn assembly(self, names: [Text]) -> Text {
+    match self {
+      :halt => "halt"
+      :load(source) => "load {source.assembly(names)}"
+      :store(address) => "store {address_name(address, names)}"
+      :jump(condition, target) => "{condition.mnemonic} {target}"
+      :compute(operator, source) => "{operator.mnemonic} {source.assembly(names)}"
     }
   }
 }

@@ -8,7 +8,9 @@
 //   jgt, jle r, t       30, 40 r0 t     jump if r is positive, or isn't
 //   add … rem r, s, u   50 … 90 rs u0   r = s op u
 //   add … rem r, s, c   5m … 9m rs c    r = s op a constant
-import ../cpu { Address, CodeAddress, Condition, Cpu, InstructionSet, Operand, Register }
+import ../cpu {
+  Address, CodeAddress, Condition, Cpu, InstructionSet, Operand, Register, address_name,
+}
 import ../encoding { Opcode, address_bytes, mode_of, operand_bytes, read_opcode, read_operand }
 import ../word { Operator, Word }
 
@@ -79,6 +81,19 @@ pub Instruction is InstructionSet {
         cpu.set_register(target, operator.apply(cpu.register(left), cpu.register(right)))
       :compute_constant(operator, target, left, right) =>
         cpu.set_register(target, operator.apply(cpu.register(left), right))
+    }
+  }
+
+  fn assembly(self, names: [Text]) -> Text {
+    match self {
+      :halt => "halt"
+      :load(target, source) => "load r{target}, {source.assembly(names)}"
+      :move(target, source) => "move r{target}, r{source}"
+      :store(address, source) => "store {address_name(address, names)}, r{source}"
+      :jump(condition, tested, target) => "{condition.mnemonic} r{tested}, {target}"
+      :compute(operator, target, left, right) => "{operator.mnemonic} r{target}, r{left}, r{right}"
+      :compute_constant(operator, target, left, right) =>
+        "{operator.mnemonic} r{target}, r{left}, #{right}"
     }
   }
 }

@@ -5,7 +5,7 @@
 //   move a, x           1m a x          memory[a] = x
 //   jgt, jle a, t       30, 40 a t      jump if memory[a] is positive, or isn't
 //   add … rem a, x, y   5m … 9m a x y   memory[a] = x op y
-import ../cpu { Address, CodeAddress, Condition, Cpu, InstructionSet, Operand }
+import ../cpu { Address, CodeAddress, Condition, Cpu, InstructionSet, Operand, address_name }
 import ../encoding { Opcode, address_bytes, mode_of, operand_bytes, read_opcode, read_operand }
 import ../word { Operator }
 
@@ -63,6 +63,19 @@ pub Instruction is InstructionSet {
       :jump(condition, tested, target) => cpu.jump_if(condition, cpu.fetch(:memory(tested)), target)
       :compute(operator, target, left, right) =>
         cpu.store(target, operator.apply(cpu.fetch(left), cpu.fetch(right)))
+    }
+  }
+
+  fn assembly(self, names: [Text]) -> Text {
+    match self {
+      :halt => "halt"
+      :move(target, source) => "move {address_name(target, names)}, {source.assembly(names)}"
+      :jump(condition, tested, target) =>
+        "{condition.mnemonic} {address_name(tested, names)}, {target}"
+      :compute(operator, target, left, right) => {
+        operands = "{left.assembly(names)}, {right.assembly(names)}"
+        "{operator.mnemonic} {address_name(target, names)}, {operands}"
+      }
     }
   }
 }

@@ -6,7 +6,7 @@
 //   pop a         20 a        pop a value into memory[a]
 //   jgt, jle t    30, 40 t    pop a value, and jump if it's positive, or isn't
 //   add … rem     50 … 90     pop y, pop x, and push x op y
-import ../cpu { Address, CodeAddress, Condition, Cpu, InstructionSet, Operand }
+import ../cpu { Address, CodeAddress, Condition, Cpu, InstructionSet, Operand, address_name }
 import ../encoding { Opcode, address_bytes, mode_of, operand_bytes, read_opcode, read_operand }
 import ../word { Operator }
 
@@ -53,6 +53,16 @@ pub Instruction is InstructionSet {
         left = cpu.pop()
         cpu.push(operator.apply(left, right))
       }
+    }
+  }
+
+  fn assembly(self, names: [Text]) -> Text {
+    match self {
+      :halt => "halt"
+      :push(source) => "push {source.assembly(names)}"
+      :pop(address) => "pop {address_name(address, names)}"
+      :jump(condition, target) => "{condition.mnemonic} {target}"
+      :compute(operator) => operator.mnemonic
     }
   }
 }
