@@ -45,6 +45,15 @@ pub data Counts {
 
 pub fn Counts.traffic(self) -> Int { @bytes_fetched + @bytes_read + @bytes_written }
 
+pub type Write = nothing | memory(Address, Word) | register(Register, Word)
+
+// What one instruction did, for the trace.
+pub data Activity { registers_read: u16 = 0, write: Write = :nothing }
+
+pub fn Activity.has_read(self, register: Register) -> Bool {
+  (@registers_read >> register) & 1 == 1
+}
+
 // Only this module can change a Cpu, so no machine can reach memory without being counted.
 pub type Cpu {
   pub readonly memory: List<Word>,
@@ -54,6 +63,7 @@ pub type Cpu {
   pub readonly pc: Size = 0,
   pub readonly is_halted: Bool = false,
   pub readonly counts: Counts = Counts {},
+  pub readonly activity: Activity = Activity {},  // of the latest instruction
 } where memory.size == memory_words
 
 // What each machine's instructions can do.
@@ -82,6 +92,7 @@ pub inline fn Cpu.step<I: InstructionSet>(edit self, code: [u8]) {
   @pc += size
   @counts.instructions += 1
   @counts.bytes_fetched += size
+  @activity = Activity {}
   instruction.execute(edit self)
 }
 
@@ -98,25 +109,28 @@ pub fn Cpu.fetch(edit self, operand: Operand) -> Word {
 pub fn Cpu.store(edit self, address: Address, value: Word) {
   @counts.bytes_written += word_bytes
   if address >= first_temporary { @counts.temporaries_stored += 1 }
+  @activity.write = :memory(address, value)
   @memory[address] = value
 }
 
-pub fn Cpu.register(self, register: Register) -> Word {
+pub fn Cpu.register(edit self, register: Register) -> Word {
   require register < @register_count
 
+  @activity.registers_read |= u16(1) << register
   @registers[register]
 }
 
 pub fn Cpu.set_register(edit self, register: Register, value: Word) {
   require register < @register_count
 
+  @activity.write = :register(register, value)
   @registers[register] = value
 }
 
 pub fn Cpu.push(edit self, value: Word) {
   require @depth < @register_count
 
-  @registers[@depth] = value
+  @set_register(u8(@depth), value)
   @depth += 1
 }
 
@@ -124,7 +138,7 @@ pub fn Cpu.pop(edit self) -> Word {
   require @depth > 0
 
   @depth -= 1
-  @registers[@depth]
+  @register(u8(@depth))
 }
 
 pub fn Cpu.jump_if(edit self, condition: Condition, value: Word, target: CodeAddress) {

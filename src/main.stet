@@ -10,16 +10,18 @@ import ./machines { Machine, TooMuchCode }
 import ./parser
 import ./plan { NoRoomForCounter, Plan }
 import ./report
+import ./trace { write_trace }
 
 // Runs a calculation on four invented processors, and compares their code and memory traffic.
 data Options {
   file: cli.FileOrDash?,  // the calculation, which is read from standard input if there's no file
   registers: cpu.RegisterCount = 8,  // how many the stack and load-store machines have
   code: Bool,  // list each machine's code bytes
+  trace: Bool,  // show every instruction that's run, side by side
 }
 
 Options is cli.Cli {
-  file as "FILE", registers as "-r --registers", code as "-c --code"
+  file as "FILE", registers as "-r --registers", code as "-c --code", trace as "-t --trace"
 }
 
 fn run(options: Options) {
@@ -34,6 +36,7 @@ fn run(options: Options) {
       for program in programs { add("{listing(job, program)}\n") }
     }
 
+    if options.trace { write_trace(job, programs, add) }
     add(report.summary(job, runs))
   })
 }

@@ -95,7 +95,9 @@ fn follow(lines: [Line], edit values: List<Int>) {
   }
 }
 
-fn check_calculation(seed: Int, registers: RegisterCount) {
+pub data Sample { text: Text, expected: List<i32> }
+
+pub fn any_calculation(seed: Int) -> Sample {
   var rng = random.new(seed)
   var values = List.filled_by(names.size, _ => rng.below(1 << 32) - (1 << 31))
   var text = ""
@@ -103,8 +105,11 @@ fn check_calculation(seed: Int, registers: RegisterCount) {
   lines = any_lines(edit rng, 0)
   text.add(lines_text(lines))
   follow(lines, edit values)
-  expected = values.map(value => i32(value))
+  Sample { text, expected: values.map(value => i32(value)) }
+}
 
+fn check_calculation(seed: Int, registers: RegisterCount) {
+  Sample { text, expected } = any_calculation(seed)
   source = parser.parse(text)
   expect source.answers() == expected
   job = Plan(source)

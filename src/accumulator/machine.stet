@@ -47,14 +47,15 @@ pub Instruction is InstructionSet {
   }
 
   fn execute(self, edit cpu: Cpu) {
-    value = cpu.register(accumulator)
     match self {
       :halt => cpu.halt()
       :load(source) => cpu.set_register(accumulator, cpu.fetch(source))
-      :store(address) => cpu.store(address, value)
-      :jump(condition, target) => cpu.jump_if(condition, value, target)
-      :compute(operator, source) =>
-        cpu.set_register(accumulator, operator.apply(value, cpu.fetch(source)))
+      :store(address) => cpu.store(address, cpu.register(accumulator))
+      :jump(condition, target) => cpu.jump_if(condition, cpu.register(accumulator), target)
+      :compute(operator, source) => {
+        result = operator.apply(cpu.register(accumulator), cpu.fetch(source))
+        cpu.set_register(accumulator, result)
+      }
     }
   }
 

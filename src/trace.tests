@@ -1,0 +1,94 @@
+import ./calculation { Expression }
+import ./cpu { RegisterCount }
+import ./machines { Machine }
+import ./model { any_calculation }
+import ./parser
+
+fn traced(job: Plan, registers: RegisterCount) -> Text {
+  programs = Machine.all.map(machine => machine.compile(job, registers))
+  var text = List<u8>()
+  write_trace(job, programs, piece => text.extend(piece))
+  text.utf8_lossy()
+}
+
+// Returns one machine's cells, without their padding.
+fn column(text: Str, machine: Machine) -> List<Text> {
+  rows =
+    text.lines().filter(line => line.starts_with("  ") and not line.starts_with("  accumulator "))
+  rows
+    .map(row => (row.split('|').get(Int(machine)) else panic("no column")).words().list().join(" "))
+    .filter(cell => not cell.is_empty())
+}
+
+test "a trace marks where each machine keeps a partial result" {
+  job = Plan(parser.parse("given a = 1, b = 2, c = 7, d = 3\nx = (a + b) * (c - d)"))
+  expect traced(job, 8).lines()[3..] == [
+    "  accumulator       | stack        | memory-memory         | load-store",
+    "line 2: x = (a + b) * (c - d)",
+    "  load c        7   | push a   1   | add %t1, a, b     3 * | load r0, a       1",
+    "  sub d         4   | push b   2   | sub %t2, c, d     4 * | load r1, b       2",
+    "  store %t1     4 * | add      3 + | mul x, %t1, %t2  12   | add r0, r0, r1   3 +",
+    "  load a        1   | push c   7   |                       | load r1, c       7",
+    "  add b         3   | push d   3   |                       | load r2, d       3",
+    "  mul %t1      12   | sub      4   |                       | sub r1, r1, r2   4",
+    "  store x      12   | mul     12   |                       | mul r0, r0, r1  12",
+    "                    | pop x   12   |                       | store x, r0     12",
+    "finish",
+    "  halt              | halt         | halt                  | halt",
+    "",
+  ]
+}
+
+test "a trace follows loops, across pages" {
+  text = traced(Plan(parser.parse("repeat 0 \{ a = 1 \}\nrepeat 250 \{\}")), 8)
+  expect text.count("line 1: a = 1") == 0 and text.count("line 2: repeat 250 (count down)") == 250
+  expect text.count("accumulator") == 2
+  expect column(text, each(Machine.all)).count(cell => cell.ends_with("taken")) == 250
+}
+
+test "a trace has every instruction and temporary that the figures count" (
+  seed: u32,
+  registers: RegisterCount,
+) {
+  source = parser.parse(any_calculation(seed).text)
+  job = Plan(source)
+  text = traced(job, registers)
+  for machine in Machine.all {
+    counts = machine.compile(job, registers).run(job, source.answers()).counts
+    shown = column(text, machine)
+    expect shown.size == counts.instructions
+    expect shown.count(cell => cell.ends_with("*")) == counts.temporaries_stored
+  }
+}
+
+// Counts the operators whose sides pass a test, which is told whether each has to be computed.
+fn count_operators(expression: Expression, is_counted: fn(Bool, Bool, Bool) -> Bool) -> Int {
+  :binary(operator, left, right) = expression else return 0
+  here =
+    is_counted(left is :binary(_, _, _), right is :binary(_, _, _), operator is :add | :multiply)
+  Int(here) + count_operators(left, is_counted) + count_operators(right, is_counted)
+}
+
+test "the marks are as many as the shape of an expression calls for" (
+  seed: u32,
+  registers: RegisterCount,
+) {
+  source = parser.parse(any_calculation(seed).text)
+  for statement in source.statements {
+    :assign(_, value) = statement.action else continue
+    job = Plan(calculation.Calculation { ..source, statements: [statement] })
+    forks = count_operators(value, (left, right, _) => left and right)
+    text = traced(job, registers)
+    expect marks(text, :accumulator)
+      == (count_operators(value, (left, right, can_swap) => right and (left or not can_swap)), 0)
+    expect marks(text, :memory) == (max(count_operators(value, (_, _, _) => true) - 1, 0), 0)
+    (stored, waiting) = marks(text, :load_store)
+    expect stored + waiting == forks
+    expect marks(traced(job, 16), :stack) == (0, forks)
+  }
+}
+
+fn marks(text: Str, machine: Machine) -> (Int, Int) {
+  shown = column(text, machine)
+  (shown.count(cell => cell.ends_with("*")), shown.count(cell => cell.ends_with("+")))
+}
