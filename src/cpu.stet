@@ -54,7 +54,7 @@ pub fn Activity.has_read(self, register: Register) -> Bool {
   (@registers_read >> register) & 1 == 1
 }
 
-// Only this module can change a Cpu, so no machine can reach memory without being counted.
+// Instructions reach memory by `fetch` and `store`, which count the bytes.
 pub type Cpu {
   pub readonly memory: List<Word>,
   pub readonly registers: [Word; max_registers] = [0; max_registers],
@@ -63,7 +63,7 @@ pub type Cpu {
   pub readonly pc: Size = 0,
   pub readonly is_halted: Bool = false,
   pub readonly counts: Counts = Counts {},
-  pub readonly activity: Activity = Activity {},  // of the latest instruction
+  pub readonly activity: Activity = Activity {},  // of the latest `step`
 } where memory.size == memory_words
 
 // What each machine's instructions can do.
@@ -87,12 +87,25 @@ pub fn Cpu.new(register_count: RegisterCount, given: Map<Variable, Word>) -> Cpu
 
 // Fetches, decodes and executes one instruction. All code comes from this program's own compilers,
 // so a bad instruction is a bug.
-pub inline fn Cpu.step<I: InstructionSet>(edit self, code: [u8]) {
+pub fn Cpu.step<I: InstructionSet>(edit self, code: [u8]) {
   (instruction, size) = I.decode(code[@pc..]) else panic("illegal instruction at {@pc}")
+  @activity = Activity {}
+  @perform(instruction, size)
+}
+
+// Steps until the machine halts. Code never changes, so the bytes at each address are decoded once.
+pub fn Cpu.run<I: InstructionSet + Plain>(edit self, code: [u8]) {
+  decoded = List.filled_by(code.size, address => I.decode(code[address..]))
+  while not @is_halted {
+    (instruction, size) = decoded[@pc] else panic("illegal instruction at {@pc}")
+    @perform(instruction, size)
+  }
+}
+
+inline fn Cpu.perform<I: InstructionSet>(edit self, instruction: I, size: Size) {
   @pc += size
   @counts.instructions += 1
   @counts.bytes_fetched += size
-  @activity = Activity {}
   instruction.execute(edit self)
 }
 

@@ -3,7 +3,7 @@ import ./cpu { Cpu, InstructionSet }
 import ./word { Word }
 
 // Runs bytes on a machine whose memory starts with these words.
-pub fn run_bytes<I: InstructionSet>(
+pub fn run_bytes<I: InstructionSet + Plain>(
   code: [u8],
   words: [Word],
   registers: cpu.RegisterCount,
@@ -11,7 +11,7 @@ pub fn run_bytes<I: InstructionSet>(
   var given = Map<Variable, Word>()
   for address, value in words { given[u16(address)] = value }
   var processor = Cpu.new(registers, given)
-  while not processor.is_halted { processor.step<I>(code) }
+  processor.run<I>(code)
   processor
 }
 

@@ -42,7 +42,7 @@ pub fn Machine.compile(self, job: Plan, registers: RegisterCount) -> Program {
 }
 
 // Executes the next instruction.
-pub inline fn Program.step(self, edit processor: Cpu) {
+pub fn Program.step(self, edit processor: Cpu) {
   match @machine {
     :accumulator => processor.step<accumulator.Instruction>(@binary.code)
     :stack => processor.step<stack.Instruction>(@binary.code)
@@ -73,7 +73,13 @@ pub fn Program.run(self, job: Plan, expected: [Word]) -> Run {
   claim result.answers == expected
 
   var processor = Cpu.new(@registers, job.given)
-  while not processor.is_halted { @step(edit processor) }
+  match @machine {
+    :accumulator => processor.run<accumulator.Instruction>(@binary.code)
+    :stack => processor.run<stack.Instruction>(@binary.code)
+    :memory => processor.run<memory.Instruction>(@binary.code)
+    :load_store => processor.run<load_store.Instruction>(@binary.code)
+  }
+
   answers = copy processor.memory[..job.answer_count]
   if answers != expected { panic("the {@machine.title} machine's answers are wrong") }
   Run { machine: @machine, code_bytes: @binary.code.size, counts: processor.counts, answers }

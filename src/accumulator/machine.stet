@@ -46,7 +46,7 @@ pub Instruction is InstructionSet {
     }
   }
 
-  fn execute(self, edit cpu: Cpu) {
+  inline fn execute(self, edit cpu: Cpu) {
     match self {
       :halt => cpu.halt()
       :load(source) => cpu.set_register(accumulator, cpu.fetch(source))

@@ -70,7 +70,7 @@ pub Instruction is InstructionSet {
     }
   }
 
-  fn execute(self, edit cpu: Cpu) {
+  inline fn execute(self, edit cpu: Cpu) {
     match self {
       :halt => cpu.halt()
       :load(target, source) => cpu.set_register(target, cpu.fetch(source))

@@ -56,7 +56,7 @@ pub Instruction is InstructionSet {
     }
   }
 
-  fn execute(self, edit cpu: Cpu) {
+  inline fn execute(self, edit cpu: Cpu) {
     match self {
       :halt => cpu.halt()
       :move(target, source) => cpu.store(target, cpu.fetch(source))

@@ -42,7 +42,7 @@ pub Instruction is InstructionSet {
     }
   }
 
-  fn execute(self, edit cpu: Cpu) {
+  inline fn execute(self, edit cpu: Cpu) {
     match self {
       :halt => cpu.halt()
       :push(source) => cpu.push(cpu.fetch(source))
