@@ -12,6 +12,11 @@ pub table Operator | symbol: Str | mnemonic: Str | is_commutative: Bool {
   remainder        | "%"         | "rem"         | false
 }
 
+// A compiler may swap the sides of these operators.
+pub proof fn commutes(operator: Operator, left: Word, right: Word) {
+  claim if operator.is_commutative { operator.apply(left, right) == operator.apply(right, left) }
+}
+
 // Results wrap to 32 bits, and division rounds toward zero. As on RISC-V, the hardware has an
 // answer for a zero divisor, though a calculation that has one is refused before any machine runs
 // it.

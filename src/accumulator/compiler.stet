@@ -2,10 +2,18 @@
 // right side goes first, and waits in memory.
 import ../calculation { Expression }
 import ../cpu { Operand, Temporary, first_temporary }
+import ../meaning { State, value_of, values_after }
 import ../plan { Work }
-import ./machine { Instruction }
+import ./machine { Instruction, after_all }
 
 pub fn compile(work: Work, edit code: List<Instruction>) {
+  // From any state, the new code does the step's assignment, and changes no other variable.
+  claim every start: State {
+    if after_all(old code, start) is some(before) and before.registers.size > 0 {
+      after_all(code, start) is some(end) and end.variables == values_after(work, before.variables)
+    }
+  }
+
   match work {
     :start => {}
     :assign(variable, value) => {
@@ -22,6 +30,15 @@ pub fn compile(work: Work, edit code: List<Instruction>) {
 
 // Leaves the expression's value in the accumulator. Temporaries below `spare` are in use.
 fn compute(expression: Expression, spare: Temporary, edit code: List<Instruction>) {
+  claim every start: State {
+    if after_all(old code, start) is some(before) and before.registers.size > 0 {
+      after_all(code, start) is some(end)
+        and end.registers.first() == value_of(expression, before.variables)
+        and end.variables == before.variables
+        and end.keeps_temporaries(before, spare)
+    }
+  }
+
   match expression {
     :constant(value) => load(:constant(value), edit code)
     :variable(variable) => load(:memory(variable), edit code)

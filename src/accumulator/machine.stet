@@ -10,6 +10,7 @@ import ../cpu {
   Address, CodeAddress, Condition, Cpu, InstructionSet, Operand, Register, address_name,
 }
 import ../encoding { Opcode, address_bytes, mode_of, operand_bytes, read_opcode, read_operand }
+import ../meaning { State, state_of }
 import ../word { Operator }
 
 const accumulator: Register = 0
@@ -47,6 +48,8 @@ pub Instruction is InstructionSet {
   }
 
   inline fn execute(self, edit cpu: Cpu) {
+    claim after(self, state_of(old cpu)) == state_of(cpu)
+
     match self {
       :halt => cpu.halt()
       :load(source) => cpu.set_register(accumulator, cpu.fetch(source))
@@ -79,4 +82,21 @@ pub proof fn reads_back(instruction: Instruction, bytes: [u8]) {
   claim if instruction.encode() returns encoded {
     if bytes.starts_with(encoded) { Instruction.decode(bytes) == (instruction, encoded.size) }
   }
+}
+
+// The values that an instruction leaves in the machine, or none if it can't be executed.
+pub spec fn after(instruction: Instruction, state: State) -> State? {
+  held = try state.registers.first()
+  match instruction {
+    :halt | :jump(_, _) => state
+    :load(source) => state.with_register(0, state.fetch(source))
+    :store(address) => state.stored(address, held)
+    :compute(operator, source) => state.with_register(0, operator.apply(held, state.fetch(source)))
+  }
+}
+
+// The same, for instructions that are executed in order.
+pub spec fn after_all(code: [Instruction], start: State) -> State? {
+  last = code.last() else return start
+  after(last, try after_all(code[..code.size - 1], start))
 }

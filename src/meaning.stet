@@ -1,0 +1,70 @@
+// The terms that the claims about machines and compilers are written in. None of this is ever run.
+import ./calculation { Expression, Variable, max_variables }
+import ./cpu { Address, Cpu, Operand, Register, first_temporary }
+import ./plan { Work }
+import ./word { Word }
+
+// All the values that a machine holds. It has just the registers that are listed here.
+pub spec data State {
+  variables: List<Word>,
+  temporaries: List<Word>,
+  registers: List<Word>,
+  depth: Int,
+} where variables.size == max_variables and temporaries.size == max_variables
+
+pub spec fn state_of(processor: Cpu) -> State {
+  State {
+    variables: processor.memory[..first_temporary],
+    temporaries: processor.memory[first_temporary..],
+    registers: processor.registers[..processor.register_count],
+    depth: processor.depth,
+  }
+}
+
+pub spec fn State.fetch(self, operand: Operand) -> Word {
+  match operand {
+    :constant(value) => value
+    :memory(address) if address < first_temporary => @variables[address]
+    :memory(address) => @temporaries[address - first_temporary]
+  }
+}
+
+pub spec fn State.stored(self, address: Address, value: Word) -> State {
+  if address < first_temporary {
+    State { ..self, variables: @variables.with_item_at(address, value) }
+  } else {
+    State { ..self, temporaries: @temporaries.with_item_at(address - first_temporary, value) }
+  }
+}
+
+// Returns none if the machine has no such register.
+pub spec fn State.with_register(self, register: Int, value: Word) -> State? {
+  if not (0 <= register < @registers.size) { return none }
+  State { ..self, registers: @registers.with_item_at(register, value) }
+}
+
+// Whether the temporaries below `spare` are as they were in an earlier state.
+pub spec fn State.keeps_temporaries(self, earlier: State, spare: Int) -> Bool {
+  every index in 0..max_variables {
+    if first_temporary + index < spare { @temporaries[index] == earlier.temporaries[index] }
+  }
+}
+
+// The value of an expression, given the value of each variable.
+pub spec fn value_of(expression: Expression, values: [Word]) -> Word {
+  match expression {
+    :constant(value) => value
+    :variable(variable) => values.get(variable) else 0
+    :binary(operator, left, right) =>
+      operator.apply(value_of(left, values), value_of(right, values))
+  }
+}
+
+// The variables' values once a step is done.
+pub spec fn values_after(work: Work, values: [Word]) -> [Word] {
+  if work is :assign(variable, expression) and variable < values.size {
+    values.with_item_at(variable, value_of(expression, values))
+  } else {
+    values
+  }
+}
