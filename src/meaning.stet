@@ -50,6 +50,13 @@ pub spec fn State.keeps_temporaries(self, earlier: State, spare: Int) -> Bool {
   }
 }
 
+// Whether the registers below `spare` are as they were in an earlier state.
+pub spec fn State.keeps_registers(self, earlier: State, spare: Int) -> Bool {
+  @registers.size == earlier.registers.size and every index in 0..@registers.size {
+    if index < spare { @registers[index] == earlier.registers[index] }
+  }
+}
+
 // The value of an expression, given the value of each variable.
 pub spec fn value_of(expression: Expression, values: [Word]) -> Word {
   match expression {

@@ -2,10 +2,18 @@
 // assignment's last instruction writes its variable, which the others may still need to read.
 import ../calculation { Expression }
 import ../cpu { Address, Operand, Temporary, first_temporary }
+import ../meaning { State, value_of, values_after }
 import ../plan { Work }
-import ./machine { Instruction }
+import ./machine { Instruction, after_all }
 
 pub fn compile(work: Work, edit code: List<Instruction>) {
+  // From any state, the new code does the step's assignment, and changes no other variable.
+  claim every start: State {
+    if after_all(old code, start) is some(before) {
+      after_all(code, start) is some(end) and end.variables == values_after(work, before.variables)
+    }
+  }
+
   match work {
     :start => {}
     :assign(variable, value) => compute(value, variable, first_temporary, edit code)
@@ -21,6 +29,17 @@ fn compute(
   spare: Temporary,
   edit code: List<Instruction>,
 ) {
+  proved require target < first_temporary or target >= spare
+  claim every start: State {
+    if after_all(old code, start) is some(before) {
+      value = value_of(expression, before.variables)
+      after_all(code, start) is some(end)
+        and end.fetch(:memory(target)) == value
+        and end.variables == before.stored(target, value).variables
+        and end.keeps_temporaries(before, spare)
+    }
+  }
+
   match expression {
     :constant(value) => code.push(:move(target, :constant(value)))
     :variable(variable) => code.push(:move(target, :memory(variable)))
@@ -35,6 +54,16 @@ fn compute(
 
 // Returns an operand that has the expression's value, computing that into `spare` if it has to.
 fn operand_for(expression: Expression, spare: Temporary, edit code: List<Instruction>) -> Operand {
+  claim result == (expression.operand() else :memory(spare))
+  claim every start: State {
+    if after_all(old code, start) is some(before) {
+      after_all(code, start) is some(end)
+        and end.fetch(result) == value_of(expression, before.variables)
+        and end.variables == before.variables
+        and end.keeps_temporaries(before, spare)
+    }
+  }
+
   if expression.operand() is some(operand) { return operand }
   compute(expression, spare, spare, edit code)
   :memory(spare)

@@ -2,10 +2,23 @@
 // overflow the stack. Then an operator's right side goes first, and waits in memory.
 import ../calculation { Expression }
 import ../cpu { RegisterCount, Temporary, first_temporary }
+import ../meaning { State, value_of, values_after }
 import ../plan { Work }
-import ./machine { Instruction }
+import ./machine { Instruction, after_all }
 
 pub fn compile(work: Work, registers: RegisterCount, edit code: List<Instruction>) {
+  // From any state with an empty stack, the new code does the step's assignment, and changes no
+  // other variable. It never overflows the stack, and leaves it empty.
+  claim every start: State {
+    if after_all(old code, start) is some(before)
+        and before.depth == 0
+        and before.registers.size == registers {
+      after_all(code, start) is some(end)
+        and end.variables == values_after(work, before.variables)
+        and end.depth == 0
+    }
+  }
+
   match work {
     :start => {}
     :assign(variable, value) => {
@@ -23,6 +36,15 @@ pub fn compile(work: Work, registers: RegisterCount, edit code: List<Instruction
 // Pushes the expression's value, using no more than `room` places on the stack. Temporaries below
 // `spare` are in use.
 fn compute(expression: Expression, room: Int, spare: Temporary, edit code: List<Instruction>) {
+  proved require room >= if expression is :binary(_, _, _) { 2 } else { 1 }
+  claim every start: State {
+    if after_all(old code, start) is some(before) and has_room(before, room) {
+      after_all(code, start) is some(end)
+        and has_pushed(before, end, 1, spare)
+        and end.registers.get(before.depth) == value_of(expression, before.variables)
+    }
+  }
+
   match expression {
     :constant(value) => code.push(:push(:constant(value)))
     :variable(variable) => code.push(:push(:memory(variable)))
@@ -46,6 +68,16 @@ fn push_both(
   spare: Temporary,
   edit code: List<Instruction>,
 ) {
+  proved require room >= 2
+  claim every start: State {
+    if after_all(old code, start) is some(before) and has_room(before, room) {
+      after_all(code, start) is some(end)
+        and has_pushed(before, end, 2, spare)
+        and end.registers.get(before.depth) == value_of(lower, before.variables)
+        and end.registers.get(before.depth + 1) == value_of(upper, before.variables)
+    }
+  }
+
   if depth(upper) < room {
     compute(lower, room, spare, edit code)
     compute(upper, room - 1, spare, edit code)
@@ -59,7 +91,21 @@ fn push_both(
 
 // How many places on the stack an expression takes if no value waits in memory.
 fn depth(expression: Expression) -> Int {
+  claim result >= if expression is :binary(_, _, _) { 2 } else { 1 }
+
   :binary(operator, left, right) = expression else return 1
   (a, b) = (depth(left), depth(right))
   if operator.is_commutative and b > a { b } else { max(a, b + 1) }
+}
+
+spec fn has_room(state: State, room: Int) -> Bool {
+  0 <= state.depth <= state.registers.size - room
+}
+
+// Whether some values have been pushed, and nothing that's still needed has been overwritten.
+spec fn has_pushed(before: State, end: State, count: Int, spare: Temporary) -> Bool {
+  end.depth == before.depth + count
+    and end.variables == before.variables
+    and end.keeps_registers(before, before.depth)
+    and end.keeps_temporaries(before, spare)
 }
