@@ -6,6 +6,8 @@ import ../plan { Plan }
 import ./compiler { Compiler, Resident }
 
 pub fn allocate(job: Plan, registers: RegisterCount) -> Compiler {
+  claim result.scratch_count + result.residents.size == registers
+
   candidates = busy_variables(job)
   for count in reverse 1..=min(candidates.size, registers - 2) {
     compiler = Compiler { scratch_count: registers - count, residents: candidates[..count] }

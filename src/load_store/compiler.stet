@@ -1,9 +1,11 @@
 // Compiles for the load-store machine, by Sethi and Ullman's method: the side of an operator that
 // needs more registers goes first, and waits in memory only if the other side needs them all too.
-import ../calculation { Expression, Variable }
+import ../calculation { Expression, Variable, max_variables }
 import ../cpu { Register, RegisterCount, Temporary, first_temporary, max_registers }
+import ../meaning { State, value_of, values_after }
 import ../plan { Work }
-import ./machine { Instruction }
+import ../word { Word }
+import ./machine { Instruction, after_all }
 
 // What code may overwrite: the registers from `register` on, and temporaries from `temporary` on.
 data Spare { register: Int, temporary: Temporary }
@@ -22,6 +24,16 @@ pub data Compiler { scratch_count: RegisterCount, residents: List<Resident> }
   where scratch_count + residents.size <= max_registers
 
 pub fn Compiler.compile(self, work: Work, edit code: List<Instruction>) {
+  // From any state, the new code does the step's assignment, and changes no other variable, whether
+  // that lives in a register or in memory. It uses no register that the machine doesn't have.
+  claim if work is :assign(_, _) | :branch(_, _, _) {
+    every start: State, values: List<Word> {
+      if after_all(old code, start) is some(before) and @holds(before, values) {
+        after_all(code, start) is some(end) and @holds(end, values_after(work, values))
+      }
+    }
+  }
+
   match work {
     :start => for position, resident in @residents {
       if resident.is_loaded {
@@ -71,6 +83,18 @@ fn Compiler.fetch(
   spare: Spare,
   edit code: List<Instruction>,
 ) -> Register {
+  proved require @has_room(expression, spare)
+  claim result == (@home(expression) else spare.register)
+  claim every start: State, values: List<Word> {
+    if after_all(old code, start) is some(before) and @holds(before, values) {
+      after_all(code, start) is some(end)
+        and end.registers.get(result) == value_of(expression, values)
+        and @holds(end, values)
+        and end.keeps_registers(before, spare.register)
+        and end.keeps_temporaries(before, spare.temporary)
+    }
+  }
+
   if @home(expression) is some(home) { return home }
   target = u8(spare.register)
   @compute(expression, target, spare, edit code)
@@ -86,6 +110,27 @@ fn Compiler.compute(
   spare: Spare,
   edit code: List<Instruction>,
 ) {
+  proved require @has_room(expression, spare)
+  proved require target < @scratch_count + @residents.size
+  claim every start: State, values: List<Word> {
+    if after_all(old code, start) is some(before) and @holds(before, values) {
+      after_all(code, start) is some(end)
+        and end.registers.size == before.registers.size
+        and end.registers.get(target) == value_of(expression, values)
+        and end.keeps_temporaries(before, spare.temporary)
+        and every variable in 0..max_variables {
+          if @home(:variable(u16(variable))) != target {
+            @lookup(end, u16(variable)) == values[variable]
+          }
+        }
+        and every register in 0..spare.register {
+          if register != target {
+            end.registers.get(register) == before.registers.get(register)
+          }
+        }
+    }
+  }
+
   match expression {
     :constant(value) => code.push(:load(target, :constant(value)))
     :variable(_) if @home(expression) is some(home) => code.push(:move(target, home))
@@ -116,6 +161,19 @@ fn Compiler.fetch_both(
   spare: Spare,
   edit code: List<Instruction>,
 ) -> (Register, Register) {
+  proved require @has_room(first, spare) and @has_room(second, spare)
+  proved require spare.register + 2 <= @scratch_count or @needed(first) == 0 or @needed(second) == 0
+  claim every start: State, values: List<Word> {
+    if after_all(old code, start) is some(before) and @holds(before, values) {
+      after_all(code, start) is some(end)
+        and end.registers.get(result.0) == value_of(first, values)
+        and end.registers.get(result.1) == value_of(second, values)
+        and @holds(end, values)
+        and end.keeps_registers(before, spare.register)
+        and end.keeps_temporaries(before, spare.temporary)
+    }
+  }
+
   a = @fetch(first, spare, edit code)
   if @home(first) is not none { return (a, @fetch(second, spare, edit code)) }
 
@@ -141,10 +199,43 @@ fn load(target: Register, address: cpu.Address, edit code: List<Instruction>) {
 
 // How many scratch registers `fetch` takes if no value waits in memory.
 fn Compiler.need(self, expression: Expression) -> Int {
+  claim result == @needed(expression)
+
   if @home(expression) is not none { return 0 }
   :binary(operator, left, right) = expression else return 1
   if right is :constant(_) { return max(@need(left), 1) }
   if operator.is_commutative and left is :constant(_) { return max(@need(right), 1) }
   (a, b) = (@need(left), @need(right))
   if a == b { a + 1 } else { max(a, b) }
+}
+
+spec fn Compiler.needed(self, expression: Expression) -> Int {
+  claim result >= 0 and (result == 0) == (@home(expression) is not none)
+
+  if @home(expression) is not none { return 0 }
+  :binary(operator, left, right) = expression else return 1
+  if right is :constant(_) { return max(@needed(left), 1) }
+  if operator.is_commutative and left is :constant(_) { return max(@needed(right), 1) }
+  max(max(@needed(left), @needed(right)), min(@needed(left), @needed(right)) + 1)
+}
+
+// Two scratch registers are enough for any expression, since values can wait in memory.
+spec fn Compiler.has_room(self, expression: Expression, spare: Spare) -> Bool {
+  spare.register >= 0 and spare.register + min(@needed(expression), 2) <= @scratch_count
+}
+
+spec fn Compiler.lookup(self, state: State, variable: Variable) -> Word? {
+  if @home(:variable(variable)) is some(home) {
+    state.registers.get(home)
+  } else {
+    state.variables[variable]
+  }
+}
+
+// Whether the machine has just this compiler's registers, and each variable has its value in
+// `values`.
+spec fn Compiler.holds(self, state: State, values: [Word]) -> Bool {
+  state.registers.size == @scratch_count + @residents.size
+    and values.size == max_variables
+    and every variable in 0..max_variables { @lookup(state, u16(variable)) == values[variable] }
 }

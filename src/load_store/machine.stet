@@ -12,6 +12,7 @@ import ../cpu {
   Address, CodeAddress, Condition, Cpu, InstructionSet, Operand, Register, address_name,
 }
 import ../encoding { Opcode, address_bytes, mode_of, operand_bytes, read_opcode, read_operand }
+import ../meaning { State, state_of }
 import ../word { Operator, Word }
 
 pub type Instruction =
@@ -71,6 +72,8 @@ pub Instruction is InstructionSet {
   }
 
   inline fn execute(self, edit cpu: Cpu) {
+    claim after(self, state_of(old cpu)) == state_of(cpu)
+
     match self {
       :halt => cpu.halt()
       :load(target, source) => cpu.set_register(target, cpu.fetch(source))
@@ -110,4 +113,26 @@ pub proof fn reads_back(instruction: Instruction, bytes: [u8]) {
   claim if instruction.encode() returns encoded {
     if bytes.starts_with(encoded) { Instruction.decode(bytes) == (instruction, encoded.size) }
   }
+}
+
+// The values that an instruction leaves in the machine, or none if it can't be executed.
+pub spec fn after(instruction: Instruction, state: State) -> State? {
+  registers = state.registers
+  match instruction {
+    :halt => state
+    :load(target, source) => state.with_register(target, state.fetch(source))
+    :move(target, source) => state.with_register(target, try registers.get(source))
+    :store(address, source) => state.stored(address, try registers.get(source))
+    :jump(_, tested, _) => if tested < registers.size { state } else { none }
+    :compute(operator, target, left, right) =>
+      state.with_register(target, operator.apply(try registers.get(left), try registers.get(right)))
+    :compute_constant(operator, target, left, right) =>
+      state.with_register(target, operator.apply(try registers.get(left), right))
+  }
+}
+
+// The same, for instructions that are executed in order.
+pub spec fn after_all(code: [Instruction], start: State) -> State? {
+  last = code.last() else return start
+  after(last, try after_all(code[..code.size - 1], start))
 }
