@@ -1,6 +1,7 @@
 // A calculation as the student wrote it, and the answers that it has. The answers are worked out
 // here with no machine at all, so that the machines can be checked against them.
 import ./cpu { Operand }
+import ./meaning { value_of }
 import ./word { Operator, Word }
 
 pub const max_variables = 0x8000
@@ -54,6 +55,8 @@ fn perform(statements: [Statement], edit values: [Word]) {
 }
 
 fn evaluate(expression: Expression, values: [Word], line: Int) -> Word {
+  claim if succeeds { result == value_of(expression, values) }
+
   match expression {
     :constant(value) => value
     :variable(variable) => values[variable]

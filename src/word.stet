@@ -21,12 +21,25 @@ pub proof fn commutes(operator: Operator, left: Word, right: Word) {
 // answer for a zero divisor, though a calculation that has one is refused before any machine runs
 // it.
 pub fn Operator.apply(self, left: Word, right: Word) -> Word {
+  // The result differs from the exact one by a multiple of 2^32.
+  claim if exact_result(self, left, right) is some(exact) { (exact - result) % (1 << 32) == 0 }
+
   match self {
     :add => left +% right
     :subtract => left -% right
     :multiply => left *% right
     :divide => if right == 0 { -1 } else { i32.wrap(Int(left) / Int(right)) }
     :remainder => if right == 0 { left } else { i32(Int(left) % Int(right)) }
+  }
+}
+
+spec fn exact_result(operator: Operator, left: Int, right: Int) -> Int? {
+  match operator {
+    :add => left + right
+    :subtract => left - right
+    :multiply => left * right
+    :divide => if right == 0 { none } else { left / right }
+    :remainder => if right == 0 { none } else { left % right }
   }
 }
 
