@@ -12,3 +12,13 @@ SPEC.md is a short brief, so these were decided here. The owner may want them ot
 3. Every figure comes from executing the encoded bytes, and those bytes mean what the listing says.
 4. The trace marks each place where a machine needed a temporary value, and no other.
 5. A calculation that's mistaken or too large gets a message, and never a crash or a wrong figure.
+
+## Other rules
+- A variable can't be read above the line that first gives it a value. If that line is in a loop that's skipped, the variable is 0.
+- `given` takes only numbers, only for new names, and can't be inside a loop.
+- A name is ASCII letters, digits and `_`, doesn't start with a digit, and isn't `given` or `repeat`. An expression stays on one line, and a loop's `{` goes on the line of its `repeat`.
+- A number that doesn't fit in 32 bits is refused, and isn't wrapped. A remainder has the sign of the number that's divided.
+- Loops may be nested 4,095 deep, and so may parentheses and minus signs. Each depth of loop takes one variable's room for its counter.
+- If any machine's code doesn't fit, nothing is reported for the others either.
+- There's no limit on how long a calculation runs. A trace starts once all four machines have finished and been checked, and repeats its column titles every 200 statements.
+- The load-store machine always keeps two registers for partial results, so with `--registers 2` all of its variables stay in memory.

@@ -1,3 +1,85 @@
 # Four Ways to Add
+Compiles one small calculation for four invented processors, executes the bytes, and shows what each design cost.
 
-Runs one calculation on four invented processors, and compares their code and memory traffic. SPEC.md says what it will do.
+    stet build -o tmp/four-ways
+    tmp/four-ways examples/squares.txt
+
+```
+                    accumulator   stack  memory-memory  load-store
+code bytes                   48      61             50          39
+instructions run          1,008   1,609            505         507
+bytes fetched             2,820   3,823          3,119       1,623
+bytes read                1,604   2,408          2,808           4
+bytes written             1,212   1,212          1,612           8
+total traffic             5,636   7,443          7,539       1,635
+temporaries stored            0       0            100           0
+
+n =                         100     100            100         100
+i =                         100     100            100         100
+sum =                    338350  338350         338350      338350
+```
+
+*Fetched* bytes are instructions, and bytes *read* and *written* are data. With no file, the calculation comes from standard input.
+
+| Option | What it does |
+|-|-|
+| `-t`, `--trace` | Shows every instruction that's run, side by side, with the value that it wrote |
+| `-c`, `--code` | Lists each machine's code bytes |
+| `-r N`, `--registers N` | Gives the load-store machine N registers, and the stack N places: 2 to 16, and 8 by default |
+
+In a trace, `*` marks a temporary value that's stored in memory, and `+` one that waits in a register or on the stack while another is computed. Add `-r 2` to this, and watch each `+` turn into a `*`.
+
+    tmp/four-ways --trace examples/product.txt
+
+```
+  accumulator       | stack        | memory-memory         | load-store
+line 3: x = (a + b) * (c - d)
+  load c        7   | push a   1   | add %t1, a, b     3 * | load r0, a       1
+  sub d         4   | push b   2   | sub %t2, c, d     4 * | load r1, b       2
+  store %t1     4 * | add      3 + | mul x, %t1, %t2  12   | add r0, r0, r1   3 +
+  load a        1   | push c   7   |                       | load r1, c       7
+  add b         3   | push d   3   |                       | load r2, d       3
+  mul %t1      12   | sub      4   |                       | sub r1, r1, r2   4
+  store x      12   | mul     12   |                       | mul r0, r0, r1  12
+                    | pop x   12   |                       | store x, r0     12
+```
+
+`%t1` is a temporary in memory, `%n1` is a loop's counter, and `#5` is a constant.
+
+The exit code is 1 if the calculation is refused, and 2 for a bad option or a file that can't be read.
+
+## Writing a calculation
+```
+given n = 13          # in memory before the machines start, so it costs nothing
+product = 1
+repeat n {            # the count is worked out once, and one below 1 skips the loop
+  product = product * n
+  n = n - 1
+}
+```
+A statement ends at a line break or a `;`. Expressions have `+ - * / %`, a leading `-` and parentheses. Values are signed 32-bit integers that wrap, and division rounds toward zero.
+
+## The machines
+| Machine | Working values are in | `a = b + c` | Bytes |
+|-|-|-|-|
+| [accumulator](src/accumulator/machine.stet) | one register | `load b`, `add c`, `store a` | 9 |
+| [stack](src/stack/machine.stet) | a stack of registers | `push b`, `push c`, `add`, `pop a` | 10 |
+| [memory-memory](src/memory/machine.stet) | memory | `add a, b, c` | 7 |
+| [load-store](src/load_store/machine.stet) | numbered registers | `load r0, b`, `load r1, c`, `add r0, r0, r1`, `store a, r0` | 15 |
+
+Each link has that machine's encoding. On all four, an opcode takes 1 byte, an address 2, a constant 1 or 4, and a value in memory 4. A register's number takes half a byte. The figures include a final 1-byte `halt`.
+
+The compilers are plain, so that the code can be followed. They order operands to need fewer temporaries, but don't fold constants or share repeated subexpressions. The accumulator and load-store machines don't read back a value that they've just stored. The load-store machine keeps its busiest variables in the registers that no expression needs.
+
+## What's proved, and what's tested
+**Proved:**
+- On each machine, the instructions compiled for an assignment give its variable the expression's value, and change no other variable. That holds for every expression, all starting values and any number of registers from 2 to 16, so no partial result is overwritten while it's needed. Those instructions never overflow the stack, or name a register that the machine doesn't have.
+- Executing an instruction changes memory and registers just as that proof takes it to.
+- Every instruction's bytes decode to that instruction.
+- Each operator gives the exact result, wrapped to 32 bits.
+
+The proofs say nothing of a run that's refused or crashes.
+
+**Checked on every run:** each machine's final answers are compared with a direct evaluation of the calculation. If they differed, the command would stop with a panic and print no figures.
+
+**Only tested:** reading the calculation, joining its statements into a program with loops and jumps, the load-store machine's first loads and last stores, the counting of bytes, the listing, the trace, and that the largest inputs don't crash. Made-up calculations are checked against a separate model, and test/replay.py executes the listed bytes on emulators of its own and compares every figure.

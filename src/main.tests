@@ -25,3 +25,31 @@ test "each kind of mistake has a message and an exit code" with scenarios {
     expect run_command("sum --registers {each(1, 17)}").exit_code == 2
   })
 }
+
+test "the report for a = b + c" with scenarios {
+  with_tool(() => {
+    expect run_command("sum").stdout.lines() == [
+      "                    accumulator  stack  memory-memory  load-store",
+      "code bytes                   10     11              8          16",
+      "instructions run              4      5              2           5",
+      "bytes fetched                10     11              8          16",
+      "bytes read                    8      8              8           8",
+      "bytes written                 4      4              4           4",
+      "total traffic                22     23             20          28",
+      "temporaries stored            0      0              0           0",
+      "",
+      "b =                           2      2              2           2",
+      "c =                           3      3              3           3",
+      "a =                           5      5              5           5",
+    ]
+
+    // The listing and the trace come first, and change no figure.
+    expect run_command("sum --code --trace").stdout.ends_with(run_command("sum").stdout)
+  })
+}
+
+test "an empty calculation just halts" with scenarios {
+  with_tool(() => {
+    expect run_command("--trace").stdout.contains("code bytes                    1      1")
+  })
+}
