@@ -6,11 +6,12 @@ import system
 import ./calculation { DivisionByZero }
 import ./cpu
 import ./listing { listing }
-import ./machines { Machine, TooMuchCode }
+import ./machines { Machine, Program, TooMuchCode }
 import ./parser
 import ./plan { NoRoomForCounter, Plan }
 import ./report
 import ./trace { write_trace }
+import ./word { Word }
 
 // Runs a calculation on four invented processors, and compares their code and memory traffic.
 data Options {
@@ -29,7 +30,11 @@ fn run(options: Options) {
   source = parser.parse(bytes.utf8_lossy())
   job = Plan(source)
   programs = Machine.all.map(machine => machine.compile(job, options.registers))
-  answers = source.answers()
+  compare(job, programs, source.answers(), options)
+}
+
+fn compare(job: Plan, programs: [Program], answers: [Word], options: Options) {
+  // Nothing is printed until every machine has been checked.
   runs = programs.map(program => program.run(job, answers))
   io.with_stdout(add => {
     if options.code {

@@ -1,4 +1,7 @@
 // These tests run the real main on a simulated machine.
+import runtime
+import sim
+import tasks
 import server/scenarios { CommandResult, run_command }
 
 fn with_tool(scene: fn()) {
@@ -51,5 +54,29 @@ test "the report for a = b + c" with scenarios {
 test "an empty calculation just halts" with scenarios {
   with_tool(() => {
     expect run_command("--trace").stdout.contains("code bytes                    1      1")
+  })
+}
+
+// Compares the machines on a = b + c, after turning one machine's addition into a subtraction.
+fn main_with_wrong_code(faulty: Machine) -> u8 {
+  tasks.isolated(() => {
+    job = Plan(parser.parse("given b = 2, c = 3; a = b + c"))
+    var programs = Machine.all.map(machine => machine.compile(job, 8))
+    edit code = programs[Int(faulty)].binary.code
+    code[code.find_where(byte => byte / 16 == 5) else panic("no addition")] += 16
+    compare(job, programs, [2, 3, 5], Options { file: none, code: true, trace: true })
+  }) catch _ {
+    return complain(101, runtime.last_stop()?.message else "no panic")
+  }
+
+  0
+}
+
+test "nothing is printed if one machine ends with wrong answers" with scenarios {
+  faulty = each(Machine.all)
+  sim.allow_panics(1)
+  scenarios.run(() => main_with_wrong_code(faulty), autostart: false, () => {
+    // A panic's message is kept as it's written, without the program's values.
+    expect run_command("") == refusal(101, "the \{@machine.title\} machine's answers are wrong")
   })
 }
