@@ -1,6 +1,11 @@
 // The hardware that the four machines have in common: a memory of words, some registers, and the
 // meters that count every byte. Code has a memory of its own, which is addressed in bytes.
 import ./calculation { Variable, max_variables }
+import ./execution {
+  Access, Flow, Snapshot, cost, executed, figures_of, performed, reads_are_counted, stepped,
+  switched_on, writes_are_counted,
+}
+import ./meaning { State }
 import ./word { Word, word_bytes }
 
 pub const memory_words = 0x10000
@@ -50,14 +55,24 @@ pub type Write = nothing | memory(Address, Word) | register(Register, Word)
 // What one instruction did, for the trace.
 pub data Activity { registers_read: u16 = 0, write: Write = :nothing }
 
+spec fn with_write(state: State, write: Write, depth: Int) -> State? {
+  moved = State { ..state, depth }
+  match write {
+    :nothing => moved
+    :memory(address, value) => moved.stored(address, value)
+    :register(register, value) => moved.with_register(register, value)
+  }
+}
+
 pub fn Activity.has_read(self, register: Register) -> Bool {
   (@registers_read >> register) & 1 == 1
 }
 
-// Instructions reach memory by `fetch` and `store`, which count the bytes.
+// Memory is private, so instructions can only reach it by `fetch` and `store`, which count the
+// bytes.
 pub type Cpu {
-  pub readonly memory: List<Word>,
-  pub readonly registers: [Word; max_registers] = [0; max_registers],
+  memory: List<Word>,
+  registers: [Word; max_registers] = [0; max_registers],
   pub readonly register_count: RegisterCount,
   pub readonly depth: Size = 0,  // how many of the registers are in use as a stack
   pub readonly pc: Size = 0,
@@ -66,6 +81,17 @@ pub type Cpu {
   pub readonly activity: Activity = Activity {},  // of the latest `step`
 } where memory.size == memory_words
 
+pub spec fn Cpu.snapshot(self) -> Snapshot {
+  state = State {
+    variables: @memory[..first_temporary],
+    temporaries: @memory[first_temporary..],
+    registers: @registers[..@register_count],
+    depth: @depth,
+  }
+
+  Snapshot { state, pc: @pc, is_halted: @is_halted }
+}
+
 // What each machine's instructions can do.
 pub trait InstructionSet {
   encode(self) -> List<u8>
@@ -73,21 +99,52 @@ pub trait InstructionSet {
   // Returns the instruction that the bytes start with, and its size.
   decode(bytes: [u8]) -> (Self, Size)?
 
+  // The program counter has already moved past the instruction.
   execute(self, edit cpu: Cpu)
+    claim @after((old cpu).snapshot().state) == cpu.snapshot().state
+    claim every a: State, b: State {
+      writes_are_counted(self, a) and reads_are_counted(self, a, b)
+    }
 
   // Returns the instruction in assembly language, given the variables' names.
   assembly(self, names: [Text]) -> Text
+
+  // The values that the instruction leaves in the machine, or none if it can't be executed.
+  spec after(self, state: State) -> State?
+
+  spec flow(self) -> Flow
+
+  // The value that a jump tests.
+  spec tested(self, state: State) -> Word?
+
+  spec access(self) -> Access
 }
 
 pub fn Cpu.new(register_count: RegisterCount, given: Map<Variable, Word>) -> Cpu {
+  claim result.snapshot() == switched_on(register_count, given) and result.counts == Counts {}
+
   var memory = List.filled(memory_words, i32(0))
-  for variable, value in given { memory[variable] = value }
+  for variable, value in given {
+    invariant every address in 0..memory_words {
+      is_set = address < max_variables and not _rest.has(u16(address))
+      memory[address] == if is_set { given.get(u16(address)) else 0 } else { 0 }
+    }
+
+    memory[variable] = value
+  }
+
+  prove memory[..max_variables] == meaning.first_values(given, max_variables)
   Cpu { memory, register_count }
 }
 
 // Fetches, decodes and executes one instruction. All code comes from this program's own compilers,
 // so a bad instruction is a bug.
 pub fn Cpu.step<I: InstructionSet>(edit self, code: [u8]) {
+  claim if not old @is_halted { stepped<I>(code, (old self).snapshot()) == @snapshot() }
+
+  // The write that the trace shows is the one change to the machine's values.
+  claim with_write((old self).snapshot().state, @activity.write, @depth) == @snapshot().state
+
   (instruction, size) = I.decode(code[@pc..]) else panic("illegal instruction at {@pc}")
   @activity = Activity {}
   @perform(instruction, size)
@@ -95,18 +152,42 @@ pub fn Cpu.step<I: InstructionSet>(edit self, code: [u8]) {
 
 // Steps until the machine halts. Code never changes, so the bytes at each address are decoded once.
 pub fn Cpu.run<I: InstructionSet + Plain>(edit self, code: [u8]) {
+  // The machine ends as that many steps through the bytes would leave it, and the counts are just
+  // what those steps cost.
+  spec start = (old self).snapshot()
+  proved require @counts == Counts {}
+  claim @is_halted and executed<I>(code, start, @counts.instructions) == @snapshot()
+  claim cost<I>(code, start, @counts.instructions) == figures_of(@counts)
+
   decoded = List.filled_by(code.size, address => I.decode(code[address..]))
   while not @is_halted {
+    invariant @counts.instructions >= 0
+    invariant executed<I>(code, start, @counts.instructions) == @snapshot()
+    invariant cost<I>(code, start, @counts.instructions) == figures_of(@counts)
+
     (instruction, size) = decoded[@pc] else panic("illegal instruction at {@pc}")
     @perform(instruction, size)
   }
 }
 
 inline fn Cpu.perform<I: InstructionSet>(edit self, instruction: I, size: Size) {
+  claim if not old @is_halted {
+    performed(instruction, size, (old self).snapshot()) == @snapshot()
+  }
+
+  claim figures_of(@counts) == figures_of(old @counts).plus(instruction, size)
+
   @pc += size
   @counts.instructions += 1
   @counts.bytes_fetched += size
   instruction.execute(edit self)
+}
+
+// Returns the first words of memory, once the run is over.
+pub fn Cpu.answers(self, count: Size) -> List<Word> {
+  require @is_halted, count <= max_variables
+
+  copy @memory[..count]
 }
 
 pub fn Cpu.fetch(edit self, operand: Operand) -> Word {

@@ -3,6 +3,7 @@ import ./accumulator/compiler as accumulator_compiler
 import ./accumulator/machine as accumulator
 import ./assembler { Binary, assemble }
 import ./cpu { Counts, Cpu, InstructionSet, RegisterCount }
+import ./execution { Figures, Snapshot, cost, executed, figures_of, switched_on }
 import ./load_store/allocation { allocate }
 import ./load_store/machine as load_store
 import ./memory/compiler as memory_compiler
@@ -72,6 +73,13 @@ fn disassemble_as<I: InstructionSet>(bytes: [u8], names: [Text]) -> (Text, Size)
 pub fn Program.run(self, job: Plan, expected: [Word]) -> Run {
   claim result.answers == expected
 
+  // The figures and the answers are those of executing these bytes, from the first to a halt.
+  claim @cost(job, result.counts.instructions) == figures_of(result.counts)
+    and result.code_bytes == @binary.code.size
+  claim @executed(job, result.counts.instructions) is some(end)
+    and end.is_halted
+    and result.answers.is_prefix_of(end.state.variables)
+
   var processor = Cpu.new(@registers, job.given)
   match @machine {
     :accumulator => processor.run<accumulator.Instruction>(@binary.code)
@@ -80,7 +88,27 @@ pub fn Program.run(self, job: Plan, expected: [Word]) -> Run {
     :load_store => processor.run<load_store.Instruction>(@binary.code)
   }
 
-  answers = copy processor.memory[..job.answer_count]
+  answers = processor.answers(job.answer_count)
   if answers != expected { panic("the {@machine.title} machine's answers are wrong") }
   Run { machine: @machine, code_bytes: @binary.code.size, counts: processor.counts, answers }
+}
+
+spec fn Program.executed(self, job: Plan, count: Int) -> Snapshot? {
+  start = switched_on(@registers, job.given)
+  match @machine {
+    :accumulator => executed<accumulator.Instruction>(@binary.code, start, count)
+    :stack => executed<stack.Instruction>(@binary.code, start, count)
+    :memory => executed<memory.Instruction>(@binary.code, start, count)
+    :load_store => executed<load_store.Instruction>(@binary.code, start, count)
+  }
+}
+
+spec fn Program.cost(self, job: Plan, count: Int) -> Figures? {
+  start = switched_on(@registers, job.given)
+  match @machine {
+    :accumulator => cost<accumulator.Instruction>(@binary.code, start, count)
+    :stack => cost<stack.Instruction>(@binary.code, start, count)
+    :memory => cost<memory.Instruction>(@binary.code, start, count)
+    :load_store => cost<load_store.Instruction>(@binary.code, start, count)
+  }
 }

@@ -1,6 +1,6 @@
 // The terms that the claims about machines and compilers are written in. None of this is ever run.
 import ./calculation { Expression, Variable, max_variables }
-import ./cpu { Address, Cpu, Operand, Register, first_temporary }
+import ./cpu { Address, InstructionSet, Operand, first_temporary }
 import ./plan { Work }
 import ./word { Word }
 
@@ -11,15 +11,6 @@ pub spec data State {
   registers: List<Word>,
   depth: Int,
 } where variables.size == max_variables and temporaries.size == max_variables
-
-pub spec fn state_of(processor: Cpu) -> State {
-  State {
-    variables: processor.memory[..first_temporary],
-    temporaries: processor.memory[first_temporary..],
-    registers: processor.registers[..processor.register_count],
-    depth: processor.depth,
-  }
-}
 
 pub spec fn State.fetch(self, operand: Operand) -> Word {
   match operand {
@@ -55,6 +46,23 @@ pub spec fn State.keeps_registers(self, earlier: State, spare: Int) -> Bool {
   @registers.size == earlier.registers.size and every index in 0..@registers.size {
     if index < spare { @registers[index] == earlier.registers[index] }
   }
+}
+
+// The values that instructions leave when they're executed in order, or none if one can't be.
+pub spec fn after_all<I: InstructionSet>(code: [I], start: State) -> State? {
+  last = code.last() else return start
+  last.after(try after_all(code[..code.size - 1], start))
+}
+
+// The values that the first `count` variables start with.
+pub spec fn first_values(given: Map<Variable, Word>, count: Int) -> [Word] {
+  opaque
+
+  require 0 <= count <= max_variables
+  claim result.size == count
+  claim every variable in 0..count { result[variable] == (given.get(u16(variable)) else 0) }
+
+  range_list(0, count).map(variable => given.get(u16(variable)) else 0)
 }
 
 // The value of an expression, given the value of each variable.

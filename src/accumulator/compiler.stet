@@ -2,9 +2,9 @@
 // right side goes first, and waits in memory.
 import ../calculation { Expression }
 import ../cpu { Operand, Temporary, first_temporary }
-import ../meaning { State, value_of, values_after }
+import ../meaning { State, after_all, value_of, values_after }
 import ../plan { Work }
-import ./machine { Instruction, after_all }
+import ./machine { Instruction }
 
 pub fn compile(work: Work, edit code: List<Instruction>) {
   // From any state, the new code does the step's assignment, and changes no other variable.

@@ -10,8 +10,9 @@ import ../cpu {
   Address, CodeAddress, Condition, Cpu, InstructionSet, Operand, Register, address_name,
 }
 import ../encoding { Opcode, address_bytes, mode_of, operand_bytes, read_opcode, read_operand }
-import ../meaning { State, state_of }
-import ../word { Operator }
+import ../execution { Access, Flow }
+import ../meaning { State }
+import ../word { Operator, Word }
 
 const accumulator: Register = 0
 
@@ -48,8 +49,6 @@ pub Instruction is InstructionSet {
   }
 
   inline fn execute(self, edit cpu: Cpu) {
-    claim after(self, state_of(old cpu)) == state_of(cpu)
-
     match self {
       :halt => cpu.halt()
       :load(source) => cpu.set_register(accumulator, cpu.fetch(source))
@@ -71,6 +70,35 @@ pub Instruction is InstructionSet {
       :compute(operator, source) => "{operator.mnemonic} {source.assembly(names)}"
     }
   }
+
+  spec fn after(self, state: State) -> State? {
+    held = try state.registers.first()
+    match self {
+      :halt | :jump(_, _) => state
+      :load(source) => state.with_register(0, state.fetch(source))
+      :store(address) => state.stored(address, held)
+      :compute(operator, source) =>
+        state.with_register(0, operator.apply(held, state.fetch(source)))
+    }
+  }
+
+  spec fn flow(self) -> Flow {
+    match self {
+      :halt => :halt
+      :jump(condition, target) => :jump(condition, target)
+      :load(_) | :store(_) | :compute(_, _) => :onward
+    }
+  }
+
+  spec fn tested(self, state: State) -> Word? { state.registers.first() }
+
+  spec fn access(self) -> Access {
+    match self {
+      :halt | :jump(_, _) => Access {}
+      :load(source) | :compute(_, source) => Access { first: source }
+      :store(address) => Access { stored: address }
+    }
+  }
 }
 
 fn with_operand(operation: encoding.Operation, operand: Operand) -> List<u8> {
@@ -82,21 +110,4 @@ pub proof fn reads_back(instruction: Instruction, bytes: [u8]) {
   claim if instruction.encode() returns encoded {
     if bytes.starts_with(encoded) { Instruction.decode(bytes) == (instruction, encoded.size) }
   }
-}
-
-// The values that an instruction leaves in the machine, or none if it can't be executed.
-pub spec fn after(instruction: Instruction, state: State) -> State? {
-  held = try state.registers.first()
-  match instruction {
-    :halt | :jump(_, _) => state
-    :load(source) => state.with_register(0, state.fetch(source))
-    :store(address) => state.stored(address, held)
-    :compute(operator, source) => state.with_register(0, operator.apply(held, state.fetch(source)))
-  }
-}
-
-// The same, for instructions that are executed in order.
-pub spec fn after_all(code: [Instruction], start: State) -> State? {
-  last = code.last() else return start
-  after(last, try after_all(code[..code.size - 1], start))
 }

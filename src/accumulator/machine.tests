@@ -14,7 +14,7 @@ test "bytes that were assembled by hand" {
     0x00,                 // 26 halt
   ]
   after = run_bytes<Instruction>(code, [7], 2)
-  expect after.memory[..2] == [7, 6998]
+  expect after.answers(2) == [7, 6998]
   expect after.counts == cpu.Counts {
     instructions: 9,
     bytes_fetched: 26,

@@ -2,10 +2,10 @@
 // needs more registers goes first, and waits in memory only if the other side needs them all too.
 import ../calculation { Expression, Variable, max_variables }
 import ../cpu { Register, RegisterCount, Temporary, first_temporary, max_registers }
-import ../meaning { State, value_of, values_after }
+import ../meaning { State, after_all, value_of, values_after }
 import ../plan { Work }
 import ../word { Word }
-import ./machine { Instruction, after_all }
+import ./machine { Instruction }
 
 // What code may overwrite: the registers from `register` on, and temporaries from `temporary` on.
 data Spare { register: Int, temporary: Temporary }

@@ -12,7 +12,8 @@ import ../cpu {
   Address, CodeAddress, Condition, Cpu, InstructionSet, Operand, Register, address_name,
 }
 import ../encoding { Opcode, address_bytes, mode_of, operand_bytes, read_opcode, read_operand }
-import ../meaning { State, state_of }
+import ../execution { Access, Flow }
+import ../meaning { State }
 import ../word { Operator, Word }
 
 pub type Instruction =
@@ -72,8 +73,6 @@ pub Instruction is InstructionSet {
   }
 
   inline fn execute(self, edit cpu: Cpu) {
-    claim after(self, state_of(old cpu)) == state_of(cpu)
-
     match self {
       :halt => cpu.halt()
       :load(target, source) => cpu.set_register(target, cpu.fetch(source))
@@ -99,6 +98,43 @@ pub Instruction is InstructionSet {
         "{operator.mnemonic} r{target}, r{left}, #{right}"
     }
   }
+
+  spec fn after(self, state: State) -> State? {
+    registers = state.registers
+    match self {
+      :halt => state
+      :load(target, source) => state.with_register(target, state.fetch(source))
+      :move(target, source) => state.with_register(target, try registers.get(source))
+      :store(address, source) => state.stored(address, try registers.get(source))
+      :jump(_, tested, _) => if tested < registers.size { state } else { none }
+      :compute(operator, target, left, right) => state.with_register(
+        target,
+        operator.apply(try registers.get(left), try registers.get(right)),
+      )
+      :compute_constant(operator, target, left, right) =>
+        state.with_register(target, operator.apply(try registers.get(left), right))
+    }
+  }
+
+  spec fn flow(self) -> Flow {
+    match self {
+      :halt => :halt
+      :jump(condition, _, target) => :jump(condition, target)
+      else => :onward
+    }
+  }
+
+  spec fn tested(self, state: State) -> Word? {
+    if self is :jump(_, register, _) { state.registers.get(register) } else { none }
+  }
+
+  spec fn access(self) -> Access {
+    match self {
+      :load(_, source) => Access { first: source }
+      :store(address, _) => Access { stored: address }
+      else => Access {}
+    }
+  }
 }
 
 fn pair(high: Register, low: Register) -> u8 { high * 16 + low }
@@ -113,26 +149,4 @@ pub proof fn reads_back(instruction: Instruction, bytes: [u8]) {
   claim if instruction.encode() returns encoded {
     if bytes.starts_with(encoded) { Instruction.decode(bytes) == (instruction, encoded.size) }
   }
-}
-
-// The values that an instruction leaves in the machine, or none if it can't be executed.
-pub spec fn after(instruction: Instruction, state: State) -> State? {
-  registers = state.registers
-  match instruction {
-    :halt => state
-    :load(target, source) => state.with_register(target, state.fetch(source))
-    :move(target, source) => state.with_register(target, try registers.get(source))
-    :store(address, source) => state.stored(address, try registers.get(source))
-    :jump(_, tested, _) => if tested < registers.size { state } else { none }
-    :compute(operator, target, left, right) =>
-      state.with_register(target, operator.apply(try registers.get(left), try registers.get(right)))
-    :compute_constant(operator, target, left, right) =>
-      state.with_register(target, operator.apply(try registers.get(left), right))
-  }
-}
-
-// The same, for instructions that are executed in order.
-pub spec fn after_all(code: [Instruction], start: State) -> State? {
-  last = code.last() else return start
-  after(last, try after_all(code[..code.size - 1], start))
 }

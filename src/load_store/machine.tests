@@ -13,7 +13,7 @@ test "bytes that were assembled by hand" {
     0x00,                       // 27 halt
   ]
   after = run_bytes<Instruction>(code, [7], 16)
-  expect after.memory[..2] == [7, -1986]
+  expect after.answers(2) == [7, -1986]
   expect after.counts
     == cpu.Counts { instructions: 8, bytes_fetched: 27, bytes_read: 4, bytes_written: 4 }
 }

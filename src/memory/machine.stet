@@ -7,8 +7,9 @@
 //   add … rem a, x, y   5m … 9m a x y   memory[a] = x op y
 import ../cpu { Address, CodeAddress, Condition, Cpu, InstructionSet, Operand, address_name }
 import ../encoding { Opcode, address_bytes, mode_of, operand_bytes, read_opcode, read_operand }
-import ../meaning { State, state_of }
-import ../word { Operator }
+import ../execution { Access, Flow }
+import ../meaning { State }
+import ../word { Operator, Word }
 
 pub type Instruction =
   | halt
@@ -58,8 +59,6 @@ pub Instruction is InstructionSet {
   }
 
   inline fn execute(self, edit cpu: Cpu) {
-    claim after(self, state_of(old cpu)) == state_of(cpu)
-
     match self {
       :halt => cpu.halt()
       :move(target, source) => cpu.store(target, cpu.fetch(source))
@@ -81,6 +80,36 @@ pub Instruction is InstructionSet {
       }
     }
   }
+
+  spec fn after(self, state: State) -> State? {
+    match self {
+      :halt | :jump(_, _, _) => state
+      :move(target, source) => state.stored(target, state.fetch(source))
+      :compute(operator, target, left, right) =>
+        state.stored(target, operator.apply(state.fetch(left), state.fetch(right)))
+    }
+  }
+
+  spec fn flow(self) -> Flow {
+    match self {
+      :halt => :halt
+      :jump(condition, _, target) => :jump(condition, target)
+      :move(_, _) | :compute(_, _, _, _) => :onward
+    }
+  }
+
+  spec fn tested(self, state: State) -> Word? {
+    if self is :jump(_, address, _) { state.fetch(:memory(address)) } else { none }
+  }
+
+  spec fn access(self) -> Access {
+    match self {
+      :halt => Access {}
+      :move(target, source) => Access { first: source, stored: target }
+      :jump(_, tested, _) => Access { first: :memory(tested) }
+      :compute(_, target, left, right) => Access { first: left, second: right, stored: target }
+    }
+  }
 }
 
 // An instruction's bytes decode to that instruction, whatever follows them.
@@ -88,20 +117,4 @@ pub proof fn reads_back(instruction: Instruction, bytes: [u8]) {
   claim if instruction.encode() returns encoded {
     if bytes.starts_with(encoded) { Instruction.decode(bytes) == (instruction, encoded.size) }
   }
-}
-
-// The values that an instruction leaves in the machine, or none if it can't be executed.
-pub spec fn after(instruction: Instruction, state: State) -> State? {
-  match instruction {
-    :halt | :jump(_, _, _) => state
-    :move(target, source) => state.stored(target, state.fetch(source))
-    :compute(operator, target, left, right) =>
-      state.stored(target, operator.apply(state.fetch(left), state.fetch(right)))
-  }
-}
-
-// The same, for instructions that are executed in order.
-pub spec fn after_all(code: [Instruction], start: State) -> State? {
-  last = code.last() else return start
-  after(last, try after_all(code[..code.size - 1], start))
 }

@@ -10,7 +10,7 @@ test "bytes that were assembled by hand" {
     0x00,                                // 26 halt
   ]
   after = run_bytes<Instruction>(code, [7], 2)
-  expect after.memory[..2] == [-496, -496]
+  expect after.answers(2) == [-496, -496]
   expect after.counts == cpu.Counts {
     instructions: 5,
     bytes_fetched: 26,

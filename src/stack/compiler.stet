@@ -2,9 +2,9 @@
 // overflow the stack. Then an operator's right side goes first, and waits in memory.
 import ../calculation { Expression }
 import ../cpu { RegisterCount, Temporary, first_temporary }
-import ../meaning { State, value_of, values_after }
+import ../meaning { State, after_all, value_of, values_after }
 import ../plan { Work }
-import ./machine { Instruction, after_all }
+import ./machine { Instruction }
 
 pub fn compile(work: Work, registers: RegisterCount, edit code: List<Instruction>) {
   // From any state with an empty stack, the new code does the step's assignment, and changes no

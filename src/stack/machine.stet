@@ -8,7 +8,8 @@
 //   add … rem     50 … 90     pop y, pop x, and push x op y
 import ../cpu { Address, CodeAddress, Condition, Cpu, InstructionSet, Operand, address_name }
 import ../encoding { Opcode, address_bytes, mode_of, operand_bytes, read_opcode, read_operand }
-import ../meaning { State, state_of }
+import ../execution { Access, Flow }
+import ../meaning { State }
 import ../word { Operator, Word }
 
 pub type Instruction =
@@ -44,8 +45,6 @@ pub Instruction is InstructionSet {
   }
 
   inline fn execute(self, edit cpu: Cpu) {
-    claim after(self, state_of(old cpu)) == state_of(cpu)
-
     match self {
       :halt => cpu.halt()
       :push(source) => cpu.push(cpu.fetch(source))
@@ -68,6 +67,38 @@ pub Instruction is InstructionSet {
       :compute(operator) => operator.mnemonic
     }
   }
+
+  spec fn after(self, state: State) -> State? {
+    match self {
+      :halt => state
+      :push(source) => pushed(state, state.fetch(source))
+      :pop(address) => dropped(state, 1).stored(address, try state.registers.get(state.depth - 1))
+      :jump(_, _) => if state.depth > 0 { dropped(state, 1) } else { none }
+      :compute(operator) => {
+        left = try state.registers.get(state.depth - 2)
+        right = try state.registers.get(state.depth - 1)
+        pushed(dropped(state, 2), operator.apply(left, right))
+      }
+    }
+  }
+
+  spec fn flow(self) -> Flow {
+    match self {
+      :halt => :halt
+      :jump(condition, target) => :jump(condition, target)
+      :push(_) | :pop(_) | :compute(_) => :onward
+    }
+  }
+
+  spec fn tested(self, state: State) -> Word? { state.registers.get(state.depth - 1) }
+
+  spec fn access(self) -> Access {
+    match self {
+      :halt | :jump(_, _) | :compute(_) => Access {}
+      :push(source) => Access { first: source }
+      :pop(address) => Access { stored: address }
+    }
+  }
 }
 
 // An instruction's bytes decode to that instruction, whatever follows them.
@@ -75,27 +106,6 @@ pub proof fn reads_back(instruction: Instruction, bytes: [u8]) {
   claim if instruction.encode() returns encoded {
     if bytes.starts_with(encoded) { Instruction.decode(bytes) == (instruction, encoded.size) }
   }
-}
-
-// The values that an instruction leaves in the machine, or none if it can't be executed.
-pub spec fn after(instruction: Instruction, state: State) -> State? {
-  match instruction {
-    :halt => state
-    :push(source) => pushed(state, state.fetch(source))
-    :pop(address) => dropped(state, 1).stored(address, try state.registers.get(state.depth - 1))
-    :jump(_, _) => if state.depth > 0 { dropped(state, 1) } else { none }
-    :compute(operator) => {
-      left = try state.registers.get(state.depth - 2)
-      right = try state.registers.get(state.depth - 1)
-      pushed(dropped(state, 2), operator.apply(left, right))
-    }
-  }
-}
-
-// The same, for instructions that are executed in order.
-pub spec fn after_all(code: [Instruction], start: State) -> State? {
-  last = code.last() else return start
-  after(last, try after_all(code[..code.size - 1], start))
 }
 
 spec fn pushed(state: State, value: Word) -> State? {

@@ -12,7 +12,7 @@ test "bytes that were assembled by hand" {
     0x00,                 // 18 halt
   ]
   after = run_bytes<Instruction>(code, [7], 2)
-  expect after.memory[..2] == [7, 993] and after.depth == 0
+  expect after.answers(2) == [7, 993] and after.depth == 0
   expect after.counts
     == cpu.Counts { instructions: 7, bytes_fetched: 18, bytes_read: 4, bytes_written: 4 }
 }

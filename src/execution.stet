@@ -1,0 +1,136 @@
+// What it means to execute bytes, and what that costs. These are terms for claims, and never run.
+import ./calculation { Variable, max_variables }
+import ./cpu { Address, CodeAddress, Condition, Counts, InstructionSet, Operand }
+import ./meaning { State, first_values }
+import ./word { Word }
+
+// Where a machine goes after an instruction.
+pub spec type Flow = onward | halt | jump(Condition, CodeAddress)
+
+pub spec fn is_met(condition: Condition, value: Word) -> Bool {
+  match condition {
+    :positive => value >= 1
+    :not_positive => value <= 0
+  }
+}
+
+// A machine between two instructions.
+pub spec data Snapshot { state: State, pc: Int, is_halted: Bool = false }
+
+// A machine that has just been switched on, with the given values in its memory.
+pub spec fn switched_on(register_count: Size, given: Map<Variable, Word>) -> Snapshot {
+  state = State {
+    variables: first_values(given, max_variables),
+    temporaries: zeros(max_variables),
+    registers: zeros(register_count),
+    depth: 0,
+  }
+
+  Snapshot { state, pc: 0 }
+}
+
+spec fn zeros(count: Size) -> [Word] {
+  opaque
+
+  claim result.size == count and every word in result { word == 0 }
+
+  range_list(0, count).map(_ => i32(0))
+}
+
+// Returns the machine after an instruction of `size` bytes, or none if it can't be executed.
+pub spec fn performed<I: InstructionSet>(instruction: I, size: Int, now: Snapshot) -> Snapshot? {
+  state = try instruction.after(now.state)
+  match instruction.flow() {
+    :onward => Snapshot { state, pc: now.pc + size }
+    :halt => Snapshot { state, pc: now.pc + size, is_halted: true }
+    :jump(condition, target) => {
+      is_taken = is_met(condition, try instruction.tested(now.state))
+      Snapshot { state, pc: if is_taken { target } else { now.pc + size } }
+    }
+  }
+}
+
+pub spec fn next_instruction<I: InstructionSet>(code: [u8], now: Snapshot) -> (I, Size)? {
+  if now.is_halted or not (0 <= now.pc < code.size) { return none }
+  I.decode(code[now.pc..])
+}
+
+pub spec fn stepped<I: InstructionSet>(code: [u8], now: Snapshot) -> Snapshot? {
+  (instruction, size) = try next_instruction<I>(code, now)
+  performed(instruction, size, now)
+}
+
+// Returns the machine after `count` instructions, or none if it doesn't get that far.
+pub spec fn executed<I: InstructionSet>(code: [u8], start: Snapshot, count: Int) -> Snapshot? {
+  if count <= 0 { return start }
+  stepped<I>(code, try executed<I>(code, start, count - 1))
+}
+
+// The same as `Counts`, with no limit on the numbers.
+pub spec data Figures {
+  instructions: Int = 0,
+  bytes_fetched: Int = 0,
+  bytes_read: Int = 0,
+  bytes_written: Int = 0,
+  temporaries_stored: Int = 0,
+}
+
+pub spec fn figures_of(counts: Counts) -> Figures {
+  Figures {
+    instructions: counts.instructions,
+    bytes_fetched: counts.bytes_fetched,
+    bytes_read: counts.bytes_read,
+    bytes_written: counts.bytes_written,
+    temporaries_stored: counts.temporaries_stored,
+  }
+}
+
+// Adds what one instruction costs: its own bytes, and four for each word that it reads or writes.
+pub spec fn Figures.plus<I: InstructionSet>(self, instruction: I, size: Int) -> Figures {
+  Access { first, second, stored } = instruction.access()
+  Figures {
+    instructions: @instructions + 1,
+    bytes_fetched: @bytes_fetched + size,
+    bytes_read: @bytes_read + 4 * (Int(first is :memory(_)) + Int(second is :memory(_))),
+    bytes_written: @bytes_written + 4 * Int(stored is not none),
+    temporaries_stored: @temporaries_stored + Int((stored else 0) >= max_variables),
+  }
+}
+
+// Adds up what the first `count` instructions cost.
+pub spec fn cost<I: InstructionSet>(code: [u8], start: Snapshot, count: Int) -> Figures? {
+  if count <= 0 { return Figures {} }
+  (instruction, size) = try next_instruction<I>(code, try executed<I>(code, start, count - 1))
+  (try cost<I>(code, start, count - 1)).plus(instruction, size)
+}
+
+// The operands that an instruction reads, and the address that it writes.
+pub spec data Access {
+  first: Operand = :constant(0),
+  second: Operand = :constant(0),
+  stored: Address? = none,
+}
+
+// Whether an instruction changes no word of memory but the one that it's charged for.
+pub spec fn writes_are_counted<I: InstructionSet>(instruction: I, state: State) -> Bool {
+  end = instruction.after(state) else return true
+  every address: Address {
+    if instruction.access().stored != address {
+      end.fetch(:memory(address)) == state.fetch(:memory(address))
+    }
+  }
+}
+
+// Whether an instruction does the same in two machines that differ only in words of memory that it
+// isn't charged for reading.
+pub spec fn reads_are_counted<I: InstructionSet>(instruction: I, a: State, b: State) -> Bool {
+  Access { first, second, stored } = instruction.access()
+  if a.registers != b.registers or a.depth != b.depth { return true }
+  if a.fetch(first) != b.fetch(first) or a.fetch(second) != b.fetch(second) { return true }
+  end = instruction.after(a) else return true
+  other = instruction.after(b) else return false
+  other.registers == end.registers
+    and other.depth == end.depth
+    and instruction.tested(a) == instruction.tested(b)
+    and if stored is some(address) { other.fetch(:memory(address)) == end.fetch(:memory(address)) }
+}
