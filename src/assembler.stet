@@ -1,6 +1,6 @@
 // Turns a plan into bytes, using one machine's compiler for each step.
-import ./cpu { InstructionSet }
-import ./plan { Plan, Work }
+import ./plan { Plan }
+import ./translation { Translator }
 
 pub const max_code_bytes = 0x10000
 
@@ -11,19 +11,18 @@ pub data Binary {
 
 // Returns none if the code doesn't fit.
 //
-// `compile` adds a step's instructions to a list of those that are sure to run just before them.
-// It ends a branch with a jump, whose last two bytes are its target, and those are filled in here.
-pub fn assemble<I: InstructionSet>(job: Plan, compile: fn(Work, edit List<I>)) -> Binary? {
+// A branch ends with a jump, whose last two bytes are its target, and those are filled in here.
+pub fn assemble<T: Translator>(job: Plan, compiler: T) -> Binary? {
   var is_target = List.filled(job.steps.size, false)
   for step in job.steps {
     if step.work is :branch(_, _, target) { is_target[target] = true }
   }
 
-  var code = List<u8>(), starts: List<Size> = [0], block = List<I>()
+  var code = List<u8>(), starts: List<Size> = [0], block = List<T.Instruction>()
   for position, step in job.steps {
     if is_target[position] { block.clear() }
     first = block.size
-    compile(step.work, edit block)
+    compiler.compile(step.work, edit block)
     for instruction in block[first..] { code.append(instruction.encode()) }
     if code.size > max_code_bytes { return none }
     starts.push(code.size)

@@ -28,15 +28,10 @@ pub data TooMuchCode { machine: Machine }
 
 pub fn Machine.compile(self, job: Plan, registers: RegisterCount) -> Program {
   binary = match self {
-    :accumulator => assemble<accumulator.Instruction>(job, accumulator_compiler.compile)
-    :stack => assemble<stack.Instruction>(job, (work, edit code) => {
-      stack_compiler.compile(work, registers, edit code)
-    })
-    :memory => assemble<memory.Instruction>(job, memory_compiler.compile)
-    :load_store => {
-      compiler = allocate(job, registers)
-      assemble<load_store.Instruction>(job, (work, edit code) => compiler.compile(work, edit code))
-    }
+    :accumulator => assemble(job, accumulator_compiler.Compiler {})
+    :stack => assemble(job, stack_compiler.Compiler { registers })
+    :memory => assemble(job, memory_compiler.Compiler {})
+    :load_store => assemble(job, allocate(job, registers))
   }
 
   Program { machine: self, registers, binary: binary else fail TooMuchCode { machine: self } }

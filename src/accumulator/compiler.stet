@@ -2,34 +2,42 @@
 // right side goes first, and waits in memory.
 import ../calculation { Expression }
 import ../cpu { Operand, Temporary, first_temporary }
-import ../meaning { State, after_all, value_of, values_after }
+import ../meaning { State, after_all, value_of }
 import ../plan { Work }
+import ../translation { Translator, runs_on }
+import ../word { Word }
 import ./machine { Instruction }
 
-pub fn compile(work: Work, edit code: List<Instruction>) {
-  // From any state, the new code does the step's assignment, and changes no other variable.
-  claim every start: State {
-    if after_all(old code, start) is some(before) and before.registers.size > 0 {
-      after_all(code, start) is some(end) and end.variables == values_after(work, before.variables)
+pub data Compiler {}
+
+pub Compiler is Translator {
+  Instruction = Instruction
+
+  fn compile(self, work: Work, edit code: List<Instruction>) {
+    match work {
+      :start => {}
+      :assign(variable, value) => {
+        compute(value, first_temporary, edit code)
+        code.push(:store(variable))
+      }
+      :branch(condition, counter, _) => {
+        load(:memory(counter), edit code)
+        code.push(:jump(condition, 0))
+      }
+      :finish => code.push(:halt)
     }
   }
 
-  match work {
-    :start => {}
-    :assign(variable, value) => {
-      compute(value, first_temporary, edit code)
-      code.push(:store(variable))
-    }
-    :branch(condition, counter, _) => {
-      load(:memory(counter), edit code)
-      code.push(:jump(condition, 0))
-    }
-    :finish => code.push(:halt)
+  spec fn can_start(self, state: State) -> Bool { state.registers.size > 0 }
+
+  spec fn represents(self, state: State, values: [Word]) -> Bool {
+    @can_start(state) and state.variables == values
   }
 }
 
 // Leaves the expression's value in the accumulator. Temporaries below `spare` are in use.
 fn compute(expression: Expression, spare: Temporary, edit code: List<Instruction>) {
+  claim runs_on(old code, code)
   claim every start: State {
     if after_all(old code, start) is some(before) and before.registers.size > 0 {
       after_all(code, start) is some(end)

@@ -3,24 +3,41 @@
 import ../calculation { Expression, Variable }
 import ../cpu { RegisterCount }
 import ../plan { Plan }
+import ../translation { suits }
 import ./compiler { Compiler, Resident }
 
 pub fn allocate(job: Plan, registers: RegisterCount) -> Compiler {
   claim result.scratch_count + result.residents.size == registers
+  claim suits(result, job, registers)
 
   candidates = busy_variables(job)
   for count in reverse 1..=min(candidates.size, registers - 2) {
-    compiler = Compiler { scratch_count: registers - count, residents: candidates[..count] }
+    compiler = Compiler {
+      scratch_count: registers - count,
+      residents: candidates[..count],
+      answer_count: job.answer_count,
+    }
+
     if job.steps.all(step => compiler.fits_in_registers(step.work)) { return compiler }
   }
 
-  Compiler { scratch_count: registers, residents: [] }
+  Compiler { scratch_count: registers, residents: [], answer_count: job.answer_count }
 }
 
 // Returns the variables that are worth a register, busiest first. One that's used just once isn't.
 fn busy_variables(job: Plan) -> List<Resident> {
+  claim every i in 0..result.size, j in 0..i { result[i].variable != result[j].variable }
+  claim every resident in result { resident.is_loaded == job.given.has(resident.variable) }
+  claim every resident in result, step in job.steps {
+    if step.work is :assign(variable, _) and variable == resident.variable { resident.is_changed }
+  }
+
   var counts = Map<Variable, F64>(), assigned = Set<Variable>()
-  for step in job.steps {
+  for position, step in job.steps {
+    invariant every done in job.steps[..position] {
+      if done.work is :assign(variable, _) { assigned.has(variable) }
+    }
+
     weight = F64(10).powi(step.loop_depth)  // This guesses that a loop runs ten times.
     match step.work {
       :start | :finish => {}
@@ -37,7 +54,7 @@ fn busy_variables(job: Plan) -> List<Resident> {
   busy.map(entry => Resident {
     variable: entry.key,
     is_loaded: job.given.has(entry.key),
-    is_stored: assigned.has(entry.key) and entry.key < job.answer_count,
+    is_changed: assigned.has(entry.key),
   })
 }
 

@@ -2,8 +2,9 @@
 // needs more registers goes first, and waits in memory only if the other side needs them all too.
 import ../calculation { Expression, Variable, max_variables }
 import ../cpu { Register, RegisterCount, Temporary, first_temporary, max_registers }
-import ../meaning { State, after_all, value_of, values_after }
+import ../meaning { State, after_all, value_of }
 import ../plan { Work }
+import ../translation { Translator, runs_on }
 import ../word { Word }
 import ./machine { Instruction }
 
@@ -15,51 +16,103 @@ const all_spare = Spare { register: 0, temporary: first_temporary }
 // A variable that lives in a register. One that isn't loaded starts at 0, as its register does.
 pub data Resident {
   variable: Variable,
-  is_loaded: Bool,  // at the start
-  is_stored: Bool,  // at the end
+  is_loaded: Bool,   // at the start
+  is_changed: Bool,  // by any step
 }
 
 // The first registers are for partial results, and the residents have those that follow, in order.
-pub data Compiler { scratch_count: RegisterCount, residents: List<Resident> }
+pub data Compiler { scratch_count: RegisterCount, residents: List<Resident>, answer_count: Size }
   where scratch_count + residents.size <= max_registers
 
-pub fn Compiler.compile(self, work: Work, edit code: List<Instruction>) {
-  // From any state, the new code does the step's assignment, and changes no other variable, whether
-  // that lives in a register or in memory. It uses no register that the machine doesn't have.
-  claim if work is :assign(_, _) | :branch(_, _, _) {
-    every start: State, values: List<Word> {
-      if after_all(old code, start) is some(before) and @holds(before, values) {
-        after_all(code, start) is some(end) and @holds(end, values_after(work, values))
+pub Compiler is Translator {
+  Instruction = Instruction
+
+  fn compile(self, work: Work, edit code: List<Instruction>) {
+    match work {
+      :start => @load_residents(edit code)
+      :assign(variable, value) => {
+        if @home(:variable(variable)) is some(home) {
+          @compute(value, home, all_spare, edit code)
+        } else {
+          source = @fetch(value, all_spare, edit code)
+          code.push(:store(variable, source))
+        }
+      }
+      :branch(condition, counter, _) => {
+        tested = @fetch(:variable(counter), all_spare, edit code)
+        code.push(:jump(condition, tested, 0))
+      }
+      :finish => {
+        @store_residents(edit code)
+        code.push(:halt)
       }
     }
   }
 
-  match work {
-    :start => for position, resident in @residents {
-      if resident.is_loaded {
-        code.push(:load(u8(@scratch_count + position), :memory(resident.variable)))
+  spec fn can_start(self, state: State) -> Bool {
+    @has_distinct_residents()
+      and state.registers.size == @scratch_count + @residents.size
+      and every position, resident in @residents {
+        resident.is_loaded
+          or state.registers[@scratch_count + position] == state.variables[resident.variable]
       }
-    }
-    :assign(variable, value) => {
-      if @home(:variable(variable)) is some(home) {
-        @compute(value, home, all_spare, edit code)
-      } else {
-        source = @fetch(value, all_spare, edit code)
-        code.push(:store(variable, source))
-      }
-    }
-    :branch(condition, counter, _) => {
-      tested = @fetch(:variable(counter), all_spare, edit code)
-      code.push(:jump(condition, tested, 0))
-    }
-    :finish => {
-      for position, resident in @residents {
-        if resident.is_stored {
-          code.push(:store(resident.variable, u8(@scratch_count + position)))
-        }
-      }
+  }
 
-      code.push(:halt)
+  // A resident that never changes is still right in memory, which is why it needn't be stored.
+  spec fn represents(self, state: State, values: [Word]) -> Bool {
+    @has_distinct_residents() and @holds(state, values) and every resident in @residents {
+      resident.is_changed or state.variables[resident.variable] == values[resident.variable]
+    }
+  }
+
+  spec fn expects(self, work: Work) -> Bool {
+    work is not :assign(variable, _)
+      or every resident in @residents { resident.is_changed or resident.variable != variable }
+  }
+
+  spec fn reports(self, variable: Variable) -> Bool { variable < @answer_count }
+}
+
+fn Compiler.load_residents(self, edit code: List<Instruction>) {
+  claim runs_on(old code, code)
+  claim every start: State {
+    if after_all(old code, start) is some(before) and @can_start(before) {
+      after_all(code, start) is some(end) and @has_loaded(before, end, @residents.size)
+    }
+  }
+
+  for position, resident in @residents {
+    invariant runs_on(old code, code)
+    invariant every start: State {
+      if after_all(old code, start) is some(before) and @can_start(before) {
+        after_all(code, start) is some(now) and @has_loaded(before, now, position)
+      }
+    }
+
+    if resident.is_loaded {
+      code.push(:load(u8(@scratch_count + position), :memory(resident.variable)))
+    }
+  }
+}
+
+fn Compiler.store_residents(self, edit code: List<Instruction>) {
+  claim runs_on(old code, code)
+  claim every start: State, values: List<Word> {
+    if after_all(old code, start) is some(before) and @represents(before, values) {
+      after_all(code, start) is some(end) and @has_stored(end, values, @residents.size)
+    }
+  }
+
+  for position, resident in @residents {
+    invariant runs_on(old code, code)
+    invariant every start: State, values: List<Word> {
+      if after_all(old code, start) is some(before) and @represents(before, values) {
+        after_all(code, start) is some(now) and @has_stored(now, values, position)
+      }
+    }
+
+    if resident.is_changed and resident.variable < @answer_count {
+      code.push(:store(resident.variable, u8(@scratch_count + position)))
     }
   }
 }
@@ -85,12 +138,14 @@ fn Compiler.fetch(
 ) -> Register {
   proved require @has_room(expression, spare)
   claim result == (@home(expression) else spare.register)
+  claim runs_on(old code, code)
   claim every start: State, values: List<Word> {
     if after_all(old code, start) is some(before) and @holds(before, values) {
       after_all(code, start) is some(end)
         and end.registers.get(result) == value_of(expression, values)
         and @holds(end, values)
         and end.keeps_registers(before, spare.register)
+        and end.variables == before.variables
         and end.keeps_temporaries(before, spare.temporary)
     }
   }
@@ -112,11 +167,13 @@ fn Compiler.compute(
 ) {
   proved require @has_room(expression, spare)
   proved require target < @scratch_count + @residents.size
+  claim runs_on(old code, code)
   claim every start: State, values: List<Word> {
     if after_all(old code, start) is some(before) and @holds(before, values) {
       after_all(code, start) is some(end)
         and end.registers.size == before.registers.size
         and end.registers.get(target) == value_of(expression, values)
+        and end.variables == before.variables
         and end.keeps_temporaries(before, spare.temporary)
         and every variable in 0..max_variables {
           if @home(:variable(u16(variable))) != target {
@@ -163,6 +220,7 @@ fn Compiler.fetch_both(
 ) -> (Register, Register) {
   proved require @has_room(first, spare) and @has_room(second, spare)
   proved require spare.register + 2 <= @scratch_count or @needed(first) == 0 or @needed(second) == 0
+  claim runs_on(old code, code)
   claim every start: State, values: List<Word> {
     if after_all(old code, start) is some(before) and @holds(before, values) {
       after_all(code, start) is some(end)
@@ -170,6 +228,7 @@ fn Compiler.fetch_both(
         and end.registers.get(result.1) == value_of(second, values)
         and @holds(end, values)
         and end.keeps_registers(before, spare.register)
+        and end.variables == before.variables
         and end.keeps_temporaries(before, spare.temporary)
     }
   }
@@ -238,4 +297,25 @@ spec fn Compiler.holds(self, state: State, values: [Word]) -> Bool {
   state.registers.size == @scratch_count + @residents.size
     and values.size == max_variables
     and every variable in 0..max_variables { @lookup(state, u16(variable)) == values[variable] }
+}
+
+pub spec fn Compiler.has_distinct_residents(self) -> Bool {
+  every i in 0..@residents.size, j in 0..i { @residents[i].variable != @residents[j].variable }
+}
+
+// Whether the first `count` residents have their values in their registers.
+spec fn Compiler.has_loaded(self, before: State, now: State, count: Int) -> Bool {
+  now.variables == before.variables and @can_start(now) and every position, resident in @residents {
+    position >= count
+      or now.registers[@scratch_count + position] == now.variables[resident.variable]
+  }
+}
+
+// Whether the answers among the first `count` residents have their values in memory.
+spec fn Compiler.has_stored(self, state: State, values: [Word], count: Int) -> Bool {
+  @represents(state, values) and every position, resident in @residents {
+    if position < count and resident.variable < @answer_count {
+      state.variables[resident.variable] == values[resident.variable]
+    }
+  }
 }

@@ -2,24 +2,29 @@
 // assignment's last instruction writes its variable, which the others may still need to read.
 import ../calculation { Expression }
 import ../cpu { Address, Operand, Temporary, first_temporary }
-import ../meaning { State, after_all, value_of, values_after }
+import ../meaning { State, after_all, value_of }
 import ../plan { Work }
+import ../translation { Translator, runs_on }
+import ../word { Word }
 import ./machine { Instruction }
 
-pub fn compile(work: Work, edit code: List<Instruction>) {
-  // From any state, the new code does the step's assignment, and changes no other variable.
-  claim every start: State {
-    if after_all(old code, start) is some(before) {
-      after_all(code, start) is some(end) and end.variables == values_after(work, before.variables)
+pub data Compiler {}
+
+pub Compiler is Translator {
+  Instruction = Instruction
+
+  fn compile(self, work: Work, edit code: List<Instruction>) {
+    match work {
+      :start => {}
+      :assign(variable, value) => compute(value, variable, first_temporary, edit code)
+      :branch(condition, counter, _) => code.push(:jump(condition, counter, 0))
+      :finish => code.push(:halt)
     }
   }
 
-  match work {
-    :start => {}
-    :assign(variable, value) => compute(value, variable, first_temporary, edit code)
-    :branch(condition, counter, _) => code.push(:jump(condition, counter, 0))
-    :finish => code.push(:halt)
-  }
+  spec fn can_start(self, _state: State) -> Bool { true }
+
+  spec fn represents(self, state: State, values: [Word]) -> Bool { state.variables == values }
 }
 
 // Stores the expression's value at `target`. Temporaries below `spare` are in use.
@@ -30,6 +35,7 @@ fn compute(
   edit code: List<Instruction>,
 ) {
   proved require target < first_temporary or target >= spare
+  claim runs_on(old code, code)
   claim every start: State {
     if after_all(old code, start) is some(before) {
       value = value_of(expression, before.variables)
@@ -55,6 +61,7 @@ fn compute(
 // Returns an operand that has the expression's value, computing that into `spare` if it has to.
 fn operand_for(expression: Expression, spare: Temporary, edit code: List<Instruction>) -> Operand {
   claim result == (expression.operand() else :memory(spare))
+  claim runs_on(old code, code)
   claim every start: State {
     if after_all(old code, start) is some(before) {
       after_all(code, start) is some(end)

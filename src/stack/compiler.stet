@@ -2,34 +2,38 @@
 // overflow the stack. Then an operator's right side goes first, and waits in memory.
 import ../calculation { Expression }
 import ../cpu { RegisterCount, Temporary, first_temporary }
-import ../meaning { State, after_all, value_of, values_after }
+import ../meaning { State, after_all, value_of }
 import ../plan { Work }
+import ../translation { Translator, runs_on }
+import ../word { Word }
 import ./machine { Instruction }
 
-pub fn compile(work: Work, registers: RegisterCount, edit code: List<Instruction>) {
-  // From any state with an empty stack, the new code does the step's assignment, and changes no
-  // other variable. It never overflows the stack, and leaves it empty.
-  claim every start: State {
-    if after_all(old code, start) is some(before)
-        and before.depth == 0
-        and before.registers.size == registers {
-      after_all(code, start) is some(end)
-        and end.variables == values_after(work, before.variables)
-        and end.depth == 0
+pub data Compiler { registers: RegisterCount }
+
+pub Compiler is Translator {
+  Instruction = Instruction
+
+  fn compile(self, work: Work, edit code: List<Instruction>) {
+    match work {
+      :start => {}
+      :assign(variable, value) => {
+        compute(value, @registers, first_temporary, edit code)
+        code.push(:pop(variable))
+      }
+      :branch(condition, counter, _) => {
+        code.push(:push(:memory(counter)))
+        code.push(:jump(condition, 0))
+      }
+      :finish => code.push(:halt)
     }
   }
 
-  match work {
-    :start => {}
-    :assign(variable, value) => {
-      compute(value, registers, first_temporary, edit code)
-      code.push(:pop(variable))
-    }
-    :branch(condition, counter, _) => {
-      code.push(:push(:memory(counter)))
-      code.push(:jump(condition, 0))
-    }
-    :finish => code.push(:halt)
+  spec fn can_start(self, state: State) -> Bool {
+    state.depth == 0 and state.registers.size == @registers
+  }
+
+  spec fn represents(self, state: State, values: [Word]) -> Bool {
+    @can_start(state) and state.variables == values
   }
 }
 
@@ -37,6 +41,7 @@ pub fn compile(work: Work, registers: RegisterCount, edit code: List<Instruction
 // `spare` are in use.
 fn compute(expression: Expression, room: Int, spare: Temporary, edit code: List<Instruction>) {
   proved require room >= if expression is :binary(_, _, _) { 2 } else { 1 }
+  claim runs_on(old code, code)
   claim every start: State {
     if after_all(old code, start) is some(before) and has_room(before, room) {
       after_all(code, start) is some(end)
@@ -69,6 +74,7 @@ fn push_both(
   edit code: List<Instruction>,
 ) {
   proved require room >= 2
+  claim runs_on(old code, code)
   claim every start: State {
     if after_all(old code, start) is some(before) and has_room(before, room) {
       after_all(code, start) is some(end)
