@@ -66,6 +66,22 @@ pub spec fn executed<I: InstructionSet>(code: [u8], start: Snapshot, count: Int)
   stepped<I>(code, try executed<I>(code, start, count - 1))
 }
 
+// A number of steps. Unlike an Int in an `any`, it has no limit.
+pub spec data Steps { count: Int }
+
+// Whether the machine goes on to halt, with these answers at the start of its memory.
+pub spec fn halts_with<I: InstructionSet>(code: [u8], now: Snapshot, answers: [Word]) -> Bool {
+  opaque
+
+  any steps: Steps {
+    executed<I>(code, now, steps.count) is some(end) and end.shows(answers)
+  }
+}
+
+pub spec fn Snapshot.shows(self, answers: [Word]) -> Bool {
+  @is_halted and answers.is_prefix_of(@state.variables)
+}
+
 // The same as `Counts`, with no limit on the numbers.
 pub spec data Figures {
   instructions: Int = 0,

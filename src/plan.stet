@@ -2,6 +2,8 @@
 // are given the same job. A loop becomes a counter, and a branch at each end.
 import ./calculation { Calculation, Expression, Statement, Variable, max_variables }
 import ./cpu { Condition }
+import ./execution { Steps, is_met }
+import ./meaning { first_values, values_after }
 import ./word { Word }
 
 pub type Work =
@@ -21,6 +23,43 @@ pub data Plan {
 }
 
 pub data NoRoomForCounter { line: Int }
+
+// Whether following the steps from the start leads to the finish, with these answers.
+pub spec fn Plan.gives(self, answers: [Word]) -> Bool {
+  answers.size == @answer_count
+    and @steps.first()?.work == :start
+    and leads_to(@steps, 1, first_values(@given, max_variables), answers)
+}
+
+pub spec fn leads_to(steps: [Step], position: Int, values: [Word], answers: [Word]) -> Bool {
+  opaque
+
+  any limit: Steps {
+    finishes_within(steps, position, values, answers, limit.count)
+  }
+}
+
+pub spec fn finishes_within(
+  steps: [Step],
+  position: Int,
+  values: [Word],
+  answers: [Word],
+  limit: Int,
+) -> Bool {
+  decreases limit
+
+  if limit <= 0 or not (0 <= position < steps.size) { return false }
+  work = steps[position].work
+  if work is :start { return false }
+  if work is :finish { return answers.is_prefix_of(values) }
+  next = position_after(work, position, values)
+  finishes_within(steps, next, values_after(work, values), answers, limit - 1)
+}
+
+pub spec fn position_after(work: Work, position: Int, values: [Word]) -> Int {
+  :branch(condition, counter, target) = work else return position + 1
+  if is_met(condition, values.get(counter) else 0) { target } else { position + 1 }
+}
 
 pub fn Plan.new(source: Calculation) -> Plan {
   var plan = Plan {

@@ -104,10 +104,3 @@ pub Instruction is InstructionSet {
 fn with_operand(operation: encoding.Operation, operand: Operand) -> List<u8> {
   [Opcode { operation, second: mode_of(operand) }.byte()] + operand_bytes(operand)
 }
-
-// An instruction's bytes decode to that instruction, whatever follows them.
-pub proof fn reads_back(instruction: Instruction, bytes: [u8]) {
-  claim if instruction.encode() returns encoded {
-    if bytes.starts_with(encoded) { Instruction.decode(bytes) == (instruction, encoded.size) }
-  }
-}

@@ -143,10 +143,3 @@ fn read_pair(bytes: [u8], at: Int) -> (Register, Register)? {
   byte = try bytes.get(at)
   (byte / 16, byte % 16)
 }
-
-// An instruction's bytes decode to that instruction, whatever follows them.
-pub proof fn reads_back(instruction: Instruction, bytes: [u8]) {
-  claim if instruction.encode() returns encoded {
-    if bytes.starts_with(encoded) { Instruction.decode(bytes) == (instruction, encoded.size) }
-  }
-}

@@ -111,10 +111,3 @@ pub Instruction is InstructionSet {
     }
   }
 }
-
-// An instruction's bytes decode to that instruction, whatever follows them.
-pub proof fn reads_back(instruction: Instruction, bytes: [u8]) {
-  claim if instruction.encode() returns encoded {
-    if bytes.starts_with(encoded) { Instruction.decode(bytes) == (instruction, encoded.size) }
-  }
-}

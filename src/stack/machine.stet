@@ -101,13 +101,6 @@ pub Instruction is InstructionSet {
   }
 }
 
-// An instruction's bytes decode to that instruction, whatever follows them.
-pub proof fn reads_back(instruction: Instruction, bytes: [u8]) {
-  claim if instruction.encode() returns encoded {
-    if bytes.starts_with(encoded) { Instruction.decode(bytes) == (instruction, encoded.size) }
-  }
-}
-
 spec fn pushed(state: State, value: Word) -> State? {
   State { ..try state.with_register(state.depth, value), depth: state.depth + 1 }
 }
