@@ -1,7 +1,7 @@
 // A calculation as the student wrote it, and the answers that it has. The answers are worked out
 // here with no machine at all, so that the machines can be checked against them.
 import ./cpu { Operand }
-import ./meaning { value_of }
+import ./meaning { after_block, after_passes, first_values, reads_below, value_of }
 import ./word { Operator, Word }
 
 pub const max_variables = 0x8000
@@ -29,26 +29,49 @@ pub data Calculation {
   names: List<Text>,
   given: Map<Variable, Word>,  // These are in memory at the start. Other variables start at 0.
   statements: List<Statement>,
-}
+} where names.size <= max_variables
 
 pub data DivisionByZero { line: Int }
 
+pub spec fn Calculation.outcome(self) -> [Word]? {
+  after_block(@statements, first_values(@given, @names.size))
+}
+
 // Returns the value that each variable ends with.
 pub fn Calculation.answers(self) -> List<Word> {
+  claim if succeeds { @outcome() == result }
+
   var values = List.filled(@names.size, i32(0))
-  for variable, value in @given { values[variable] = value }
+  for variable, value in @given {
+    invariant every at in 0..values.size {
+      values[at] == if _rest.has(u16(at)) { 0 } else { @given.get(u16(at)) else 0 }
+    }
+
+    values[variable] = value
+  }
+
+  prove values == first_values(@given, @names.size)
   perform(@statements, edit values)
   values
 }
 
 fn perform(statements: [Statement], edit values: [Word]) {
-  for statement in statements {
+  claim if succeeds { after_block(statements, old values) == values }
+
+  for position, statement in statements {
+    invariant after_block(statements[..position], old values) == values
+
+    spec before = values
     match statement.action {
       :assign(variable, expression) => {
         values[variable] = evaluate(expression, values, statement.line)
       }
       :repeat(count, body) => {
-        for _ in 0..Int(evaluate(count, values, statement.line)) { perform(body, edit values) }
+        for pass in 0..Int(evaluate(count, values, statement.line)) {
+          invariant after_passes(body, pass, before) == values
+
+          perform(body, edit values)
+        }
       }
     }
   }
@@ -56,6 +79,7 @@ fn perform(statements: [Statement], edit values: [Word]) {
 
 fn evaluate(expression: Expression, values: [Word], line: Int) -> Word {
   claim if succeeds { result == value_of(expression, values) }
+  claim if succeeds { reads_below(expression, values.size) }
 
   match expression {
     :constant(value) => value

@@ -1,5 +1,5 @@
 // The terms that the claims about machines and compilers are written in. None of this is ever run.
-import ./calculation { Expression, Variable, max_variables }
+import ./calculation { Expression, Statement, Variable, max_variables }
 import ./cpu { Address, InstructionSet, Operand, first_temporary }
 import ./plan { Work }
 import ./word { Word }
@@ -73,6 +73,46 @@ pub spec fn value_of(expression: Expression, values: [Word]) -> Word {
     :binary(operator, left, right) =>
       operator.apply(value_of(left, values), value_of(right, values))
   }
+}
+
+// Whether an expression reads only the first `count` variables.
+pub spec fn reads_below(expression: Expression, count: Int) -> Bool {
+  match expression {
+    :constant(_) => true
+    :variable(variable) => variable < count
+    :binary(_, left, right) => reads_below(left, count) and reads_below(right, count)
+  }
+}
+
+// The variables' values once some statements are done. It's none if one that's reached names a
+// variable that doesn't exist.
+pub spec fn after_block(statements: [Statement], values: [Word]) -> [Word]? {
+  claim if result is some(end) { end.size == values.size }
+
+  if statements.is_empty() { return values }
+  before = try after_block(statements[..statements.size - 1], values)
+  after_statement(statements[statements.size - 1], before)
+}
+
+pub spec fn after_statement(statement: Statement, values: [Word]) -> [Word]? {
+  claim if result is some(end) { end.size == values.size }
+
+  match statement.action {
+    :assign(variable, value) => {
+      if variable >= values.size or not reads_below(value, values.size) { return none }
+      values.with_item_at(variable, value_of(value, values))
+    }
+    :repeat(count, body) => {
+      if not reads_below(count, values.size) { return none }
+      after_passes(body, value_of(count, values), values)
+    }
+  }
+}
+
+pub spec fn after_passes(body: [Statement], count: Int, values: [Word]) -> [Word]? {
+  claim if result is some(end) { end.size == values.size }
+
+  if count <= 0 { values } else { after_block(body, try after_passes(body, count - 1, values)) }
 }
 
 // The variables' values once a step is done.
