@@ -1,9 +1,13 @@
 // Flattens a calculation into the steps that every compiler translates, so that all four machines
 // are given the same job. A loop becomes a counter, and a branch at each end.
+part proofs/plan
+
 import ./calculation { Calculation, Expression, Statement, Variable, max_variables }
 import ./cpu { Condition }
 import ./execution { Steps, is_met }
-import ./meaning { first_values, values_after }
+import ./meaning {
+  after_block, after_passes, after_statement, first_values, reads_below, value_of, values_after,
+}
 import ./word { Word }
 
 pub type Work =
@@ -62,6 +66,8 @@ pub spec fn position_after(work: Work, position: Int, values: [Word]) -> Int {
 }
 
 pub fn Plan.new(source: Calculation) -> Plan {
+  claim if succeeds and source.outcome() is some(answers) { result.gives(answers) }
+
   var plan = Plan {
     names: source.names,
     answer_count: source.names.size,
@@ -71,34 +77,70 @@ pub fn Plan.new(source: Calculation) -> Plan {
 
   plan.add(:start, 0, "start")
   plan.add_block(source.statements, 0)
+  spec unfinished = plan.steps
   plan.add(:finish, 0, "finish")
+  proof {
+    block_stays(unfinished, plan.steps, source.statements, plan.answer_count, 1)
+    if source.outcome() is some(answers) { gives_the_outcome(plan, source, answers) }
+  }
+
   plan
 }
 
 fn Plan.add_block(edit self, statements: [Statement], loop_depth: Size) {
-  for statement in statements {
-    heading = "line {statement.line}: {statement.text}"
-    match statement.action {
-      :assign(variable, value) => @add(:assign(variable, value), loop_depth, heading)
-      :repeat(count, body) => {
-        counter = @counter(loop_depth) else fail NoRoomForCounter { line: statement.line }
-        @add(:assign(counter, count), loop_depth, heading)
+  spec free = (old @answer_count) + loop_depth
+  claim if succeeds { @extends(old self) }
+  claim if succeeds {
+    block_end(@steps, statements, free, (old @steps).size) == @steps.size
+  }
 
-        // The test on the way in is left out if the loop is sure to run.
-        may_be_skipped = count is not :constant(1..=2_147_483_647)
-        if may_be_skipped { @add(:branch(:not_positive, counter, 0), loop_depth, none) }
+  for position, statement in statements {
+    invariant @extends(old self)
+    invariant block_end(@steps, statements[..position], free, (old @steps).size) == @steps.size
 
-        top = @steps.size
-        @add_block(body, loop_depth + 1)
-        one_less = Expression.binary(:subtract, :variable(counter), :constant(1))
-        @add(:assign(counter, one_less), loop_depth + 1, "{heading} (count down)")
-        @add(:branch(:positive, counter, top), loop_depth + 1, none)
-        if may_be_skipped {
-          @steps[top - 1].work = :branch(:not_positive, counter, @steps.size)
-        }
+    spec before = @steps
+    @add_statement(statement, loop_depth)
+    proof block_stays(before, @steps, statements[..position], free, (old @steps).size)
+  }
+}
+
+fn Plan.add_statement(edit self, statement: Statement, loop_depth: Size) {
+  spec free = (old @answer_count) + loop_depth
+  claim if succeeds { @extends(old self) }
+  claim if succeeds {
+    statement_end(@steps, statement, free, (old @steps).size) == @steps.size
+  }
+
+  heading = "line {statement.line}: {statement.text}"
+  match statement.action {
+    :assign(variable, value) => @add(:assign(variable, value), loop_depth, heading)
+    :repeat(count, body) => {
+      counter = @counter(loop_depth) else fail NoRoomForCounter { line: statement.line }
+      @add(:assign(counter, count), loop_depth, heading)
+
+      // The test on the way in is left out if the loop is sure to run.
+      may_be_skipped = count is not :constant(1..=2_147_483_647)
+      if may_be_skipped { @add(:branch(:not_positive, counter, 0), loop_depth, none) }
+
+      top = @steps.size
+      @add_block(body, loop_depth + 1)
+      spec with_body = @steps
+      one_less = Expression.binary(:subtract, :variable(counter), :constant(1))
+      @add(:assign(counter, one_less), loop_depth + 1, "{heading} (count down)")
+      @add(:branch(:positive, counter, top), loop_depth + 1, none)
+      if may_be_skipped {
+        @steps[top - 1].work = :branch(:not_positive, counter, @steps.size)
       }
+
+      proof block_stays(with_body, @steps, body, free + 1, top)
     }
   }
+}
+
+spec fn Plan.extends(self, earlier: Plan) -> Bool {
+  earlier.steps.is_prefix_of(@steps)
+    and @answer_count == earlier.answer_count
+    and identical(@given, earlier.given)
 }
 
 fn Plan.add(edit self, take work: Work, loop_depth: Size, take heading: Text?) {

@@ -1,0 +1,293 @@
+// Why following a plan's steps gives the calculation's answers. The proof works back from the
+// finish. At each step, the values that matter are the calculation's variables, followed by the
+// counters of the loops that the step is in. These are called the live values.
+part of plan
+
+// If the steps from `at` on spell out some statements, this is the position after them. `counter`
+// is the first variable that's free to count a loop.
+spec fn block_end(steps: [Step], statements: [Statement], counter: Int, at: Int) -> Int? {
+  claim if result is some(end) { at <= end }
+
+  if statements.is_empty() { return at }
+  middle = try block_end(steps, statements[..statements.size - 1], counter, at)
+  statement_end(steps, statements[statements.size - 1], counter, middle)
+}
+
+spec fn statement_end(steps: [Step], statement: Statement, counter: Int, at: Int) -> Int? {
+  claim if result is some(end) { at < end }
+
+  match statement.action {
+    :assign(variable, value) => {
+      if work_at(steps, at) != :assign(variable, value) { return none }
+      at + 1
+    }
+    :repeat(count, body) => {
+      top = loop_top(count, at)
+      bottom = try block_end(steps, body, counter + 1, top)
+      if not is_loop(steps, count, counter, at, bottom) { return none }
+      bottom + 2
+    }
+  }
+}
+
+spec fn work_at(steps: [Step], at: Int) -> Work? { steps.get(at)?.work }
+
+spec fn loop_top(count: Expression, at: Int) -> Int {
+  if count is :constant(passes) and passes >= 1 { at + 1 } else { at + 2 }
+}
+
+// Whether a loop's own steps are in place, around a body that ends at `bottom`.
+spec fn is_loop(steps: [Step], count: Expression, counter: Int, at: Int, bottom: Int) -> Bool {
+  if not (0 <= counter < max_variables) { return false }
+  variable = u16(counter)
+  top = loop_top(count, at)
+  work_at(steps, at) == :assign(variable, count)
+    and (top == at + 1 or is_branch(steps, at + 1, :not_positive, counter, bottom + 2))
+    and work_at(steps, bottom)
+      == :assign(variable, :binary(:subtract, :variable(variable), :constant(1)))
+    and is_branch(steps, bottom + 1, :positive, counter, top)
+}
+
+spec fn is_branch(steps: [Step], at: Int, condition: Condition, counter: Int, target: Int) -> Bool {
+  work_at(steps, at) is some(:branch(its_condition, its_counter, its_target))
+    and its_condition == condition
+    and its_counter == counter
+    and its_target == target
+}
+
+spec fn agree_between(a: [Step], b: [Step], from: Int, to: Int) -> Bool {
+  every at in from..to { work_at(a, at) == work_at(b, at) }
+}
+
+// A block is still there if only the steps around it change.
+proof fn block_stays(a: [Step], b: [Step], statements: [Statement], counter: Int, at: Int) {
+  require block_end(a, statements, counter, at) is some(end) and agree_between(a, b, at, end)
+  claim block_end(b, statements, counter, at) == block_end(a, statements, counter, at)
+
+  if statements.is_empty() { return }
+  rest = statements[..statements.size - 1]
+  block_stays(a, b, rest, counter, at)
+  if block_end(a, rest, counter, at) is some(middle)
+      and statements[statements.size - 1].action is :repeat(count, body) {
+    block_stays(a, b, body, counter + 1, loop_top(count, middle))
+  }
+}
+
+// Whether the steps from `at` on lead to the answers, whatever the other variables hold.
+spec fn leads_from(steps: [Step], at: Int, live: [Word], answers: [Word]) -> Bool {
+  opaque
+
+  every values: List<Word> {
+    if values.size == max_variables and live.is_prefix_of(values) {
+      leads_to(steps, at, values, answers)
+    }
+  }
+}
+
+proof fn gives_the_outcome(plan: Plan, source: Calculation, answers: [Word]) {
+  require source.outcome() == answers, plan.answer_count == source.names.size
+  require identical(plan.given, source.given), work_at(plan.steps, 0) == :start
+  require block_end(plan.steps, source.statements, plan.answer_count, 1) == plan.steps.size - 1
+  require work_at(plan.steps, plan.steps.size - 1) == :finish
+  claim plan.gives(answers)
+
+  first = first_values(source.given, source.names.size)
+  last = plan.steps.size - 1
+  unfold leads_from(plan.steps, last, answers, answers)
+  prove every values: List<Word> {
+    if answers.is_prefix_of(values) { leads_to(plan.steps, last, values, answers) }
+  } by {
+    leads_within(plan.steps, last, values, answers, Steps { count: 1 })
+  }
+
+  block_leads(plan.steps, source.statements, 1, first, [], answers)
+  unfold leads_from(plan.steps, 1, first, answers)
+  prove first.is_prefix_of(first_values(source.given, max_variables))
+}
+
+proof fn block_leads(
+  steps: [Step],
+  statements: [Statement],
+  at: Int,
+  values: [Word],
+  counters: [Word],
+  answers: [Word],
+) {
+  require block_end(steps, statements, values.size + counters.size, at) is some(end)
+    and after_block(statements, values) is some(later)
+    and leads_from(steps, end, later + counters, answers)
+  claim leads_from(steps, at, values + counters, answers)
+
+  if statements.is_empty() { return }
+  rest = statements[..statements.size - 1]
+  if block_end(steps, rest, values.size + counters.size, at) is some(middle)
+      and after_block(rest, values) is some(before) {
+    statement_leads(steps, statements[statements.size - 1], middle, before, counters, answers)
+    block_leads(steps, rest, at, values, counters, answers)
+  }
+}
+
+proof fn statement_leads(
+  steps: [Step],
+  statement: Statement,
+  at: Int,
+  values: [Word],
+  counters: [Word],
+  answers: [Word],
+) {
+  require statement_end(steps, statement, values.size + counters.size, at) is some(end)
+    and after_statement(statement, values) is some(later)
+    and leads_from(steps, end, later + counters, answers)
+  claim leads_from(steps, at, values + counters, answers)
+
+  live = values + counters
+  if statement.action is :assign(variable, value) {
+    reads_the_same(value, values, live)
+    assignment_leads(
+      steps,
+      at,
+      live,
+      values.with_item_at(variable, value_of(value, values)) + counters,
+      answers,
+    )
+  }
+
+  if statement.action is :repeat(count, body)
+      and block_end(steps, body, live.size + 1, loop_top(count, at)) is some(bottom)
+      and after_statement(statement, values) is some(later) {
+    passes = value_of(count, values)
+    if passes >= 1 {
+      leads_with_more(steps, bottom + 2, later + counters, later + counters + [0], answers)
+      passes_lead(steps, body, loop_top(count, at), passes, 0, values, counters, answers)
+    } else {
+      leads_with_more(steps, bottom + 2, live, live + [passes], answers)
+    }
+
+    if loop_top(count, at) == at + 2 { branch_leads(steps, at + 1, live + [passes], answers) }
+    reads_the_same(count, values, live)
+    assignment_leads(steps, at, live, live + [passes], answers)
+  }
+}
+
+// A loop's first `done` passes lead to the answers, if its other `left` passes do.
+proof fn passes_lead(
+  steps: [Step],
+  body: [Statement],
+  top: Int,
+  done: Int,
+  left: Int,
+  values: [Word],
+  counters: [Word],
+  answers: [Word],
+) {
+  spec counter = values.size + counters.size
+
+  require done >= 1, left >= 0, done + left <= 2_147_483_647, counter < max_variables
+  require block_end(steps, body, counter + 1, top) is some(bottom)
+    and work_at(steps, bottom)
+      == :assign(u16(counter), :binary(:subtract, :variable(u16(counter)), :constant(1)))
+    and is_branch(steps, bottom + 1, :positive, counter, top)
+    and after_passes(body, done, values) is some(later)
+    and leads_from(
+      steps,
+      if left > 0 { top } else { bottom + 2 },
+      later + counters + [i32(left)],
+      answers,
+    )
+
+  claim leads_from(steps, top, values + counters + [i32(done + left)], answers)
+
+  if block_end(steps, body, counter + 1, top) is some(bottom)
+      and after_passes(body, done - 1, values) is some(before)
+      and after_block(body, before) is some(later) {
+    counting = counters + [i32(left + 1)]
+    branch_leads(steps, bottom + 1, later + counters + [i32(left)], answers)
+    assignment_leads(steps, bottom, later + counting, later + counters + [i32(left)], answers)
+    block_leads(steps, body, top, before, counting, answers)
+    prove before + counting == before + counters + [i32(left + 1)]
+    if done > 1 {
+      passes_lead(steps, body, top, done - 1, left + 1, values, counters, answers)
+    }
+  }
+}
+
+// `later` is the live values after the assignment, which may add a counter to them.
+proof fn assignment_leads(steps: [Step], at: Int, live: [Word], later: [Word], answers: [Word]) {
+  require work_at(steps, at) is some(:assign(variable, value))
+    and reads_below(value, live.size)
+    and every index, word in later {
+      if index == variable { word == value_of(value, live) } else { live.get(index) == word }
+    }
+
+  require leads_from(steps, at + 1, later, answers)
+  claim leads_from(steps, at, live, answers)
+
+  unfold leads_from(steps, at, live, answers)
+  unfold leads_from(steps, at + 1, later, answers)
+  prove every values: List<Word> {
+    if values.size == max_variables and live.is_prefix_of(values) {
+      leads_to(steps, at, values, answers)
+    }
+  } by {
+    if steps[at].work is :assign(_, value) { reads_the_same(value, live, values) }
+    prove later.is_prefix_of(values_after(steps[at].work, values))
+    step_leads(steps, at, values, answers)
+  }
+}
+
+proof fn branch_leads(steps: [Step], at: Int, live: [Word], answers: [Word]) {
+  require work_at(steps, at) is some(:branch(_, counter, _)) and counter < live.size
+  require leads_from(steps, position_after(steps[at].work, at, live), live, answers)
+  claim leads_from(steps, at, live, answers)
+
+  unfold leads_from(steps, at, live, answers)
+  unfold leads_from(steps, position_after(steps[at].work, at, live), live, answers)
+  prove every values: List<Word> {
+    if values.size == max_variables and live.is_prefix_of(values) {
+      leads_to(steps, at, values, answers)
+    }
+  } by {
+    step_leads(steps, at, values, answers)
+  }
+}
+
+proof fn leads_with_more(steps: [Step], at: Int, live: [Word], more: [Word], answers: [Word]) {
+  require leads_from(steps, at, live, answers), live.is_prefix_of(more)
+  claim leads_from(steps, at, more, answers)
+
+  unfold leads_from(steps, at, live, answers)
+  unfold leads_from(steps, at, more, answers)
+}
+
+proof fn step_leads(steps: [Step], at: Int, values: [Word], answers: [Word]) {
+  require work_at(steps, at) is some(:assign(_, _) | :branch(_, _, _))
+
+  spec next = position_after(steps[at].work, at, values)
+  spec later = values_after(steps[at].work, values)
+
+  require leads_to(steps, next, later, answers)
+
+  claim leads_to(steps, at, values, answers)
+
+  unfold leads_to(steps, next, later, answers)
+  prove every limit: Steps {
+    if finishes_within(steps, next, later, answers, limit.count) {
+      leads_to(steps, at, values, answers)
+    }
+  } by {
+    leads_within(steps, at, values, answers, Steps { count: limit.count + 1 })
+  }
+}
+
+proof fn leads_within(steps: [Step], at: Int, values: [Word], answers: [Word], limit: Steps) {
+  require finishes_within(steps, at, values, answers, limit.count)
+  claim leads_to(steps, at, values, answers)
+
+  unfold leads_to(steps, at, values, answers)
+}
+
+proof fn reads_the_same(expression: Expression, values: [Word], more: [Word]) {
+  require reads_below(expression, values.size), values.is_prefix_of(more)
+  claim reads_below(expression, more.size)
+  claim value_of(expression, more) == value_of(expression, values)
+}
