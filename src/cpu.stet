@@ -2,8 +2,8 @@
 // meters that count every byte. Code has a memory of its own, which is addressed in bytes.
 import ./calculation { Variable, max_variables }
 import ./execution {
-  Access, Flow, Snapshot, cost, executed, figures_of, performed, reads_are_counted, stepped,
-  switched_on, writes_are_counted,
+  Access, Flow, Snapshot, cost, executed, figures_of, halts_once, halts_with, performed,
+  reads_are_counted, stepped, switched_on, writes_are_counted,
 }
 import ./meaning { State }
 import ./word { Word, word_bytes }
@@ -158,6 +158,11 @@ pub fn Cpu.run<I: InstructionSet + Plain>(edit self, code: [u8]) {
   proved require @counts == Counts {}
   claim @is_halted and executed<I>(code, start, @counts.instructions) == @snapshot()
   claim cost<I>(code, start, @counts.instructions) == figures_of(@counts)
+  claim every answers: List<Word> {
+    if halts_with<I>(code, start, answers) { @snapshot().shows(answers) }
+  } by {
+    halts_once<I>(code, start, @counts.instructions, answers)
+  }
 
   decoded = List.filled_by(code.size, address => I.decode(code[address..]))
   while not @is_halted {

@@ -150,3 +150,32 @@ pub spec fn reads_are_counted<I: InstructionSet>(instruction: I, a: State, b: St
     and instruction.tested(a) == instruction.tested(b)
     and if stored is some(address) { other.fetch(:memory(address)) == end.fetch(:memory(address)) }
 }
+
+// A machine halts only once, so it has only one set of answers.
+pub proof fn halts_once<I: InstructionSet>(
+  code: [u8],
+  start: Snapshot,
+  count: Int,
+  answers: [Word],
+) {
+  require executed<I>(code, start, count) is some(end) and end.is_halted
+  claim if halts_with<I>(code, start, answers) {
+    executed<I>(code, start, count) is some(end) and end.shows(answers)
+  }
+
+  unfold halts_with<I>(code, start, answers)
+  prove every steps: Steps {
+    if executed<I>(code, start, steps.count) is some(other) and other.is_halted {
+      executed<I>(code, start, count) == other
+    }
+  } by {
+    stays_halted<I>(code, start, max(min(count, steps.count), 0), max(count, steps.count))
+  }
+}
+
+proof fn stays_halted<I: InstructionSet>(code: [u8], start: Snapshot, count: Int, later: Int) {
+  require count >= 0, executed<I>(code, start, count) is some(end) and end.is_halted
+  claim if later > count { executed<I>(code, start, later) is none }
+
+  if later > count { stays_halted<I>(code, start, count, later - 1) }
+}

@@ -2,8 +2,9 @@
 import ./accumulator/compiler as accumulator_compiler
 import ./accumulator/machine as accumulator
 import ./assembler { Binary, assemble }
+import ./calculation { Calculation }
 import ./cpu { Counts, Cpu, InstructionSet, RegisterCount }
-import ./execution { Figures, Snapshot, cost, executed, figures_of, switched_on }
+import ./execution { Figures, Snapshot, cost, executed, figures_of, halts_with, switched_on }
 import ./load_store/allocation { allocate }
 import ./load_store/machine as load_store
 import ./memory/compiler as memory_compiler
@@ -26,7 +27,25 @@ pub data Run { machine: Machine, code_bytes: Size, counts: Counts, answers: List
 
 pub data TooMuchCode { machine: Machine }
 
+// Every machine gives the calculation's own answers, however many registers it has. This is about
+// `execute`, so it owes nothing to the check in `run`.
+pub proof fn gives_the_answers(source: Calculation, machine: Machine, registers: RegisterCount) {
+  claim if Plan(source) returns job
+      and machine.compile(job, registers) returns program
+      and source.answers() returns answers {
+    program.halts_with(job, answers)
+      and if program.execute(job) returns run { run.answers == answers }
+  }
+}
+
 pub fn Machine.compile(self, job: Plan, registers: RegisterCount) -> Program {
+  claim if succeeds { result.machine == self and result.registers == registers }
+  claim if succeeds {
+    every answers: List<Word> {
+      if job.gives(answers) { result.halts_with(job, answers) }
+    }
+  }
+
   binary = match self {
     :accumulator => assemble(job, accumulator_compiler.Compiler {})
     :stack => assemble(job, stack_compiler.Compiler { registers })
@@ -66,7 +85,18 @@ fn disassemble_as<I: InstructionSet>(bytes: [u8], names: [Text]) -> (Text, Size)
 // Runs the code until it halts. A machine that ends with other answers than the expected ones has
 // been given wrong code, so its figures are never reported.
 pub fn Program.run(self, job: Plan, expected: [Word]) -> Run {
-  claim result.answers == expected
+  claim result == @execute(job) and result.answers == expected
+
+  run = @execute(job)
+  if run.answers != expected { panic("the {@machine.title} machine's answers are wrong") }
+  run
+}
+
+fn Program.execute(self, job: Plan) -> Run {
+  claim result.machine == @machine and result.answers.size == job.answer_count
+  claim every answers: List<Word> {
+    if @halts_with(job, answers) and answers.size == job.answer_count { result.answers == answers }
+  }
 
   // The figures and the answers are those of executing these bytes, from the first to a halt.
   claim @cost(job, result.counts.instructions) == figures_of(result.counts)
@@ -84,8 +114,17 @@ pub fn Program.run(self, job: Plan, expected: [Word]) -> Run {
   }
 
   answers = processor.answers(job.answer_count)
-  if answers != expected { panic("the {@machine.title} machine's answers are wrong") }
   Run { machine: @machine, code_bytes: @binary.code.size, counts: processor.counts, answers }
+}
+
+spec fn Program.halts_with(self, job: Plan, answers: [Word]) -> Bool {
+  start = switched_on(@registers, job.given)
+  match @machine {
+    :accumulator => halts_with<accumulator.Instruction>(@binary.code, start, answers)
+    :stack => halts_with<stack.Instruction>(@binary.code, start, answers)
+    :memory => halts_with<memory.Instruction>(@binary.code, start, answers)
+    :load_store => halts_with<load_store.Instruction>(@binary.code, start, answers)
+  }
 }
 
 spec fn Program.executed(self, job: Plan, count: Int) -> Snapshot? {
