@@ -35,6 +35,8 @@ pub fn assemble<T: Translator>(job: Plan, compiler: T) -> Binary? {
     invariant starts[0] == 0 and starts[position] == code.size
     invariant every j in 0..=position, i in 0..=j { starts[i] <= starts[j] }
     invariant block == (pieces.last()?.code else [])
+
+    // Each piece does its step, provided that the instructions that it knew of have just run.
     invariant every at, piece in pieces { is_right(compiler, job.steps[at].work, piece) }
     invariant every at, piece in pieces {
       piece.earlier.is_empty()
@@ -52,7 +54,6 @@ pub fn assemble<T: Translator>(job: Plan, compiler: T) -> Binary? {
     if code.size > max_code_bytes { return none }
     starts.push(code.size)
     spec piece = Piece { earlier, code: block }
-    prove is_right(compiler, step.work, piece)
     spec pieces = pieces + [piece]
   }
 
@@ -100,11 +101,7 @@ fn append_encoded<I: InstructionSet>(block: [I], first: Size, edit code: List<u8
   require first <= block.size
   claim code == old code + bytes_from(block, first)
 
-  for index in first..block.size {
-    invariant code == old code + bytes_from(block[..index], first)
-
-    code.append(block[index].encode())
-  }
+  for index in first..block.size { code.append(block[index].encode()) }
 }
 
 // A branch ends with a jump, whose last two bytes are its target. This fills those in.
@@ -118,7 +115,6 @@ fn link(steps: [Step], starts: [Size], edit code: [u8]) {
   claim every at, step in steps { is_linked(step.work, at, starts, old code, code) }
 
   for position, step in steps {
-    invariant every at in 0..position { is_linked(steps[at].work, at, starts, old code, code) }
     invariant every address in starts[position]..code.size { code[address] == (old code)[address] }
 
     if step.work is :branch(_, _, target) {

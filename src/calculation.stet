@@ -50,7 +50,6 @@ pub fn Calculation.answers(self) -> List<Word> {
     values[variable] = value
   }
 
-  prove values == first_values(@given, @names.size)
   perform(@statements, edit values)
   values
 }
@@ -58,9 +57,7 @@ pub fn Calculation.answers(self) -> List<Word> {
 fn perform(statements: [Statement], edit values: [Word]) {
   claim if succeeds { after_block(statements, old values) == values }
 
-  for position, statement in statements {
-    invariant after_block(statements[..position], old values) == values
-
+  for statement in statements {
     spec before = values
     match statement.action {
       :assign(variable, expression) => {

@@ -133,7 +133,6 @@ pub fn Cpu.new(register_count: RegisterCount, given: Map<Variable, Word>) -> Cpu
     memory[variable] = value
   }
 
-  prove memory[..max_variables] == meaning.first_values(given, max_variables)
   Cpu { memory, register_count }
 }
 

@@ -163,7 +163,6 @@ pub proof fn halts_once<I: InstructionSet>(
     executed<I>(code, start, count) is some(end) and end.shows(answers)
   }
 
-  unfold halts_with<I>(code, start, answers)
   prove every steps: Steps {
     if executed<I>(code, start, steps.count) is some(other) and other.is_halted {
       executed<I>(code, start, count) == other

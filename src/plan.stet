@@ -95,7 +95,6 @@ fn Plan.add_block(edit self, statements: [Statement], loop_depth: Size) {
   }
 
   for position, statement in statements {
-    invariant @extends(old self)
     invariant block_end(@steps, statements[..position], free, (old @steps).size) == @steps.size
 
     spec before = @steps

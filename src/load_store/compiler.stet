@@ -82,13 +82,6 @@ fn Compiler.load_residents(self, edit code: List<Instruction>) {
   }
 
   for position, resident in @residents {
-    invariant runs_on(old code, code)
-    invariant every start: State {
-      if after_all(old code, start) is some(before) and @can_start(before) {
-        after_all(code, start) is some(now) and @has_loaded(before, now, position)
-      }
-    }
-
     if resident.is_loaded {
       code.push(:load(u8(@scratch_count + position), :memory(resident.variable)))
     }

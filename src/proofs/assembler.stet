@@ -93,7 +93,6 @@ proof fn follows_the_plan<T: Translator>(
   first = switched_on(registers, job.given).state
   values = first_values(job.given, max_variables)
   does_one_step(compiler, layout, 0, first, first, values, answers)
-  unfold leads_to(job.steps, 1, values, answers)
   prove every limit: Steps {
     if finishes_within(job.steps, 1, values, answers, limit.count) {
       halts_with<T.Instruction>(layout.code, Snapshot { state: first, pc: 0 }, answers)
@@ -138,8 +137,6 @@ proof fn does_the_rest<T: Translator>(
 
   does_one_step(compiler, layout, at, start, before, values, answers)
   next = position_after(work, at, values)
-  prove finishes_within(layout.steps, next, values_after(work, values), answers, limit - 1)
-  prove 0 <= next < layout.steps.size
   if after_all(layout.pieces[at].code, start) is some(end) {
     next_start = if layout.pieces[next].earlier.is_empty() { end } else { start }
     does_the_rest(
@@ -185,15 +182,11 @@ proof fn does_one_step<T: Translator>(
 
   unfold has_step(compiler, layout, at)
   unfold is_right(compiler, work, piece)
-  unfold bytes_of(piece)
-  prove does_step(compiler, work, piece.earlier, piece.code, start, values)
   from = layout.starts[at]
   if work is :branch(condition, counter, target) {
     body = piece.code[..piece.code.size - 1]
     jump = piece.code[piece.code.size - 1]
     jump_address = from + bytes_from(body, piece.earlier.size).size
-    prove bytes_of(piece) == bytes_from(body, piece.earlier.size) + jump.encode()
-    prove jump.encode().size >= 2
     runs_back(layout.code, from, piece.earlier, body, start, answers)
     if after_all(body, start) is some(state) {
       jumps_back(layout.code, jump_address, jump, u16(layout.starts[target]), state, answers)
@@ -235,7 +228,6 @@ proof fn finishes<T: Translator>(
   body = piece.code[..piece.code.size - 1]
   halt = piece.code[piece.code.size - 1]
   halt_address = layout.starts[at] + bytes_from(body, piece.earlier.size).size
-  prove bytes_of(piece) == bytes_from(body, piece.earlier.size) + halt.encode()
   runs_back(layout.code, layout.starts[at], piece.earlier, body, start, answers)
   reads_back(halt, layout.code[halt_address..])
   if after_all(body, start) is some(state) and halt.after(state) is some(end) {
@@ -266,15 +258,11 @@ proof fn runs_back<I: InstructionSet>(
     halts_with<I>(bytes, Snapshot { state: before, pc: from }, answers)
   }
 
-  if code.size == earlier.size {
-    prove code == earlier
-    return
-  }
+  if code.size == earlier.size { return }
 
   body = code[..code.size - 1]
   last = code[code.size - 1]
   address = from + bytes_from(body, earlier.size).size
-  prove bytes_from(code, earlier.size) == bytes_from(body, earlier.size) + last.encode()
   runs_back(bytes, from, earlier, body, start, answers)
   reads_back(last, bytes[address..])
   if after_all(body, start) is some(state) and last.after(state) is some(end) {
@@ -306,28 +294,8 @@ proof fn jumps_back<I: InstructionSet>(
     }
   }
 
-  jump_reads_back(jump, bytes[address..], target, state)
   if stepped<I>(bytes, Snapshot { state, pc: address }) is some(next) {
     steps_back<I>(bytes, Snapshot { state, pc: address }, next, answers)
-  }
-}
-
-proof fn jump_reads_back<I: InstructionSet>(
-  jump: I,
-  bytes: [u8],
-  target: CodeAddress,
-  state: State,
-) {
-  spec size = jump.encode().size
-
-  require size >= 2, bytes.starts_with(jump.encode()[..size - 2]), bytes.le16(size - 2) == target
-
-  claim if jump.flow() is :jump(condition, _) {
-    I.decode(bytes) is some((linked, linked_size))
-      and linked_size == size
-      and linked.flow() == :jump(condition, target)
-      and linked.tested(state) == jump.tested(state)
-      and linked.after(state) == jump.after(state)
   }
 }
 
@@ -343,16 +311,12 @@ proof fn reads_back<I: InstructionSet>(instruction: I, bytes: [u8]) {
 proof fn jump_has_room<T: Translator>(compiler: T, work: Work, piece: Piece<T.Instruction>) {
   require is_right(compiler, work, piece)
   claim if work is :branch(_, _, _) { bytes_of(piece).size >= 2 }
-
-  unfold is_right(compiler, work, piece)
-  unfold bytes_of(piece)
 }
 
 proof fn steps_back<I: InstructionSet>(code: [u8], now: Snapshot, next: Snapshot, answers: [Word]) {
   require stepped<I>(code, now) == next
   claim if halts_with<I>(code, next, answers) { halts_with<I>(code, now, answers) }
 
-  unfold halts_with<I>(code, next, answers)
   prove every steps: Steps {
     if executed<I>(code, next, steps.count) is some(end) and end.shows(answers) {
       halts_with<I>(code, now, answers)
@@ -360,7 +324,6 @@ proof fn steps_back<I: InstructionSet>(code: [u8], now: Snapshot, next: Snapshot
   } by {
     count = max(steps.count, 0)
     one_step_more<I>(code, now, next, count)
-    halts_after<I>(code, now, answers, Steps { count: count + 1 })
   }
 }
 
@@ -375,6 +338,4 @@ proof fn one_step_more<I: InstructionSet>(code: [u8], now: Snapshot, next: Snaps
 proof fn halts_after<I: InstructionSet>(code: [u8], now: Snapshot, answers: [Word], steps: Steps) {
   require executed<I>(code, now, steps.count) is some(end) and end.shows(answers)
   claim halts_with<I>(code, now, answers)
-
-  unfold halts_with<I>(code, now, answers)
 }

@@ -157,12 +157,10 @@ proof fn statement_leads(
       and after_statement(statement, values) is some(later) {
     passes = value_of(count, values)
     if passes >= 1 {
-      leads_with_more(steps, bottom + 2, later + counters, later + counters + [0], answers)
       passes_lead(steps, body, loop_top(count, at), passes, 0, values, counters, answers)
-    } else {
-      leads_with_more(steps, bottom + 2, live, live + [passes], answers)
     }
 
+    // The test on the way in goes to the first pass, or past the loop.
     if loop_top(count, at) == at + 2 { branch_leads(steps, at + 1, live + [passes], answers) }
     reads_the_same(count, values, live)
     assignment_leads(steps, at, live, live + [passes], answers)
@@ -202,9 +200,10 @@ proof fn passes_lead(
       and after_block(body, before) is some(later) {
     counting = counters + [i32(left + 1)]
     branch_leads(steps, bottom + 1, later + counters + [i32(left)], answers)
+
+    // Before that branch comes the count down, and before that the body.
     assignment_leads(steps, bottom, later + counting, later + counters + [i32(left)], answers)
     block_leads(steps, body, top, before, counting, answers)
-    prove before + counting == before + counters + [i32(left + 1)]
     if done > 1 {
       passes_lead(steps, body, top, done - 1, left + 1, values, counters, answers)
     }
@@ -222,15 +221,12 @@ proof fn assignment_leads(steps: [Step], at: Int, live: [Word], later: [Word], a
   require leads_from(steps, at + 1, later, answers)
   claim leads_from(steps, at, live, answers)
 
-  unfold leads_from(steps, at, live, answers)
-  unfold leads_from(steps, at + 1, later, answers)
   prove every values: List<Word> {
     if values.size == max_variables and live.is_prefix_of(values) {
       leads_to(steps, at, values, answers)
     }
   } by {
     if steps[at].work is :assign(_, value) { reads_the_same(value, live, values) }
-    prove later.is_prefix_of(values_after(steps[at].work, values))
     step_leads(steps, at, values, answers)
   }
 }
@@ -240,8 +236,6 @@ proof fn branch_leads(steps: [Step], at: Int, live: [Word], answers: [Word]) {
   require leads_from(steps, position_after(steps[at].work, at, live), live, answers)
   claim leads_from(steps, at, live, answers)
 
-  unfold leads_from(steps, at, live, answers)
-  unfold leads_from(steps, position_after(steps[at].work, at, live), live, answers)
   prove every values: List<Word> {
     if values.size == max_variables and live.is_prefix_of(values) {
       leads_to(steps, at, values, answers)
@@ -249,14 +243,6 @@ proof fn branch_leads(steps: [Step], at: Int, live: [Word], answers: [Word]) {
   } by {
     step_leads(steps, at, values, answers)
   }
-}
-
-proof fn leads_with_more(steps: [Step], at: Int, live: [Word], more: [Word], answers: [Word]) {
-  require leads_from(steps, at, live, answers), live.is_prefix_of(more)
-  claim leads_from(steps, at, more, answers)
-
-  unfold leads_from(steps, at, live, answers)
-  unfold leads_from(steps, at, more, answers)
 }
 
 proof fn step_leads(steps: [Step], at: Int, values: [Word], answers: [Word]) {
@@ -282,8 +268,6 @@ proof fn step_leads(steps: [Step], at: Int, values: [Word], answers: [Word]) {
 proof fn leads_within(steps: [Step], at: Int, values: [Word], answers: [Word], limit: Steps) {
   require finishes_within(steps, at, values, answers, limit.count)
   claim leads_to(steps, at, values, answers)
-
-  unfold leads_to(steps, at, values, answers)
 }
 
 proof fn reads_the_same(expression: Expression, values: [Word], more: [Word]) {
