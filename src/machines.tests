@@ -63,6 +63,12 @@ test "the load-store machine keeps busy variables in the registers that are left
   expect figures(:load_store, "{product}; y = x; z = x", registers: 3)[5] == 0
 }
 
+test "the load-store machine loads only what's given, and stores only answers that change" {
+  // All three variables and the counter have registers. Only a is loaded, and only x and y stored.
+  source = "given a = 3; repeat a \{ x = a * a; y = x + x \}; y = y + 1"
+  expect figures(:load_store, source)[3..] == [4, 8, 0]
+}
+
 test "a variable isn't overwritten while its own assignment still reads it" {
   source = "given a = 5, b = 3; a = (a - b) * (b - a) - a; b = a - (b - a * b); a = a"
   _ = run_on(each(Machine.all), source, [-9, -39], registers: each(2..=6))
