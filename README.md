@@ -72,14 +72,19 @@ Each link has that machine's encoding. On all four, an opcode takes 1 byte, an a
 The compilers are plain, so that the code can be followed. They order operands to need fewer temporaries, but don't fold constants or share repeated subexpressions. The accumulator and load-store machines don't read back a value that they've just stored. The load-store machine keeps its busiest variables in the registers that no expression needs.
 
 ## What's proved, and what's tested
-**Proved:**
-- On each machine, the instructions compiled for an assignment give its variable the expression's value, and change no other variable. That holds for every expression, all starting values and any number of registers from 2 to 16, so no partial result is overwritten while it's needed. Those instructions never overflow the stack, or name a register that the machine doesn't have.
-- Executing an instruction changes memory and registers just as that proof takes it to.
+**Proved,** for every calculation once it has been read, on all four machines, with 2 to 16 registers:
+- **The answers.** The bytes compiled for a calculation run to a halt, and leave in memory the answers that its statements and loops give. So no value is overwritten while it's needed, the stack never overflows, and no instruction names a register that the machine doesn't have. That takes in what each branch tests, where each jump goes, each load that's left out, and the load-store machine's first loads and last stores. The claim is `gives_the_answers`, in [machines.stet](src/machines.stet), and it doesn't rely on the check below.
+- **The figures.** Instructions run, bytes fetched, read and written, and temporaries stored are the sums over the instructions that those bytes execute, and code bytes is their size. No instruction changes a word of memory, or depends on one, that it isn't charged for.
+- **The trace's steps.** Stepping a machine, as the trace does, follows the same rules as running it. The write that a step records is the only value that it changed.
 - Every instruction's bytes decode to that instruction.
 - Each operator gives the exact result, wrapped to 32 bits.
 
-The proofs say nothing of a run that's refused or crashes.
+**Where the proofs stop.** They start from the tree that the parser makes, and end at the numbers that are handed to the report. They say nothing of a run that's refused or crashes, or of whether a refusal was called for, or that the code is short. They take a calculation's meaning from [meaning.stet](src/meaning.stet), and a machine's from [execution.stet](src/execution.stet) and its own decoder and `spec` functions.
 
-**Checked on every run:** each machine's final answers are compared with a direct evaluation of the calculation. If they differed, the command would stop with a panic and print no figures.
+**Checked on every run:** each machine's final answers are compared with a direct evaluation of the calculation. If they differed, the command would stop with a panic, and print no listing, trace or figures. A test corrupts each machine's code to see that happen.
 
-**Only tested:** reading the calculation, joining its statements into a program with loops and jumps, the load-store machine's first loads and last stores, the counting of bytes, the listing, the trace, and that the largest inputs don't crash. Made-up calculations are checked against a separate model, and test/replay.py executes the listed bytes on emulators of its own and compares every figure.
+**Only tested:**
+- Reading a calculation, and refusing one that divides by zero. Made-up calculations are checked against a model that doesn't use the parser. They have up to 24 variables, some first assigned in a skipped loop, and they rely on precedence and leading minus signs.
+- That the encodings are the ones that each machine's file describes, and all that's printed: the listing, the table with its total traffic, and the trace. test/replay.py executes the listed bytes on emulators of its own. It compares every figure and answer, and every cell of the trace with its value and its mark.
+- Which variables get registers, and that no needless loads or stores are made, on examples worked by hand.
+- The messages for mistakes, and that the largest inputs are accepted or refused without a crash.

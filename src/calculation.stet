@@ -33,6 +33,7 @@ pub data Calculation {
 
 pub data DivisionByZero { line: Int }
 
+// What the calculation means: the value that each variable should end with.
 pub spec fn Calculation.outcome(self) -> [Word]? {
   after_block(@statements, first_values(@given, @names.size))
 }

@@ -35,6 +35,7 @@ pub spec fn Plan.gives(self, answers: [Word]) -> Bool {
     and leads_to(@steps, 1, first_values(@given, max_variables), answers)
 }
 
+// The same, from any step and any values.
 pub spec fn leads_to(steps: [Step], position: Int, values: [Word], answers: [Word]) -> Bool {
   opaque
 
