@@ -39,6 +39,12 @@ test "the stack machine's figures, worked by hand" {
   expect figures(:stack, countdown) == [33, 103, 276, 120, 84, 0]
 }
 
+test "once a value is in memory, the stack machine uses the room that this has freed" {
+  // push c, push d, push e, sub, sub, pop t, push a, push b, push t, sub, sub, pop x, halt
+  chain = "given a = 1, b = 2, c = 3, d = 4, e = 5; x = a - (b - (c - (d - e)))"
+  expect figures(:stack, chain, registers: 3) == [29, 13, 29, 24, 8, 1]
+}
+
 test "the memory-to-memory machine's figures, worked by hand" {
   // add t1 a b, sub t2 c d, mul x t1 t2, halt
   expect figures(:memory, product) == [22, 4, 22, 24, 12, 2]
