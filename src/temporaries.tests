@@ -1,0 +1,72 @@
+// Checks that a machine stores no more temporary values than it has to, by trying every order in
+// which an expression could be computed, and every choice of what to store.
+import random
+import ./calculation { Expression }
+import ./cpu { RegisterCount }
+import ./machines { Machine }
+import ./parser
+import ./plan { Plan }
+
+// Makes up an expression in which each of these variables is used once, so none gets a register of
+// its own. Many lean to the right, since it takes a long chain to fill a large stack.
+fn any_expression(first: Int, count: Int, lean: Int, edit rng: random.Rng) -> Text {
+  if count == 1 { return "v{first}" }
+  on_left = if rng.below(lean) == 0 { 1 + rng.below(count - 1) } else { 1 }
+  left = any_expression(first, on_left, lean, edit rng)
+  right = any_expression(first + on_left, count - on_left, lean, edit rng)
+  "({left} {Char("+*----".bytes[rng.below(6)])} {right})"
+}
+
+// The fewest stores with which an expression's value can be had, for each number of free registers.
+fn fewest_stores(expression: Expression, machine: Machine, registers: Int) -> List<Int?> {
+  var fewest = List<Int?>()
+  :binary(operator, left, right) = expression else {
+    for free in 0..=registers {
+      fewest.push(if free == 0 { none } else { 0 })
+    }
+
+    return fewest
+  }
+
+  // Only the load-store machine names its operands, so only it can compute any right side first.
+  (a, b) = (fewest_stores(left, machine, registers), fewest_stores(right, machine, registers))
+  can_swap = machine is :load_store or operator is :add | :multiply
+  in_registers = List.filled_by(registers + 1, free => {
+    lesser(in_order(a, b, free), if can_swap { in_order(b, a, free) } else { none })
+  })
+
+  // Or it's computed beforehand with every register, and stored. Then one is enough to load it.
+  stored = in_registers[registers].map(stores => stores + 1)
+  for free, stores in in_registers {
+    fewest.push(if free == 0 { none } else { lesser(stores, stored) })
+  }
+
+  fewest
+}
+
+fn in_order(first: [Int?], second: [Int?], free: Int) -> Int? {
+  (try first[free]) + (try second[free - 1])
+}
+
+fn lesser(a: Int?, b: Int?) -> Int? {
+  if a is some(x) and b is some(y) { min(x, y) } else { a else b }
+}
+
+test "a machine with registers stores as few temporaries as any order of work would" {
+  machine = each(Machine.stack, Machine.load_store)
+  var rng = random.new(1), spilled = 0
+  for trial in 0..300 {
+    registers = RegisterCount(2 + trial % 15)
+    count = 1 + rng.below(80)
+    lean = [1, 3, 20][rng.below(3)]
+    givens = List.filled_by(count, index => "v{index} = {index + 2}").join(", ")
+    source = parser.parse("given {givens}; x = {any_expression(0, count, lean, edit rng)}")
+    :assign(_, value) = source.statements[0].action else panic("no assignment")
+    job = Plan(source)
+    stored = machine.compile(job, registers).run(job, source.answers()).counts.temporaries_stored
+    expect fewest_stores(value, machine, registers)[registers] == stored
+    spilled += Int(stored > 0)
+  }
+
+  expect spilled >= 15
+}
