@@ -1,11 +1,11 @@
 // Compiles for the stack machine. An expression is written in postfix order, unless that would
-// overflow the stack. Then an operator's right side goes first, and waits in memory.
+// overflow the stack. Then as few parts of it as will do are computed first, and wait in memory.
 import ../calculation { Expression }
-import ../cpu { RegisterCount, Temporary, first_temporary }
+import ../cpu { Operand, RegisterCount, Temporary, first_temporary }
 import ../meaning { State, after_all, value_of }
 import ../plan { Work }
 import ../translation { Translator, runs_on }
-import ../word { Word }
+import ../word { Operator, Word }
 import ./machine { Instruction }
 
 pub data Compiler { registers: RegisterCount }
@@ -17,7 +17,8 @@ pub Compiler is Translator {
     match work {
       :start => {}
       :assign(variable, value) => {
-        compute(value, @registers, first_temporary, edit code)
+        (rest, _) = make_fit(value, @registers, first_temporary, edit code)
+        compute(rest, @registers, edit code)
         code.push(:pop(variable))
       }
       :branch(condition, counter, _) => {
@@ -37,28 +38,70 @@ pub Compiler is Translator {
   }
 }
 
-// Pushes the expression's value, using no more than `room` places on the stack. Temporaries below
-// `spare` are in use.
-fn compute(expression: Expression, room: Int, spare: Temporary, edit code: List<Instruction>) {
-  proved require room >= if expression is :binary(_, _, _) { 2 } else { 1 }
+// An expression that can name temporaries, as well as variables.
+type Tree = leaf(Operand) | binary(Operator, Tree, Tree)
+
+// Stores parts of an expression in temporaries, from `spare` on, until the rest fits in `room`
+// places on the stack. Returns that rest, and the next spare temporary. It works up from the
+// leaves, since a stored part takes just one place, and so leaves room for the operators above it.
+fn make_fit(
+  expression: Expression,
+  room: RegisterCount,
+  spare: Temporary,
+  edit code: List<Instruction>,
+) -> (Tree, Temporary) {
+  claim places(result.0) <= room
+  claim result.1 >= spare and result.1 > highest_address(result.0)
   claim runs_on(old code, code)
   claim every start: State {
     if after_all(old code, start) is some(before) and has_room(before, room) {
       after_all(code, start) is some(end)
-        and has_pushed(before, end, 1, spare)
-        and end.registers.get(before.depth) == value_of(expression, before.variables)
+        and end.depth == before.depth
+        and end.registers.size == before.registers.size
+        and end.variables == before.variables
+        and end.keeps_temporaries(before, spare)
+        and tree_value(result.0, end) == value_of(expression, before.variables)
     }
   }
 
   match expression {
-    :constant(value) => code.push(:push(:constant(value)))
-    :variable(variable) => code.push(:push(:memory(variable)))
+    :constant(value) => (:leaf(:constant(value)), spare)
+    :variable(variable) => (:leaf(:memory(variable)), spare)
+    :binary(operator, left, right) => {
+      (lower, after_left) = make_fit(left, room, spare, edit code)
+      (upper, next) = make_fit(right, room, after_left, edit code)
+      proof keeps_its_value(lower, after_left)
+      if depth(upper) < room or (operator.is_commutative and depth(lower) < room) {
+        return (:binary(operator, lower, upper), next)
+      }
+
+      compute(upper, room, edit code)
+      code.push(:pop(next))
+      (:binary(operator, lower, :leaf(:memory(next))), next + 1)
+    }
+  }
+}
+
+// Pushes the tree's value, using no more than `room` places on the stack.
+fn compute(tree: Tree, room: Int, edit code: List<Instruction>) {
+  proved require places(tree) <= room
+  claim runs_on(old code, code)
+  claim every start: State {
+    if after_all(old code, start) is some(before) and has_room(before, room) {
+      after_all(code, start) is some(end) and has_pushed(before, end, tree_value(tree, before))
+    }
+  }
+
+  match tree {
+    :leaf(operand) => code.push(:push(operand))
     :binary(operator, left, right) => {
       // The deeper side goes first if it can, since nothing is waiting on the stack yet.
       if operator.is_commutative and right is :binary(_, _, _) and depth(right) > depth(left) {
-        push_both(right, left, room, spare, edit code)
+        compute(right, room, edit code)
+        compute(left, room - 1, edit code)
       } else {
-        push_both(left, right, room, spare, edit code)
+        compute(left, room, edit code)
+        compute(right, room - 1, edit code)
       }
 
       code.push(:compute(operator))
@@ -66,52 +109,63 @@ fn compute(expression: Expression, room: Int, spare: Temporary, edit code: List<
   }
 }
 
-fn push_both(
-  lower: Expression,
-  upper: Expression,
-  room: Int,
-  spare: Temporary,
-  edit code: List<Instruction>,
-) {
-  proved require room >= 2
-  claim runs_on(old code, code)
-  claim every start: State {
-    if after_all(old code, start) is some(before) and has_room(before, room) {
-      after_all(code, start) is some(end)
-        and has_pushed(before, end, 2, spare)
-        and end.registers.get(before.depth) == value_of(lower, before.variables)
-        and end.registers.get(before.depth + 1) == value_of(upper, before.variables)
-    }
-  }
+// How many places on the stack a tree takes.
+fn depth(tree: Tree) -> Int {
+  claim result == places(tree)
 
-  if depth(upper) < room {
-    compute(lower, room, spare, edit code)
-    compute(upper, room - 1, spare, edit code)
-  } else {
-    compute(upper, room, spare, edit code)
-    code.push(:pop(spare))
-    compute(lower, room, spare + 1, edit code)
-    code.push(:push(:memory(spare)))
+  :binary(operator, left, right) = tree else return 1
+  (a, b) = (depth(left), depth(right))
+  if operator.is_commutative and b > a { b } else { max(a, b + 1) }
+}
+
+spec fn places(tree: Tree) -> Int {
+  claim result >= 1
+
+  :binary(operator, left, right) = tree else return 1
+  (a, b) = (places(left), places(right))
+  if operator.is_commutative { min(max(a, b + 1), max(b, a + 1)) } else { max(a, b + 1) }
+}
+
+spec fn tree_value(tree: Tree, state: State) -> Word {
+  match tree {
+    :leaf(operand) => state.fetch(operand)
+    :binary(operator, left, right) =>
+      operator.apply(tree_value(left, state), tree_value(right, state))
   }
 }
 
-// How many places on the stack an expression takes if no value waits in memory.
-fn depth(expression: Expression) -> Int {
-  claim result >= if expression is :binary(_, _, _) { 2 } else { 1 }
+spec fn highest_address(tree: Tree) -> Int {
+  match tree {
+    :leaf(:constant(_)) => 0
+    :leaf(:memory(address)) => address
+    :binary(_, left, right) => max(highest_address(left), highest_address(right))
+  }
+}
 
-  :binary(operator, left, right) = expression else return 1
-  (a, b) = (depth(left), depth(right))
-  if operator.is_commutative and b > a { b } else { max(a, b + 1) }
+// A tree's value doesn't depend on the stack, or on temporaries above those that it reads.
+proof fn keeps_its_value(tree: Tree, spare: Int) {
+  require highest_address(tree) < spare
+  claim every before: State, end: State {
+    if end.variables == before.variables and end.keeps_temporaries(before, spare) {
+      tree_value(tree, end) == tree_value(tree, before)
+    }
+  }
+
+  if tree is :binary(_, left, right) {
+    keeps_its_value(left, spare)
+    keeps_its_value(right, spare)
+  }
 }
 
 spec fn has_room(state: State, room: Int) -> Bool {
   0 <= state.depth <= state.registers.size - room
 }
 
-// Whether some values have been pushed, and nothing that's still needed has been overwritten.
-spec fn has_pushed(before: State, end: State, count: Int, spare: Temporary) -> Bool {
-  end.depth == before.depth + count
-    and end.variables == before.variables
+// Whether a value has been pushed, and nothing that's still needed has been overwritten.
+spec fn has_pushed(before: State, end: State, value: Word) -> Bool {
+  end.depth == before.depth + 1
+    and end.registers.get(before.depth) == value
     and end.keeps_registers(before, before.depth)
-    and end.keeps_temporaries(before, spare)
+    and end.variables == before.variables
+    and end.temporaries == before.temporaries
 }
