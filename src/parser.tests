@@ -20,6 +20,8 @@ test "givens, comments, blank lines and Windows files" {
     == ["2 x = 1 + 2"]
 }
 
+test "a comment ends at a carriage return" { expect answers("a = 1 # one\rb = 2\r") == [1, 2] }
+
 test "a loop's count is worked out once, and one below 1 skips the loop" {
   expect answers("n = 3; repeat n \{ n = n + 1 \}") == [6]
   expect answers("repeat 0 \{ a = 1 \}; repeat -5 \{ b = 1 \}") == [0, 0]
