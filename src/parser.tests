@@ -1,3 +1,5 @@
+import ./model { any_calculation }
+
 fn answers(source: Str) -> List<Word> { parse(source).answers() }
 
 fn complaint(source: Str) -> Text {
@@ -21,6 +23,16 @@ test "givens, comments, blank lines and Windows files" {
 }
 
 test "a comment ends at a carriage return" { expect answers("a = 1 # one\rb = 2\r") == [1, 2] }
+
+// These are the characters that Unicode says have to break a line (UAX #14), and CR LF.
+test "a calculation and its line numbers are the same however its lines end" (seed: u32) {
+  lines = any_calculation(seed).text.lines()
+  expected = parse(lines.join("\n"))
+  for line_break in ["\r\n", "\r", "\u{b}", "\u{c}", "\u{85}", "\u{2028}", "\u{2029}"] {
+    expect parse(lines.join(" # a comment{line_break}")) == expected
+    expect parse(lines.join(line_break)) == expected
+  }
+}
 
 test "a loop's count is worked out once, and one below 1 skips the loop" {
   expect answers("n = 3; repeat n \{ n = n + 1 \}") == [6]
