@@ -17,6 +17,7 @@ SPEC.md is a short brief, so these were decided here. The owner may want them ot
 - A variable can't be read above the line that first gives it a value. If that line is in a loop that's skipped, the variable is 0.
 - `given` takes only numbers, only for new names, and can't be inside a loop.
 - A name is ASCII letters, digits and `_`, doesn't start with a digit, and isn't `given` or `repeat`. An expression stays on one line, and a loop's `{` goes on the line of its `repeat`.
+- A line, and any comment on it, ends at LF, CR, CR LF or one of Unicode's other line breaks: VT, FF, NEL, U+2028 and U+2029.
 - A number that doesn't fit in 32 bits is refused, and isn't wrapped. A remainder has the sign of the number that's divided.
 - Loops may be nested 4,095 deep, and so may parentheses and minus signs. Each depth of loop takes one variable's room for its counter.
 - If any machine's code doesn't fit, nothing is reported for the others either.

@@ -17,7 +17,10 @@ const max_operators = 65_536 / 5
 // How deep loops or parentheses may go, so that the parser stays within the stack too.
 const max_nesting = 4096
 
-const blanks = ascii_set(" \t\r")
+// Each of these ends a line, as LF does. CR LF comes before CR, so that it ends just one.
+const other_line_breaks = ["\r\n", "\r", "\u{b}", "\u{c}", "\u{85}", "\u{2028}", "\u{2029}"]
+
+const blanks = ascii_set(" \t")
 const digits = ascii_set("0123456789")
 const name_letters = ascii_set_where(c => c is 'a'..='z' | 'A'..='Z' | '0'..='9' | '_')
 const sum_operators = [Operator.add, Operator.subtract]
@@ -32,7 +35,8 @@ type Parser {
 }
 
 pub fn parse(source: Str) -> Calculation {
-  text = source.trim_prefix("\u{feff}")
+  var text: Text = source.trim_prefix("\u{feff}")
+  for line_break in other_line_breaks { text = text.replace(line_break, "\n") }
   var parser = Parser { input: scan.new(text), lines: scan.LineIndex.new(text) }
   statements = parser.block(is_in_loop: false) catch TooDeep {} {
     fail parser.input.error("this is nested too deeply")
