@@ -76,7 +76,9 @@ test "nothing is printed if one machine ends with wrong answers" with scenarios 
   faulty = each(Machine.all)
   sim.allow_panics(1)
   scenarios.run(() => main_with_wrong_code(faulty), autostart: false, () => {
-    // A panic's message is kept as it's written, without the program's values.
-    expect run_command("") == refusal(101, "the \{@machine.title\} machine's answers are wrong")
+    expect run_command("") == CommandResult {
+      exit_code: 101,
+      stderr: "the {faulty.title} machine's answers are wrong\nfour-ways: a compiler made wrong code\n",
+    }
   })
 }
