@@ -144,7 +144,7 @@ pub fn Cpu.step<I: InstructionSet>(edit self, code: [u8]) {
   // The write that the trace shows is the one change to the machine's values.
   claim with_write((old self).snapshot().state, @activity.write, @depth) == @snapshot().state
 
-  (instruction, size) = I.decode(code[@pc..]) else panic("illegal instruction at {@pc}")
+  (instruction, size) = I.decode(code[@pc..]) else panic("illegal instruction")
   @activity = Activity {}
   @perform(instruction, size)
 }
@@ -169,7 +169,7 @@ pub fn Cpu.run<I: InstructionSet + Plain>(edit self, code: [u8]) {
     invariant executed<I>(code, start, @counts.instructions) == @snapshot()
     invariant cost<I>(code, start, @counts.instructions) == figures_of(@counts)
 
-    (instruction, size) = decoded[@pc] else panic("illegal instruction at {@pc}")
+    (instruction, size) = decoded[@pc] else panic("illegal instruction")
     @perform(instruction, size)
   }
 }

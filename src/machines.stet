@@ -88,7 +88,11 @@ pub fn Program.run(self, job: Plan, expected: [Word]) -> Run {
   claim result == @execute(job) and result.answers == expected
 
   run = @execute(job)
-  if run.answers != expected { panic("the {@machine.title} machine's answers are wrong") }
+  if run.answers != expected {
+    Log.line("the {@machine.title} machine's answers are wrong")  // A panic prints no values.
+    panic("a compiler made wrong code")
+  }
+
   run
 }
 
