@@ -57,6 +57,7 @@ pub fn assemble<T: Translator>(job: Plan, compiler: T) -> Binary? {
     spec pieces = pieces + [piece]
   }
 
+  // Each branch has the two bytes that `link` fills in.
   prove every at, step in job.steps {
     if step.work is :branch(_, _, _) { starts[at] + 2 <= starts[at + 1] }
   } by {
@@ -66,7 +67,7 @@ pub fn assemble<T: Translator>(job: Plan, compiler: T) -> Binary? {
   spec unlinked = code
   link(job.steps, starts, edit code)
   spec layout = Layout { steps: job.steps, pieces, starts, unlinked, code }
-  prove is_sound(compiler, layout)
+  prove is_sound(compiler, layout)  // This is all that the last step needs to know of the code.
   prove every registers: RegisterCount, answers: List<Word> {
     if suits(compiler, job, registers) and job.gives(answers) {
       halts_with<T.Instruction>(code, switched_on(registers, job.given), answers)
@@ -86,11 +87,7 @@ fn targets(steps: [Step]) -> List<Bool> {
   }
 
   var is_target = List.filled(steps.size, false)
-  for position, step in steps {
-    invariant every done in steps[..position] {
-      if done.work is :branch(_, _, target) { is_target.get(target) == true }
-    }
-
+  for step in steps {
     if step.work is :branch(_, _, target) { is_target[target] = true }
   }
 

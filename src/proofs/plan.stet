@@ -199,6 +199,8 @@ proof fn passes_lead(
       and after_passes(body, done - 1, values) is some(before)
       and after_block(body, before) is some(later) {
     counting = counters + [i32(left + 1)]
+
+    // A pass ends with the branch at the bottom.
     branch_leads(steps, bottom + 1, later + counters + [i32(left)], answers)
 
     // Before that branch comes the count down, and before that the body.
