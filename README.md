@@ -46,7 +46,7 @@ line 3: x = (a + b) * (c - d)
 
 `%t1` is a temporary in memory, `%n1` is a loop's counter, and `#5` is a constant.
 
-The exit code is 1 if the calculation is refused, and 2 for a bad option or a file that can't be read.
+The exit code is 1 if the calculation is refused, and 2 for a bad option, a file that can't be read or output that can't be written.
 
 ## Writing a calculation
 ```
@@ -69,13 +69,13 @@ A statement ends at a line break or a `;`. Expressions have `+ - * / %`, a leadi
 
 Each link has that machine's encoding. On all four, an opcode takes 1 byte, an address 2, a constant 1 or 4, and a value in memory 4. A register's number takes half a byte. The figures include a final 1-byte `halt`.
 
-The compilers are plain, so that the code can be followed. They order operands to need fewer temporaries, but don't fold constants or share repeated subexpressions. The accumulator and load-store machines don't read back a value that they've just stored. The load-store machine keeps its busiest variables in the registers that no expression needs.
+The compilers are plain, so that the code can be followed. They order operands to store as few temporaries as they can, but don't fold constants, regroup operators or share repeated subexpressions. The accumulator and load-store machines skip a load that would come straight after the store of the same variable, and read it from memory any other time. The load-store machine keeps variables in the registers that no expression needs. It picks those that look busiest, guessing that every loop runs ten times, whatever its count.
 
 ## What's proved, and what's tested
 **Proved,** for every calculation once it has been read, on all four machines, with 2 to 16 registers:
-- **The answers.** The bytes compiled for a calculation run to a halt, and leave in memory the answers that its statements and loops give. So no value is overwritten while it's needed, the stack never overflows, and no instruction names a register that the machine doesn't have. That takes in what each branch tests, where each jump goes, each load that's left out, and the load-store machine's first loads and last stores. The claim is `gives_the_answers`, in [machines.stet](src/machines.stet), and it doesn't rely on the check below.
+- **The answers.** The bytes compiled for a calculation run to a halt, and leave in memory the answers that its statements and loops give. So no value is overwritten while it's needed, the stack never overflows, and no instruction that's run names a register that the machine doesn't have. That takes in what each branch tests, where each jump goes, each load that's left out, and the load-store machine's first loads and last stores. The claim is `gives_the_answers`, in [machines.stet](src/machines.stet), and it doesn't rely on the check below.
 - **The figures.** Instructions run, bytes fetched, read and written, and temporaries stored are the sums over the instructions that those bytes execute, and code bytes is their size. No instruction changes a word of memory, or depends on one, that it isn't charged for.
-- **The trace's steps.** Stepping a machine, as the trace does, follows the same rules as running it. The write that a step records is the only value that it changed.
+- **Single steps.** Stepping a machine follows the same rules as running it, and the write that a step records is the only value that it changed. Putting those steps together as a trace is only tested.
 - Every instruction's bytes decode to that instruction.
 - Each operator gives the exact result, wrapped to 32 bits.
 
@@ -84,7 +84,8 @@ The compilers are plain, so that the code can be followed. They order operands t
 **Checked on every run:** each machine's final answers are compared with a direct evaluation of the calculation. If they differed, the command would stop with a panic, and print no listing, trace or figures. A test corrupts each machine's code to see that happen.
 
 **Only tested:**
-- Reading a calculation, and refusing one that divides by zero. Made-up calculations are checked against a model that doesn't use the parser. They have up to 24 variables, some first assigned in a skipped loop, and they rely on precedence and leading minus signs.
+- Reading a calculation, and refusing one that divides by zero. Made-up calculations are checked against a model that doesn't use the parser. They have up to 24 variables, some first assigned in a skipped loop, and they rely on precedence and leading minus signs. They're also read with each kind of line break.
 - That the encodings are the ones that each machine's file describes, and all that's printed: the listing, the table with its total traffic, and the trace. test/replay.py executes the listed bytes on emulators of its own. It compares every figure and answer, and every cell of the trace with its value and its mark.
-- Which variables get registers, and that no needless loads or stores are made, on examples worked by hand.
+- That the stack and load-store machines store no more temporaries than they have to. Made-up expressions are checked against a model that tries every order of work.
+- Which variables get registers, and which loads and stores are left out, on examples worked by hand.
 - The messages for mistakes, and that the largest inputs are accepted or refused without a crash.
