@@ -25,6 +25,7 @@ sum =                    338350  338350         338350      338350
 |-|-|
 | `-t`, `--trace` | Shows every instruction that's run, side by side, with the value that it wrote |
 | `-c`, `--code` | Lists each machine's code bytes |
+| `-a`, `--answers` | Replaces the table with a line for each name, such as `s = 32` |
 | `-r N`, `--registers N` | Gives the load-store machine N registers, and the stack N places: 2 to 16, and 8 by default |
 
 In a trace, `*` marks a temporary value that's stored in memory, and `+` one that waits in a register or on the stack while another is computed. Add `-r 2` to this, and watch each `+` turn into a `*`.

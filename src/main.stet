@@ -19,10 +19,15 @@ data Options {
   registers: cpu.RegisterCount = 8,  // how many the stack and load-store machines have
   code: Bool,  // list each machine's code bytes
   trace: Bool,  // show every instruction that's run, side by side
+  answers: Bool,  // print just the answers, in full, in place of the table
 }
 
 Options is cli.Cli {
-  file as "FILE", registers as "-r --registers", code as "-c --code", trace as "-t --trace"
+  file as "FILE"
+  registers as "-r --registers"
+  code as "-c --code"
+  trace as "-t --trace"
+  answers as "-a --answers"
 }
 
 fn run(options: Options) {
@@ -42,7 +47,7 @@ fn compare(job: Plan, programs: [Program], answers: [Word], options: Options) {
     }
 
     if options.trace { write_trace(job, programs, add) }
-    add(report.summary(job, runs))
+    add(if options.answers { report.answer_lines(job, answers) } else { report.summary(job, runs) })
   })
 }
 

@@ -51,6 +51,17 @@ test "the report for a = b + c" with scenarios {
   })
 }
 
+test "--answers replaces the table, after any listing and trace" with scenarios {
+  with_tool(() => {
+    answers = "b = 2\nc = 3\na = 5\n"
+    expect run_command("sum {each("-a", "--answers")}") == CommandResult { stdout: answers }
+    details = run_command("sum -c -t").stdout.strip_suffix(run_command("sum").stdout)
+    expect run_command("sum -c -t -a").stdout.strip_suffix(answers) == details
+    expect details?.contains("halt") == true
+    expect run_command("-a", input: "repeat 2 \{\}") == CommandResult {}
+  })
+}
+
 test "an empty calculation just halts" with scenarios {
   with_tool(() => {
     expect run_command("--trace").stdout.contains("code bytes                    1      1")
@@ -58,13 +69,13 @@ test "an empty calculation just halts" with scenarios {
 }
 
 // Compares the machines on a = b + c, after turning one machine's addition into a subtraction.
-fn main_with_wrong_code(faulty: Machine) -> u8 {
+fn main_with_wrong_code(faulty: Machine, answers: Bool) -> u8 {
   tasks.isolated(() => {
     job = Plan(parser.parse("given b = 2, c = 3; a = b + c"))
     var programs = Machine.all.map(machine => machine.compile(job, 8))
     edit code = programs[Int(faulty)].binary.code
     code[code.find_where(byte => byte / 16 == 5) else panic("no addition")] += 16
-    compare(job, programs, [2, 3, 5], Options { file: none, code: true, trace: true })
+    compare(job, programs, [2, 3, 5], Options { file: none, code: true, trace: true, answers })
   }) catch _ {
     return complain(101, runtime.last_stop()?.message else "no panic")
   }
@@ -73,9 +84,9 @@ fn main_with_wrong_code(faulty: Machine) -> u8 {
 }
 
 test "nothing is printed if one machine ends with wrong answers" with scenarios {
-  faulty = each(Machine.all)
+  (faulty, answers) = (each(Machine.all), each(false, true))
   sim.allow_panics(1)
-  scenarios.run(() => main_with_wrong_code(faulty), autostart: false, () => {
+  scenarios.run(() => main_with_wrong_code(faulty, answers), autostart: false, () => {
     expect run_command("") == CommandResult {
       exit_code: 101,
       stderr: "the {faulty.title} machine's answers are wrong\nfour-ways: a compiler made wrong code\n",

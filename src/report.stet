@@ -2,6 +2,7 @@
 import unicode
 import ./machines { Run }
 import ./plan { Plan }
+import ./word { Word }
 
 pub fn summary(job: Plan, runs: [Run]) -> Text {
   var rows: List<List<Text>> = [
@@ -21,6 +22,12 @@ pub fn summary(job: Plan, runs: [Run]) -> Text {
   }
 
   unicode.format_table(rows, [unicode.Align.left] + runs.map(_ => unicode.Align.right))
+}
+
+pub fn answer_lines(job: Plan, answers: [Word]) -> Text {
+  var text = ""
+  for variable, name in job.names[..job.answer_count] { text.add("{name} = {answers[variable]}\n") }
+  text
 }
 
 fn row(label: Str, runs: [Run], cell: fn(Run) -> Text) -> List<Text> {
