@@ -58,6 +58,8 @@ repeat n {            # the count is worked out once, and one below 1 skips the 
   n = n - 1
 }
 ```
+`repeat n as i { … }` works out its count, sets i to 0, and adds 1 to it after each pass. Nothing inside the loop may assign i.
+
 A statement ends at a line break or a `;`. Expressions have `+ - * / %`, a leading `-` and parentheses. Values are signed 32-bit integers that wrap, and division rounds toward zero.
 
 ## The machines

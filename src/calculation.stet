@@ -20,7 +20,9 @@ pub fn Expression.operand(self) -> Operand? {
   }
 }
 
-pub type Action = assign(Variable, Expression) | repeat(Expression, List<Statement>)
+pub type Action =
+  | assign(Variable, Expression)
+  | repeat(Expression, loop_variable: Variable?, List<Statement>)
 
 // A loop's text is just its heading, such as "repeat n".
 pub data Statement { line: Int, text: Text, action: Action }
@@ -59,16 +61,19 @@ fn perform(statements: [Statement], edit values: [Word]) {
   claim if succeeds { after_block(statements, old values) == values }
 
   for statement in statements {
-    spec before = values
     match statement.action {
       :assign(variable, expression) => {
         values[variable] = evaluate(expression, values, statement.line)
       }
-      :repeat(count, body) => {
-        for pass in 0..Int(evaluate(count, values, statement.line)) {
-          invariant after_passes(body, pass, before) == values
+      :repeat(count, loop_variable, body) => {
+        passes = evaluate(count, values, statement.line)
+        if loop_variable is some(variable) { values[variable] = 0 }
+        spec first = values
+        for pass in 0..Int(passes) {
+          invariant after_passes(body, loop_variable, pass, first) == values
 
           perform(body, edit values)
+          if loop_variable is some(variable) { values[variable] += 1 }
         }
       }
     }

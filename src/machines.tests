@@ -90,6 +90,16 @@ test "loops that are skipped, nested, empty or change their own count" {
   ])
 }
 
+test "loops with a variable, which is 0 if the loop is skipped" {
+  source = """
+    given n = 4, k = 7, s = 0
+    repeat n as n \{ repeat n as j \{ s = s * 10 + j + 1 \} \}
+    repeat -5 as k \{\}
+    repeat 2 as i \{\}
+    """
+  _ = run_on(each(Machine.all), source, [4, 0, 112_123, 3, 2], registers: each(2, 3, 16))
+}
+
 test "arithmetic wraps on every machine" {
   source = "given top = 2147483647; a = top + 1; b = a / -1; c = top * top; d = a % -1; e = -a - 1"
   _ = run_on(each(Machine.all), source, [

@@ -2,7 +2,7 @@
 import ./calculation { Expression, Statement, Variable, max_variables }
 import ./cpu { Address, InstructionSet, Operand, first_temporary }
 import ./plan { Work }
-import ./word { Word }
+import ./word { Operator, Word }
 
 // All the values that a machine holds. It has just the registers that are listed here.
 pub spec data State {
@@ -102,17 +102,36 @@ pub spec fn after_statement(statement: Statement, values: [Word]) -> [Word]? {
       if variable >= values.size or not reads_below(value, values.size) { return none }
       values.with_item_at(variable, value_of(value, values))
     }
-    :repeat(count, body) => {
+    :repeat(count, loop_variable, body) => {
       if not reads_below(count, values.size) { return none }
-      after_passes(body, value_of(count, values), values)
+      first = try before_passes(loop_variable, values)
+      after_passes(body, loop_variable, value_of(count, values), first)
     }
   }
 }
 
-pub spec fn after_passes(body: [Statement], count: Int, values: [Word]) -> [Word]? {
+pub spec fn after_passes(
+  body: [Statement],
+  loop_variable: Variable?,
+  count: Int,
+  values: [Word],
+) -> [Word]? {
   claim if result is some(end) { end.size == values.size }
 
-  if count <= 0 { values } else { after_block(body, try after_passes(body, count - 1, values)) }
+  if count <= 0 { return values }
+  before = try after_passes(body, loop_variable, count - 1, values)
+  between_passes(loop_variable, try after_block(body, before))
+}
+
+// A loop's variable starts at 0, and goes up by 1 after each pass.
+pub spec fn before_passes(loop_variable: Variable?, values: [Word]) -> [Word]? {
+  variable = loop_variable else return values
+  if variable < values.size { values.with_item_at(variable, 0) } else { none }
+}
+
+pub spec fn between_passes(loop_variable: Variable?, values: [Word]) -> [Word]? {
+  variable = loop_variable else return values
+  values.with_item_at(variable, Operator.add.apply(try values.get(variable), 1))
 }
 
 // The variables' values once a step is done.

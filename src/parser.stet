@@ -2,7 +2,7 @@
 //
 //   statement  = "given" NAME "=" NUMBER {"," NAME "=" NUMBER}
 //              | NAME "=" sum
-//              | "repeat" sum "{" {statement} "}"
+//              | "repeat" sum ["as" NAME] "{" {statement} "}"
 //   sum        = product {("+" | "-") product}
 //   product    = factor {("*" | "/" | "%") factor}
 //   factor     = NUMBER | NAME | "-" factor | "(" sum ")"
@@ -31,6 +31,7 @@ type Parser {
   lines: scan.LineIndex,
   variables: Map<Text, Variable> = Map(),
   given: Map<Variable, Word> = Map(),
+  loop_variables: Set<Variable> = Set(),  // of the loops that are still open
   operator_count: Int = 0,
 }
 
@@ -66,15 +67,18 @@ fn Parser.block(edit self, is_in_loop: Bool) -> List<Statement> {
       @givens()
     } else if name == "repeat" {
       count = @sum()
+      loop_variable = @loop_variable()
       text = @text_since(start)
       @require_symbol("\{")
+      if loop_variable is some(variable) { _ = @loop_variables.add(variable) }
       body = @block(is_in_loop: true)
+      if loop_variable is some(variable) { _ = @loop_variables.swap_remove(variable) }
       if not @eat("\}") { fail @input.error_at(start, "this loop has no closing \}") }
-      statements.push(Statement { line, text, action: :repeat(count, body) })
+      statements.push(Statement { line, text, action: :repeat(count, loop_variable, body) })
     } else {
       @require_symbol("=")
       value = @sum()
-      variable = @define(name, start)
+      variable = @assignable(name, start)
       statements.push(Statement {
         line,
         text: @text_since(start),
@@ -88,12 +92,17 @@ fn Parser.block(edit self, is_in_loop: Bool) -> List<Statement> {
   }
 }
 
+// Reads "as NAME", if it's there.
+fn Parser.loop_variable(edit self) -> Variable? {
+  // By itself, eat_keyword would skip line breaks too.
+  if @peek() != 'a' or not @input.eat_keyword("as", name_letters) { return none }
+  (name, start) = @variable_name()
+  @assignable(name, start)
+}
+
 fn Parser.givens(edit self) {
   loop {
-    _ = @peek()
-    start = @input.offset()
-    name = @name("expected a name")
-    if name is "given" | "repeat" { fail @input.error_at(start, "{name} can't be a name") }
+    (name, start) = @variable_name()
     if @variables.has(name) { fail @input.error_at(start, "{name} already has a value") }
     @require_symbol("=")
     is_negative = @eat("-")
@@ -179,9 +188,27 @@ fn Parser.name(edit self, complaint: Str) -> Text {
   @input.eat_while(name_letters)
 }
 
-// Returns the variable with this name, which is added if it's new.
+// Reads a name that's to be given a value, and returns it with its offset.
+fn Parser.variable_name(edit self) -> (Text, Size) {
+  _ = @peek()
+  start = @input.offset()
+  name = @name("expected a name")
+  if name is "given" | "repeat" { fail @input.error_at(start, "{name} can't be a name") }
+  (name, start)
+}
+
+// Returns the variable that a statement is to assign, which is added if it's new.
+fn Parser.assignable(edit self, name: Str, offset: Size) -> Variable {
+  variable = @variables.get(name) else return @define(name, offset)
+  if @loop_variables.has(variable) {
+    fail @input.error_at(offset, "{name} can't be assigned inside the loop that it counts")
+  }
+
+  variable
+}
+
+// Adds a new variable.
 fn Parser.define(edit self, name: Str, offset: Size) -> Variable {
-  if @variables.get(name) is some(known) { return known }
   if @variables.size >= max_variables {
     fail @input.error_at(offset, "a machine has room for only {max_variables} variables")
   }

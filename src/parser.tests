@@ -40,6 +40,25 @@ test "a loop's count is worked out once, and one below 1 skips the loop" {
   expect answers("s = 0\nrepeat 3 \{\n  repeat 4 \{ s = s + 1 \}\n\}") == [12]
 }
 
+test "a loop's variable counts its passes from 0, once the count has been worked out" {
+  expect answers("s = 0; repeat 4 as i \{ s = s * 10 + i + 1 \}") == [1234, 4]
+  expect answers("given n = 3, k = 7; repeat n as n \{\}; repeat -5 as k \{\}") == [3, 0]
+  expect answers("repeat 2 as i \{\}; i = i + 5; repeat i as i \{\}") == [7]
+  expect answers("as = 2; repeat as as as \{ ask = as \}") == [2, 1]
+}
+
+test "only its loop may change a loop's variable" {
+  message = "i can't be assigned inside the loop that it counts"
+  expect complaint("repeat 0 as i \{ i = 1 \}") == "1:17 {message}"
+  expect complaint("repeat 0 as i \{\nrepeat 1 as j \{\}; i = 1 \}") == "2:19 {message}"
+  expect complaint("repeat 0 as i \{ repeat 2 \{\nrepeat 2 as i \{\} \} \}") == "2:13 {message}"
+  expect complaint("repeat i as i \{\}") == "1:8 i has no value yet"
+  expect complaint("repeat 2 as \{\}") == "1:13 expected a name"
+  expect complaint("repeat 2 as given \{\}") == "1:13 given can't be a name"
+  expect complaint("repeat 2\nas i \{\}") == "1:9 expected \{"
+  expect complaint("repeat 2 ask \{\}") == "1:10 expected \{"
+}
+
 test "dividing by zero fails only if it's reached" {
   expect answers("a = 0\nb = 1 / a") fails calculation.DivisionByZero { line: 2 }
   expect answers("repeat 1 % 0 \{\}") fails calculation.DivisionByZero { line: 1 }

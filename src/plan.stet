@@ -6,7 +6,8 @@ import ./calculation { Calculation, Expression, Statement, Variable, max_variabl
 import ./cpu { Condition }
 import ./execution { Steps, is_met }
 import ./meaning {
-  after_block, after_passes, after_statement, first_values, reads_below, value_of, values_after,
+  after_block, after_passes, after_statement, before_passes, between_passes, first_values,
+  reads_below, value_of, values_after,
 }
 import ./word { Word }
 
@@ -114,9 +115,12 @@ fn Plan.add_statement(edit self, statement: Statement, loop_depth: Size) {
   heading = "line {statement.line}: {statement.text}"
   match statement.action {
     :assign(variable, value) => @add(:assign(variable, value), loop_depth, heading)
-    :repeat(count, body) => {
+    :repeat(count, loop_variable, body) => {
       counter = @counter(loop_depth) else fail NoRoomForCounter { line: statement.line }
       @add(:assign(counter, count), loop_depth, heading)
+      if loop_variable is some(variable) {
+        @add(:assign(variable, :constant(0)), loop_depth, "{heading} (start at 0)")
+      }
 
       // The test on the way in is left out if the loop is sure to run.
       may_be_skipped = count is not :constant(1..=2_147_483_647)
@@ -125,6 +129,11 @@ fn Plan.add_statement(edit self, statement: Statement, loop_depth: Size) {
       top = @steps.size
       @add_block(body, loop_depth + 1)
       spec with_body = @steps
+      if loop_variable is some(variable) {
+        one_more = Expression.binary(:add, :variable(variable), :constant(1))
+        @add(:assign(variable, one_more), loop_depth + 1, "{heading} (count up)")
+      }
+
       one_less = Expression.binary(:subtract, :variable(counter), :constant(1))
       @add(:assign(counter, one_less), loop_depth + 1, "{heading} (count down)")
       @add(:branch(:positive, counter, top), loop_depth + 1, none)

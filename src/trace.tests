@@ -46,6 +46,13 @@ test "a trace follows loops, across pages" {
   expect column(text, each(Machine.all)).count(cell => cell.ends_with("taken")) == 250
 }
 
+test "a loop's variable is counted under its own headings, and isn't a temporary" {
+  text = traced(Plan(parser.parse("given n = 2\nrepeat n + 1 as i \{\}")), each(2, 8))
+  expect text.count("line 2: repeat n + 1 as i (start at 0)") == 1
+  expect text.count("line 2: repeat n + 1 as i (count up)") == 3
+  expect marks(text, each(Machine.all)) == (0, 0)
+}
+
 test "a trace has every instruction and temporary that the figures count" (
   seed: u32,
   registers: RegisterCount,

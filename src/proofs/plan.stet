@@ -21,31 +21,63 @@ spec fn statement_end(steps: [Step], statement: Statement, counter: Int, at: Int
       if work_at(steps, at) != :assign(variable, value) { return none }
       at + 1
     }
-    :repeat(count, body) => {
-      top = loop_top(count, at)
+    :repeat(count, loop_variable, body) => {
+      top = loop_top(count, loop_variable, at)
       bottom = try block_end(steps, body, counter + 1, top)
-      if not is_loop(steps, count, counter, at, bottom) { return none }
-      bottom + 2
+      end = loop_end(loop_variable, bottom)
+      if not starts_loop(steps, count, loop_variable, counter, at, end) { return none }
+      if not ends_pass(steps, loop_variable, counter, top, bottom) { return none }
+      end
     }
   }
 }
 
 spec fn work_at(steps: [Step], at: Int) -> Work? { steps.get(at)?.work }
 
-spec fn loop_top(count: Expression, at: Int) -> Int {
-  if count is :constant(passes) and passes >= 1 { at + 1 } else { at + 2 }
+spec fn is_sure_to_run(count: Expression) -> Bool { count is :constant(passes) and passes >= 1 }
+
+spec fn loop_top(count: Expression, loop_variable: Variable?, at: Int) -> Int {
+  at + 1 + Int(loop_variable is not none) + Int(not is_sure_to_run(count))
 }
 
-// Whether a loop's own steps are in place, around a body that ends at `bottom`.
-spec fn is_loop(steps: [Step], count: Expression, counter: Int, at: Int, bottom: Int) -> Bool {
+spec fn loop_end(loop_variable: Variable?, bottom: Int) -> Int {
+  bottom + Int(loop_variable is not none) + 2
+}
+
+// Whether the steps that come before a loop's body are in place, from `at` on.
+spec fn starts_loop(
+  steps: [Step],
+  count: Expression,
+  loop_variable: Variable?,
+  counter: Int,
+  at: Int,
+  end: Int,
+) -> Bool {
   if not (0 <= counter < max_variables) { return false }
-  variable = u16(counter)
-  top = loop_top(count, at)
-  work_at(steps, at) == :assign(variable, count)
-    and (top == at + 1 or is_branch(steps, at + 1, :not_positive, counter, bottom + 2))
-    and work_at(steps, bottom)
-      == :assign(variable, :binary(:subtract, :variable(variable), :constant(1)))
-    and is_branch(steps, bottom + 1, :positive, counter, top)
+  top = loop_top(count, loop_variable, at)
+  work_at(steps, at) == :assign(u16(counter), count)
+    and (if loop_variable is some(variable) {
+      work_at(steps, at + 1) == :assign(variable, :constant(0))
+    })
+    and (is_sure_to_run(count) or is_branch(steps, top - 1, :not_positive, counter, end))
+}
+
+// Whether the steps that come after a loop's body are in place, from `bottom` on.
+spec fn ends_pass(
+  steps: [Step],
+  loop_variable: Variable?,
+  counter: Int,
+  top: Int,
+  bottom: Int,
+) -> Bool {
+  if not (0 <= counter < max_variables) { return false }
+  end = loop_end(loop_variable, bottom)
+  (if loop_variable is some(variable) {
+    work_at(steps, bottom) == :assign(variable, :binary(:add, :variable(variable), :constant(1)))
+  })
+    and work_at(steps, end - 2)
+      == :assign(u16(counter), :binary(:subtract, :variable(u16(counter)), :constant(1)))
+    and is_branch(steps, end - 1, :positive, counter, top)
 }
 
 spec fn is_branch(steps: [Step], at: Int, condition: Condition, counter: Int, target: Int) -> Bool {
@@ -68,8 +100,8 @@ proof fn block_stays(a: [Step], b: [Step], statements: [Statement], counter: Int
   rest = statements[..statements.size - 1]
   block_stays(a, b, rest, counter, at)
   if block_end(a, rest, counter, at) is some(middle)
-      and statements[statements.size - 1].action is :repeat(count, body) {
-    block_stays(a, b, body, counter + 1, loop_top(count, middle))
+      and statements[statements.size - 1].action is :repeat(count, loop_variable, body) {
+    block_stays(a, b, body, counter + 1, loop_top(count, loop_variable, middle))
   }
 }
 
@@ -152,16 +184,23 @@ proof fn statement_leads(
     )
   }
 
-  if statement.action is :repeat(count, body)
-      and block_end(steps, body, live.size + 1, loop_top(count, at)) is some(bottom)
-      and after_statement(statement, values) is some(later) {
+  if statement.action is :repeat(count, loop_variable, body)
+      and before_passes(loop_variable, values) is some(first) {
     passes = value_of(count, values)
+    top = loop_top(count, loop_variable, at)
     if passes >= 1 {
-      passes_lead(steps, body, loop_top(count, at), passes, 0, values, counters, answers)
+      passes_lead(steps, body, loop_variable, top, passes, 0, first, counters, answers)
     }
 
     // The test on the way in goes to the first pass, or past the loop.
-    if loop_top(count, at) == at + 2 { branch_leads(steps, at + 1, live + [passes], answers) }
+    if not is_sure_to_run(count) {
+      branch_leads(steps, top - 1, first + counters + [passes], answers)
+    }
+
+    if loop_variable is not none {
+      assignment_leads(steps, at + 1, live + [passes], first + counters + [passes], answers)
+    }
+
     reads_the_same(count, values, live)
     assignment_leads(steps, at, live, live + [passes], answers)
   }
@@ -171,6 +210,7 @@ proof fn statement_leads(
 proof fn passes_lead(
   steps: [Step],
   body: [Statement],
+  loop_variable: Variable?,
   top: Int,
   done: Int,
   left: Int,
@@ -180,15 +220,13 @@ proof fn passes_lead(
 ) {
   spec counter = values.size + counters.size
 
-  require done >= 1, left >= 0, done + left <= 2_147_483_647, counter < max_variables
+  require done >= 1, left >= 0, done + left <= 2_147_483_647
   require block_end(steps, body, counter + 1, top) is some(bottom)
-    and work_at(steps, bottom)
-      == :assign(u16(counter), :binary(:subtract, :variable(u16(counter)), :constant(1)))
-    and is_branch(steps, bottom + 1, :positive, counter, top)
-    and after_passes(body, done, values) is some(later)
+    and ends_pass(steps, loop_variable, counter, top, bottom)
+    and after_passes(body, loop_variable, done, values) is some(later)
     and leads_from(
       steps,
-      if left > 0 { top } else { bottom + 2 },
+      if left > 0 { top } else { loop_end(loop_variable, bottom) },
       later + counters + [i32(left)],
       answers,
     )
@@ -196,18 +234,24 @@ proof fn passes_lead(
   claim leads_from(steps, top, values + counters + [i32(done + left)], answers)
 
   if block_end(steps, body, counter + 1, top) is some(bottom)
-      and after_passes(body, done - 1, values) is some(before)
-      and after_block(body, before) is some(later) {
+      and after_passes(body, loop_variable, done - 1, values) is some(before)
+      and after_block(body, before) is some(passed)
+      and between_passes(loop_variable, passed) is some(later) {
     counting = counters + [i32(left + 1)]
+    end = loop_end(loop_variable, bottom)
 
     // A pass ends with the branch at the bottom.
-    branch_leads(steps, bottom + 1, later + counters + [i32(left)], answers)
+    branch_leads(steps, end - 1, later + counters + [i32(left)], answers)
 
-    // Before that branch comes the count down, and before that the body.
-    assignment_leads(steps, bottom, later + counting, later + counters + [i32(left)], answers)
+    // Before that branch comes the count down, before that any count up, and before that the body.
+    assignment_leads(steps, end - 2, later + counting, later + counters + [i32(left)], answers)
+    if loop_variable is not none {
+      assignment_leads(steps, bottom, passed + counting, later + counting, answers)
+    }
+
     block_leads(steps, body, top, before, counting, answers)
     if done > 1 {
-      passes_lead(steps, body, top, done - 1, left + 1, values, counters, answers)
+      passes_lead(steps, body, loop_variable, top, done - 1, left + 1, values, counters, answers)
     }
   }
 }
