@@ -1,6 +1,7 @@
 // A calculation as the student wrote it, and the answers that it has. The answers are worked out
 // here with no machine at all, so that the machines can be checked against them.
 import ./cpu { Operand }
+import ./lists { Lists }
 import ./meaning { after_block, after_passes, first_values, reads_below, value_of }
 import ./word { Operator, Word }
 
@@ -28,7 +29,8 @@ pub type Action =
 pub data Statement { line: Int, text: Text, action: Action }
 
 pub data Calculation {
-  names: List<Text>,
+  names: List<Text>,  // of each variable. An item has its list's name.
+  lists: Lists,
   given: Map<Variable, Word>,  // These are in memory at the start. Other variables start at 0.
   statements: List<Statement>,
 } where names.size <= max_variables

@@ -62,6 +62,46 @@ test "--answers replaces the table, after any listing and trace" with scenarios 
   })
 }
 
+test "lists cost nothing, and the table shows their first ten items" with scenarios {
+  with_tool(() => {
+    expect run_command("", input: "given v = [3, -1], w[100], n = 5\n").stdout.lines() == [
+      "                    accumulator  stack  memory-memory  load-store",
+      "code bytes                    1      1              1           1",
+      "instructions run              1      1              1           1",
+      "bytes fetched                 1      1              1           1",
+      "bytes read                    0      0              0           0",
+      "bytes written                 0      0              0           0",
+      "total traffic                 1      1              1           1",
+      "temporaries stored            0      0              0           0",
+      "",
+      "v[0] =                        3      3              3           3",
+      "v[1] =                       -1     -1             -1          -1",
+      "w[0] =                        0      0              0           0",
+      "w[1] =                        0      0              0           0",
+      "w[2] =                        0      0              0           0",
+      "w[3] =                        0      0              0           0",
+      "w[4] =                        0      0              0           0",
+      "w[5] =                        0      0              0           0",
+      "w[6] =                        0      0              0           0",
+      "w[7] =                        0      0              0           0",
+      "w[8] =                        0      0              0           0",
+      "w[9] =                        0      0              0           0",
+      "... 90 more",
+      "n =                           5      5              5           5",
+    ]
+
+    expect run_command("", input: "given w[10]").stdout.lines().last()?.starts_with("w[9]") == true
+    expect run_command("", input: "given w[11]").stdout.lines().last() == "... 1 more"
+  })
+}
+
+test "--answers shows every item" with scenarios {
+  with_tool(() => {
+    expect run_command("-a", input: "given u = [7], v = [3, -1], w[11], n = 5").stdout
+      == "u = [7]\nv = [3, -1]\nw = [0, 0, 0, 0, 0, 0, 0, 0, 0, 0, 0]\nn = 5\n"
+  })
+}
+
 test "an empty calculation just halts" with scenarios {
   with_tool(() => {
     expect run_command("--trace").stdout.contains("code bytes                    1      1")

@@ -1,13 +1,15 @@
 // Reads a calculation. A statement ends at a line break or a semicolon, and # starts a comment.
 //
-//   statement  = "given" NAME "=" NUMBER {"," NAME "=" NUMBER}
+//   statement  = "given" given {"," given}
 //              | NAME "=" sum
 //              | "repeat" sum ["as" NAME] "{" {statement} "}"
+//   given      = NAME "=" NUMBER | NAME "=" "[" NUMBER {"," NUMBER} "]" | NAME "[" NUMBER "]"
 //   sum        = product {("+" | "-") product}
 //   product    = factor {("*" | "/" | "%") factor}
 //   factor     = NUMBER | NAME | "-" factor | "(" sum ")"
 import scan
 import ./calculation { Action, Calculation, Expression, Statement, Variable, max_variables }
+import ./lists { Lists }
 import ./word { Operator, Word }
 
 // No calculation with more operators than this fits in the memory-to-memory machine, which takes at
@@ -29,7 +31,9 @@ const product_operators = [Operator.multiply, Operator.divide, Operator.remainde
 type Parser {
   input: scan.Scanner,
   lines: scan.LineIndex,
-  variables: Map<Text, Variable> = Map(),
+  variables: Map<Text, Variable> = Map(),  // A list's name stands for its first item.
+  names: List<Text> = [],
+  owners: List<Variable?> = [],
   given: Map<Variable, Word> = Map(),
   loop_variables: Set<Variable> = Set(),  // of the loops that are still open
   operator_count: Int = 0,
@@ -44,7 +48,12 @@ pub fn parse(source: Str) -> Calculation {
   }
 
   if not parser.input.is_at_end() { fail parser.input.error("this \} closes no loop") }
-  Calculation { names: parser.variables.keys(), given: parser.given, statements }
+  Calculation {
+    names: parser.names,
+    lists: Lists { owners: parser.owners },
+    given: parser.given,
+    statements,
+  }
 }
 
 // Reads statements up to a closing brace or the end of the text.
@@ -104,13 +113,33 @@ fn Parser.givens(edit self) {
   loop {
     (name, start) = @variable_name()
     if @variables.has(name) { fail @input.error_at(start, "{name} already has a value") }
-    @require_symbol("=")
-    is_negative = @eat("-")
-    value = @number(is_negative)
-    variable = @define(name, start)
-    @given[variable] = value
+    if @eat("[") {
+      size = @signed_number()
+      @require_symbol("]")
+      _ = @define_list(name, size, start)
+    } else {
+      @require_symbol("=")
+      is_list = @eat("[")
+      values = if is_list { @items() } else { [@signed_number()] }
+      first = if is_list { @define_list(name, values.size, start) } else { @define(name, start) }
+      for index, value in values { @given[u16(first + index)] = value }
+    }
+
     if not @eat(",") { return }
   }
+}
+
+// Reads a list's numbers and its closing bracket.
+fn Parser.items(edit self) -> List<Word> {
+  if @eat("]") { return [] }
+  var values: List<Word> = [@signed_number()]
+  while @eat(",") {
+    while @eat("\n") {}
+    values.push(@signed_number())
+  }
+
+  @require_symbol("]")
+  values
 }
 
 fn Parser.sum(edit self) -> Expression {
@@ -149,7 +178,9 @@ fn Parser.factor(edit self) -> Expression {
 
   start = @input.offset()
   name = @name("expected a number, a name or (")
-  :variable(@variables.get(name) else fail @input.error_at(start, "{name} has no value yet"))
+  variable = @variables.get(name) else fail @input.error_at(start, "{name} has no value yet")
+  @refuse_list(variable, start)
+  :variable(variable)
 }
 
 fn Parser.operator(edit self, choices: [Operator]) -> Operator? {
@@ -168,6 +199,11 @@ fn Parser.count_operator(edit self) {
   if @operator_count > max_operators {
     fail @input.error("there are too many operators to fit in a machine's code")
   }
+}
+
+fn Parser.signed_number(edit self) -> Word {
+  is_negative = @eat("-")
+  @number(is_negative)
 }
 
 fn Parser.number(edit self, is_negative: Bool) -> Word {
@@ -200,6 +236,7 @@ fn Parser.variable_name(edit self) -> (Text, Size) {
 // Returns the variable that a statement is to assign, which is added if it's new.
 fn Parser.assignable(edit self, name: Str, offset: Size) -> Variable {
   variable = @variables.get(name) else return @define(name, offset)
+  @refuse_list(variable, offset)
   if @loop_variables.has(variable) {
     fail @input.error_at(offset, "{name} can't be assigned inside the loop that it counts")
   }
@@ -207,15 +244,41 @@ fn Parser.assignable(edit self, name: Str, offset: Size) -> Variable {
   variable
 }
 
+fn Parser.refuse_list(self, variable: Variable, offset: Size) {
+  if @owners[variable] is not none {
+    fail @input.error_at(offset, "{@names[variable]} is a list, so it needs an index")
+  }
+}
+
 // Adds a new variable.
 fn Parser.define(edit self, name: Str, offset: Size) -> Variable {
-  if @variables.size >= max_variables {
+  if @names.size >= max_variables {
     fail @input.error_at(offset, "a machine has room for only {max_variables} variables")
   }
 
-  variable = u16(@variables.size)
+  variable = u16(@names.size)
   @variables[name] = variable
+  @names.push(name)
+  @owners.push(none)
   variable
+}
+
+// Adds a new list, and returns its first item.
+fn Parser.define_list(edit self, name: Str, size: Int, offset: Size) -> Variable {
+  if size < 1 {
+    fail @input.error_at(offset, "a list needs at least one item")
+  }
+
+  if size > max_variables - @names.size {
+    room = "a machine has room for only {max_variables} variables and items"
+    fail @input.error_at(offset, "{name} doesn't fit, since {room}")
+  }
+
+  list = u16(@names.size)
+  @variables[name] = list
+  @names.grow_by(size, name)
+  @owners.grow_by(size, list)
+  list
 }
 
 // Returns what has been read since an offset, with no comment and with single spaces.

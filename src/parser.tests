@@ -59,6 +59,35 @@ test "only its loop may change a loop's variable" {
   expect complaint("repeat 2 ask \{\}") == "1:10 expected \{"
 }
 
+test "lists mix with other givens, and their lines may break after a comma" {
+  source = parse("given a = 1, v = [3,  # one\n\n  -1,\n4], w[2], b = 5")
+  expect source.answers() == [1, 3, -1, 4, 0, 0, 5]
+  expect source.names == ["a", "v", "v", "v", "w", "w", "b"]
+  expect source.lists.owners == [none, 1, 1, 1, 4, 4, none]
+}
+
+test "a list that's empty, too long or badly written is refused" {
+  expect complaint("given v{each(" = []", "[0]", "[-1]")}") == "1:7 a list needs at least one item"
+  no_room = "w doesn't fit, since a machine has room for only 32768 variables and items"
+  expect complaint("given v[32767]\ngiven w{each("[2]", " = [1, 2]", "[2147483647]")}")
+    == "2:7 {no_room}"
+  expect complaint("given v[32767], w[1]") == "accepted"
+  expect complaint("given v[32768]; a = 1") == "1:17 a machine has room for only 32768 variables"
+  expect complaint("given v = [1,]") == "1:14 expected a number"
+  expect complaint("given v = [\n1]") == "1:12 expected a number"
+  expect complaint("given v = [1\n]") == "1:13 expected ]"
+  expect complaint("given v = [1],\nw[1]") == "1:15 expected a name"
+  expect complaint("given n = 2, v[n]") == "1:16 expected a number"
+  expect complaint("given v[1], v[2]") == "1:13 v already has a value"
+}
+
+test "a list's name needs an index, even in a skipped loop" {
+  message = "v is a list, so it needs an index"
+  expect complaint("given v[1]\nrepeat 0 \{ a = 1 + v \}") == "2:20 {message}"
+  expect complaint("given v[1]\nrepeat 0 \{ v = 1 \}") == "2:12 {message}"
+  expect complaint("given v[1]\nrepeat 0 as v \{\}") == "2:13 {message}"
+}
+
 test "dividing by zero fails only if it's reached" {
   expect answers("a = 0\nb = 1 / a") fails calculation.DivisionByZero { line: 2 }
   expect answers("repeat 1 % 0 \{\}") fails calculation.DivisionByZero { line: 1 }

@@ -5,6 +5,7 @@ part proofs/plan
 import ./calculation { Calculation, Expression, Statement, Variable, max_variables }
 import ./cpu { Condition }
 import ./execution { Steps, is_met }
+import ./lists { Lists }
 import ./meaning {
   after_block, after_passes, after_statement, before_passes, between_passes, first_values,
   reads_below, value_of, values_after,
@@ -23,6 +24,7 @@ pub data Step { work: Work, loop_depth: Size, heading: Text? }
 pub data Plan {
   names: List<Text>,   // the calculation's variables, and then a counter for each depth of loop
   answer_count: Size,  // how many of those are the calculation's own
+  lists: Lists,
   given: Map<Variable, Word>,
   steps: List<Step>,
 }
@@ -73,6 +75,7 @@ pub fn Plan.new(source: Calculation) -> Plan {
   var plan = Plan {
     names: source.names,
     answer_count: source.names.size,
+    lists: source.lists,
     given: source.given,
     steps: [],
   }
@@ -149,6 +152,7 @@ fn Plan.add_statement(edit self, statement: Statement, loop_depth: Size) {
 spec fn Plan.extends(self, earlier: Plan) -> Bool {
   earlier.steps.is_prefix_of(@steps)
     and @answer_count == earlier.answer_count
+    and @lists == earlier.lists
     and identical(@given, earlier.given)
 }
 
