@@ -22,7 +22,11 @@ pub fn assemble<T: Translator>(job: Plan, compiler: T) -> Binary? {
   claim if result is some(binary) {
     every registers: RegisterCount, answers: List<Word> {
       if suits(compiler, job, registers) and job.gives(answers) {
-        halts_with<T.Instruction>(binary.code, switched_on(registers, job.given), answers)
+        halts_with<T.Instruction>(
+          binary.code,
+          switched_on(registers, job.given, job.lists),
+          answers,
+        )
       }
     }
   }
@@ -70,7 +74,7 @@ pub fn assemble<T: Translator>(job: Plan, compiler: T) -> Binary? {
   prove is_sound(compiler, layout)  // This is all that the last step needs to know of the code.
   prove every registers: RegisterCount, answers: List<Word> {
     if suits(compiler, job, registers) and job.gives(answers) {
-      halts_with<T.Instruction>(code, switched_on(registers, job.given), answers)
+      halts_with<T.Instruction>(code, switched_on(registers, job.given, job.lists), answers)
     }
   } by {
     follows_the_plan(compiler, job, layout, registers, answers)

@@ -3,8 +3,9 @@
 import ./calculation { Variable, max_variables }
 import ./execution {
   Access, Flow, Snapshot, cost, executed, figures_of, halts_once, halts_with, performed,
-  reads_are_counted, stepped, switched_on, writes_are_counted,
+  reads_are_counted, stays_in_lists, stepped, switched_on, writes_are_counted,
 }
+import ./lists { Lists }
 import ./meaning { State }
 import ./word { Word, word_bytes }
 
@@ -30,6 +31,10 @@ pub fn Operand.assembly(self, names: [Text]) -> Text {
     :constant(value) => "#{value}"
   }
 }
+
+// What an instruction reads, and where it writes.
+pub type Source = operand(Operand) | item(list: Address, index: Operand)
+pub type Target = address(Address) | item(list: Address, index: Operand)
 
 pub fn address_name(address: Address, names: [Text]) -> Text {
   if address < first_temporary { names[address] } else { "%t{address - first_temporary + 1}" }
@@ -69,9 +74,10 @@ pub fn Activity.has_read(self, register: Register) -> Bool {
 }
 
 // Memory is private, so instructions can only reach it by `fetch` and `store`, which count the
-// bytes.
+// bytes. `lists` is no part of the hardware: it's there to stop a machine that would stray.
 pub type Cpu {
   memory: List<Word>,
+  lists: Lists,
   registers: [Word; max_registers] = [0; max_registers],
   pub readonly register_count: RegisterCount,
   pub readonly depth: Size = 0,  // how many of the registers are in use as a stack
@@ -87,6 +93,7 @@ pub spec fn Cpu.snapshot(self) -> Snapshot {
     temporaries: @memory[first_temporary..],
     registers: @registers[..@register_count],
     depth: @depth,
+    lists: @lists,
   }
 
   Snapshot { state, pc: @pc, is_halted: @is_halted }
@@ -103,7 +110,7 @@ pub trait InstructionSet {
   execute(self, edit cpu: Cpu)
     claim @after((old cpu).snapshot().state) == cpu.snapshot().state
     claim every a: State, b: State {
-      writes_are_counted(self, a) and reads_are_counted(self, a, b)
+      stays_in_lists(self, a) and writes_are_counted(self, a) and reads_are_counted(self, a, b)
     }
 
   // Returns the instruction in assembly language, given the variables' names.
@@ -117,11 +124,12 @@ pub trait InstructionSet {
   // The value that a jump tests.
   spec tested(self, state: State) -> Word?
 
-  spec access(self) -> Access
+  spec access(self, state: State) -> Access
 }
 
-pub fn Cpu.new(register_count: RegisterCount, given: Map<Variable, Word>) -> Cpu {
-  claim result.snapshot() == switched_on(register_count, given) and result.counts == Counts {}
+pub fn Cpu.new(register_count: RegisterCount, given: Map<Variable, Word>, lists: Lists) -> Cpu {
+  claim result.snapshot() == switched_on(register_count, given, lists)
+    and result.counts == Counts {}
 
   var memory = List.filled(memory_words, i32(0))
   for variable, value in given {
@@ -133,7 +141,7 @@ pub fn Cpu.new(register_count: RegisterCount, given: Map<Variable, Word>) -> Cpu
     memory[variable] = value
   }
 
-  Cpu { memory, register_count }
+  Cpu { memory, lists, register_count }
 }
 
 // Fetches, decodes and executes one instruction. All code comes from this program's own compilers,
@@ -179,7 +187,8 @@ inline fn Cpu.perform<I: InstructionSet>(edit self, instruction: I, size: Size) 
     performed(instruction, size, (old self).snapshot()) == @snapshot()
   }
 
-  claim figures_of(@counts) == figures_of(old @counts).plus(instruction, size)
+  spec access = instruction.access((old self).snapshot().state)
+  claim figures_of(@counts) == figures_of(old @counts).plus(access, size)
 
   @pc += size
   @counts.instructions += 1
@@ -209,6 +218,19 @@ pub fn Cpu.store(edit self, address: Address, value: Word) {
   if address >= first_temporary { @counts.temporaries_stored += 1 }
   @activity.write = :memory(address, value)
   @memory[address] = value
+}
+
+pub fn Cpu.fetch_item(edit self, list: Address, index: Word) -> Word {
+  @fetch(:memory(@item_address(list, index)))
+}
+
+pub fn Cpu.store_item(edit self, list: Address, index: Word, value: Word) {
+  @store(@item_address(list, index), value)
+}
+
+// A calculation with such an index is refused before any machine runs it, so that would be a bug.
+fn Cpu.item_address(self, list: Address, index: Word) -> Variable {
+  @lists.item(list, index) else panic("a machine reached outside a list")
 }
 
 pub fn Cpu.register(edit self, register: Register) -> Word {

@@ -2,7 +2,8 @@
 // only by what they have to name. Numbers are little-endian.
 //
 // An instruction starts with an opcode byte. Its high four bits are the operation, and the rest are
-// two modes of two bits each, which say how the operands that follow are written.
+// two modes of two bits each, which say how the operands that follow are written. A list is written
+// as the address of its first item, and its size isn't written at all.
 import ./cpu { Condition, Operand }
 import ./word { Operator }
 

@@ -1,6 +1,7 @@
 // What it means to execute bytes, and what that costs. These are terms for claims, and never run.
 import ./calculation { Variable, max_variables }
-import ./cpu { Address, CodeAddress, Condition, Counts, InstructionSet, Operand }
+import ./cpu { Address, CodeAddress, Condition, Counts, InstructionSet, Operand, Source, Target }
+import ./lists { Lists }
 import ./meaning { State, first_values }
 import ./word { Word }
 
@@ -18,12 +19,17 @@ pub spec fn is_met(condition: Condition, value: Word) -> Bool {
 pub spec data Snapshot { state: State, pc: Int, is_halted: Bool = false }
 
 // A machine that has just been switched on, with the given values in its memory.
-pub spec fn switched_on(register_count: Size, given: Map<Variable, Word>) -> Snapshot {
+pub spec fn switched_on(
+  register_count: Size,
+  given: Map<Variable, Word>,
+  lists: Lists,
+) -> Snapshot {
   state = State {
     variables: first_values(given, max_variables),
     temporaries: zeros(max_variables),
     registers: zeros(register_count),
     depth: 0,
+    lists,
   }
 
   Snapshot { state, pc: 0 }
@@ -102,36 +108,62 @@ pub spec fn figures_of(counts: Counts) -> Figures {
 }
 
 // Adds what one instruction costs: its own bytes, and four for each word that it reads or writes.
-pub spec fn Figures.plus<I: InstructionSet>(self, instruction: I, size: Int) -> Figures {
-  Access { first, second, stored } = instruction.access()
+pub spec fn Figures.plus(self, access: Access, size: Int) -> Figures {
+  Access { first, second, stored } = access
+  words = words_read(first) + words_read(second) + Int(access.stored_index() is :memory(_))
   Figures {
     instructions: @instructions + 1,
     bytes_fetched: @bytes_fetched + size,
-    bytes_read: @bytes_read + 4 * (Int(first is :memory(_)) + Int(second is :memory(_))),
+    bytes_read: @bytes_read + 4 * words,
     bytes_written: @bytes_written + 4 * Int(stored is not none),
-    temporaries_stored: @temporaries_stored + Int((stored else 0) >= max_variables),
+    temporaries_stored: @temporaries_stored
+      + Int(stored is some(:address(address)) and address >= max_variables),
+  }
+}
+
+spec fn words_read(source: Source) -> Int {
+  match source {
+    :operand(operand) => Int(operand is :memory(_))
+    :item(_, index) => 1 + Int(index is :memory(_))
   }
 }
 
 // Adds up what the first `count` instructions cost.
 pub spec fn cost<I: InstructionSet>(code: [u8], start: Snapshot, count: Int) -> Figures? {
   if count <= 0 { return Figures {} }
-  (instruction, size) = try next_instruction<I>(code, try executed<I>(code, start, count - 1))
-  (try cost<I>(code, start, count - 1)).plus(instruction, size)
+  now = try executed<I>(code, start, count - 1)
+  (instruction, size) = try next_instruction<I>(code, now)
+  (try cost<I>(code, start, count - 1)).plus(instruction.access(now.state), size)
 }
 
-// The operands that an instruction reads, and the address that it writes.
+// What an instruction reads and writes. An index that's in a register is given as a constant.
 pub spec data Access {
-  first: Operand = :constant(0),
-  second: Operand = :constant(0),
-  stored: Address? = none,
+  first: Source = :operand(:constant(0)),
+  second: Source = :operand(:constant(0)),
+  stored: Target? = none,
+}
+
+spec fn Access.stored_index(self) -> Operand {
+  if @stored is some(:item(_, index)) { index } else { :constant(0) }
+}
+
+spec fn Access.stored_address(self, state: State) -> Address? { state.address_of(try @stored) }
+
+// Whether an instruction can only be executed if each item that it names is inside its list.
+pub spec fn stays_in_lists<I: InstructionSet>(instruction: I, state: State) -> Bool {
+  access = instruction.access(state)
+  if instruction.after(state) is not none {
+    state.read(access.first) is not none
+      and state.read(access.second) is not none
+      and (access.stored is none or access.stored_address(state) is not none)
+  }
 }
 
 // Whether an instruction changes no word of memory but the one that it's charged for.
 pub spec fn writes_are_counted<I: InstructionSet>(instruction: I, state: State) -> Bool {
   end = instruction.after(state) else return true
   every address: Address {
-    if instruction.access().stored != address {
+    if instruction.access(state).stored_address(state) != address {
       end.fetch(:memory(address)) == state.fetch(:memory(address))
     }
   }
@@ -140,15 +172,23 @@ pub spec fn writes_are_counted<I: InstructionSet>(instruction: I, state: State) 
 // Whether an instruction does the same in two machines that differ only in words of memory that it
 // isn't charged for reading.
 pub spec fn reads_are_counted<I: InstructionSet>(instruction: I, a: State, b: State) -> Bool {
-  Access { first, second, stored } = instruction.access()
-  if a.registers != b.registers or a.depth != b.depth { return true }
-  if a.fetch(first) != b.fetch(first) or a.fetch(second) != b.fetch(second) { return true }
+  access = instruction.access(a)
+  if a.registers != b.registers or a.depth != b.depth or a.lists != b.lists { return true }
+  if not agree_on(access.first, a, b) or not agree_on(access.second, a, b) { return true }
+  if a.fetch(access.stored_index()) != b.fetch(access.stored_index()) { return true }
   end = instruction.after(a) else return true
   other = instruction.after(b) else return false
   other.registers == end.registers
     and other.depth == end.depth
     and instruction.tested(a) == instruction.tested(b)
-    and if stored is some(address) { other.fetch(:memory(address)) == end.fetch(:memory(address)) }
+    and if access.stored_address(a) is some(address) {
+      other.fetch(:memory(address)) == end.fetch(:memory(address))
+    }
+}
+
+spec fn agree_on(source: Source, a: State, b: State) -> Bool {
+  a.read(source) == b.read(source)
+    and if source is :item(_, index) { a.fetch(index) == b.fetch(index) }
 }
 
 // A machine halts only once, so it has only one set of answers.

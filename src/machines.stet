@@ -109,7 +109,7 @@ fn Program.execute(self, job: Plan) -> Run {
     and end.is_halted
     and result.answers.is_prefix_of(end.state.variables)
 
-  var processor = Cpu.new(@registers, job.given)
+  var processor = Cpu.new(@registers, job.given, job.lists)
   match @machine {
     :accumulator => processor.run<accumulator.Instruction>(@binary.code)
     :stack => processor.run<stack.Instruction>(@binary.code)
@@ -122,7 +122,7 @@ fn Program.execute(self, job: Plan) -> Run {
 }
 
 spec fn Program.halts_with(self, job: Plan, answers: [Word]) -> Bool {
-  start = switched_on(@registers, job.given)
+  start = switched_on(@registers, job.given, job.lists)
   match @machine {
     :accumulator => halts_with<accumulator.Instruction>(@binary.code, start, answers)
     :stack => halts_with<stack.Instruction>(@binary.code, start, answers)
@@ -132,7 +132,7 @@ spec fn Program.halts_with(self, job: Plan, answers: [Word]) -> Bool {
 }
 
 spec fn Program.executed(self, job: Plan, count: Int) -> Snapshot? {
-  start = switched_on(@registers, job.given)
+  start = switched_on(@registers, job.given, job.lists)
   match @machine {
     :accumulator => executed<accumulator.Instruction>(@binary.code, start, count)
     :stack => executed<stack.Instruction>(@binary.code, start, count)
@@ -142,7 +142,7 @@ spec fn Program.executed(self, job: Plan, count: Int) -> Snapshot? {
 }
 
 spec fn Program.cost(self, job: Plan, count: Int) -> Figures? {
-  start = switched_on(@registers, job.given)
+  start = switched_on(@registers, job.given, job.lists)
   match @machine {
     :accumulator => cost<accumulator.Instruction>(@binary.code, start, count)
     :stack => cost<stack.Instruction>(@binary.code, start, count)

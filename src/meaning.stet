@@ -1,6 +1,7 @@
 // The terms that the claims about machines and compilers are written in. None of this is ever run.
 import ./calculation { Expression, Statement, Variable, max_variables }
-import ./cpu { Address, InstructionSet, Operand, first_temporary }
+import ./cpu { Address, InstructionSet, Operand, Source, Target, first_temporary }
+import ./lists { Lists }
 import ./plan { Work }
 import ./word { Operator, Word }
 
@@ -10,6 +11,7 @@ pub spec data State {
   temporaries: List<Word>,
   registers: List<Word>,
   depth: Int,
+  lists: Lists,
 } where variables.size == max_variables and temporaries.size == max_variables
 
 pub spec fn State.fetch(self, operand: Operand) -> Word {
@@ -25,6 +27,29 @@ pub spec fn State.stored(self, address: Address, value: Word) -> State {
     State { ..self, variables: @variables.with_item_at(address, value) }
   } else {
     State { ..self, temporaries: @temporaries.with_item_at(address - first_temporary, value) }
+  }
+}
+
+// An instruction that would reach outside a list can't be executed, so then these return none.
+pub spec fn State.item(self, list: Address, index: Word) -> Word? {
+  @variables[try @lists.item(list, index)]
+}
+
+pub spec fn State.with_item(self, list: Address, index: Word, value: Word) -> State? {
+  @stored(try @lists.item(list, index), value)
+}
+
+pub spec fn State.read(self, source: Source) -> Word? {
+  match source {
+    :operand(operand) => @fetch(operand)
+    :item(list, index) => @item(list, @fetch(index))
+  }
+}
+
+pub spec fn State.address_of(self, target: Target) -> Address? {
+  match target {
+    :address(address) => address
+    :item(list, index) => Address(try @lists.item(list, @fetch(index)))
   }
 }
 
@@ -50,6 +75,8 @@ pub spec fn State.keeps_registers(self, earlier: State, spare: Int) -> Bool {
 
 // The values that instructions leave when they're executed in order, or none if one can't be.
 pub spec fn after_all<I: InstructionSet>(code: [I], start: State) -> State? {
+  claim if result is some(end) { end.lists == start.lists }
+
   last = code.last() else return start
   last.after(try after_all(code[..code.size - 1], start))
 }

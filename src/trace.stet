@@ -28,7 +28,7 @@ data Cell { assembly: Text, value: Text, mark: Mark }
 data Section { heading: Text, columns: List<List<Cell>> }
 
 pub fn write_trace<E>(job: Plan, programs: [Program], add: fn([u8]) fails E) {
-  var processors = programs.map(program => Cpu.new(program.registers, job.given))
+  var processors = programs.map(program => Cpu.new(program.registers, job.given, job.lists))
   var page = List<Section>(), first = 0
   add("{legend}\n\n")
   while first < job.steps.size {

@@ -31,7 +31,7 @@ pub trait Translator {
 
 // Whether a compiler has been set up for this job, on a machine with this many registers.
 pub spec fn suits<T: Translator>(compiler: T, job: Plan, registers: RegisterCount) -> Bool {
-  compiler.can_start(switched_on(registers, job.given).state)
+  compiler.can_start(switched_on(registers, job.given, job.lists).state)
     and (every step in job.steps { compiler.expects(step.work) })
     and every variable in 0..min(job.answer_count, max_variables) {
       compiler.reports(u16(variable))

@@ -92,11 +92,11 @@ pub Instruction is InstructionSet {
 
   spec fn tested(self, state: State) -> Word? { state.registers.first() }
 
-  spec fn access(self) -> Access {
+  spec fn access(self, _state: State) -> Access {
     match self {
       :halt | :jump(_, _) => Access {}
-      :load(source) | :compute(_, source) => Access { first: source }
-      :store(address) => Access { stored: address }
+      :load(source) | :compute(_, source) => Access { first: :operand(source) }
+      :store(address) => Access { stored: :address(address) }
     }
   }
 }

@@ -128,10 +128,10 @@ pub Instruction is InstructionSet {
     if self is :jump(_, register, _) { state.registers.get(register) } else { none }
   }
 
-  spec fn access(self) -> Access {
+  spec fn access(self, _state: State) -> Access {
     match self {
-      :load(_, source) => Access { first: source }
-      :store(address, _) => Access { stored: address }
+      :load(_, source) => Access { first: :operand(source) }
+      :store(address, _) => Access { stored: :address(address) }
       else => Access {}
     }
   }

@@ -102,12 +102,16 @@ pub Instruction is InstructionSet {
     if self is :jump(_, address, _) { state.fetch(:memory(address)) } else { none }
   }
 
-  spec fn access(self) -> Access {
+  spec fn access(self, _state: State) -> Access {
     match self {
       :halt => Access {}
-      :move(target, source) => Access { first: source, stored: target }
-      :jump(_, tested, _) => Access { first: :memory(tested) }
-      :compute(_, target, left, right) => Access { first: left, second: right, stored: target }
+      :move(target, source) => Access { first: :operand(source), stored: :address(target) }
+      :jump(_, tested, _) => Access { first: :operand(:memory(tested)) }
+      :compute(_, target, left, right) => Access {
+        first: :operand(left),
+        second: :operand(right),
+        stored: :address(target),
+      }
     }
   }
 }

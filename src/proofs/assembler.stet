@@ -88,9 +88,13 @@ proof fn follows_the_plan<T: Translator>(
 ) {
   require is_sound(compiler, layout), layout.steps == job.steps
   require suits(compiler, job, registers), job.gives(answers)
-  claim halts_with<T.Instruction>(layout.code, switched_on(registers, job.given), answers)
+  claim halts_with<T.Instruction>(
+    layout.code,
+    switched_on(registers, job.given, job.lists),
+    answers,
+  )
 
-  first = switched_on(registers, job.given).state
+  first = switched_on(registers, job.given, job.lists).state
   values = first_values(job.given, max_variables)
   does_one_step(compiler, layout, 0, first, first, values, answers)
   prove every limit: Steps {
