@@ -36,6 +36,21 @@ pub fn Operand.assembly(self, names: [Text]) -> Text {
 pub type Source = operand(Operand) | item(list: Address, index: Operand)
 pub type Target = address(Address) | item(list: Address, index: Operand)
 
+pub fn Source.assembly(self, names: [Text]) -> Text {
+  match self {
+    :operand(operand) => operand.assembly(names)
+    :item(list, index) => "{names[list]}[{index.assembly(names)}]"
+  }
+}
+
+// Returns how an instruction would read this place.
+pub fn Target.source(self) -> Source {
+  match self {
+    :address(address) => :operand(:memory(address))
+    :item(list, index) => :item(list, index)
+  }
+}
+
 pub fn address_name(address: Address, names: [Text]) -> Text {
   if address < first_temporary { names[address] } else { "%t{address - first_temporary + 1}" }
 }
@@ -218,6 +233,20 @@ pub fn Cpu.store(edit self, address: Address, value: Word) {
   if address >= first_temporary { @counts.temporaries_stored += 1 }
   @activity.write = :memory(address, value)
   @memory[address] = value
+}
+
+pub inline fn Cpu.read(edit self, source: Source) -> Word {
+  match source {
+    :operand(operand) => @fetch(operand)
+    :item(list, index) => @fetch_item(list, @fetch(index))
+  }
+}
+
+pub inline fn Cpu.write(edit self, target: Target, value: Word) {
+  match target {
+    :address(address) => @store(address, value)
+    :item(list, index) => @store_item(list, @fetch(index), value)
+  }
 }
 
 pub fn Cpu.fetch_item(edit self, list: Address, index: Word) -> Word {

@@ -4,7 +4,7 @@
 // An instruction starts with an opcode byte. Its high four bits are the operation, and the rest are
 // two modes of two bits each, which say how the operands that follow are written. A list is written
 // as the address of its first item, and its size isn't written at all.
-import ./cpu { Condition, Operand }
+import ./cpu { Condition, Operand, Source }
 import ./word { Operator }
 
 pub type Operation = halt | load | store | jump(Condition) | compute(Operator)
@@ -82,6 +82,29 @@ pub inline fn read_operand(bytes: [u8], at: Int, mode: Mode) -> Operand? {
     :byte => :constant(i8.wrap(try bytes.get(at)))
     :word => :constant(i32.wrap(try bytes.le32(at)))
   }
+}
+
+// An item is written as its list and then its index, and its mode is that of the index.
+pub fn source_mode(source: Source) -> Mode {
+  match source {
+    :operand(operand) | :item(_, operand) => mode_of(operand)
+  }
+}
+
+pub fn source_bytes(source: Source) -> List<u8> {
+  match source {
+    :operand(operand) => operand_bytes(operand)
+    :item(list, index) => address_bytes(list) + operand_bytes(index)
+  }
+}
+
+// Returns the source at this position, and the position after it.
+pub inline fn read_source(bytes: [u8], at: Size, is_item: Bool, mode: Mode) -> (Source, Size)? {
+  if not is_item {
+    return (:operand(try read_operand(bytes, at, mode)), at + mode.size)
+  }
+
+  (:item(try bytes.le16(at), try read_operand(bytes, at + 2, mode)), at + 2 + mode.size)
 }
 
 pub fn address_bytes(address: u16) -> List<u8> { copy address.le_bytes()[..] }

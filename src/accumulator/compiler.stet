@@ -18,7 +18,7 @@ pub Compiler is Translator {
       :start => {}
       :assign(variable, value) => {
         compute(value, first_temporary, edit code)
-        code.push(:store(variable))
+        code.push(:store(:address(variable)))
       }
       :branch(condition, counter, _) => {
         load(:memory(counter), edit code)
@@ -53,15 +53,15 @@ fn compute(expression: Expression, spare: Temporary, edit code: List<Instruction
     :binary(operator, left, right) => {
       if right.operand() is some(operand) {
         compute(left, spare, edit code)
-        code.push(:compute(operator, operand))
+        code.push(:compute(operator, :operand(operand)))
       } else if operator.is_commutative and left.operand() is some(operand) {
         compute(right, spare, edit code)
-        code.push(:compute(operator, operand))
+        code.push(:compute(operator, :operand(operand)))
       } else {
         compute(right, spare, edit code)
-        code.push(:store(spare))
+        code.push(:store(:address(spare)))
         compute(left, spare + 1, edit code)
-        code.push(:compute(operator, :memory(spare)))
+        code.push(:compute(operator, :operand(:memory(spare))))
       }
     }
   }
@@ -69,6 +69,6 @@ fn compute(expression: Expression, spare: Temporary, edit code: List<Instruction
 
 // What was just stored is still in the accumulator, so it isn't loaded again.
 fn load(operand: Operand, edit code: List<Instruction>) {
-  if code.last() is some(:store(address)) and operand == :memory(address) { return }
-  code.push(:load(operand))
+  if code.last() is some(:store(:address(address))) and operand == :memory(address) { return }
+  code.push(:load(:operand(operand)))
 }

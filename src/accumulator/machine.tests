@@ -1,4 +1,4 @@
-import ../helpers { check_round_trip, run_bytes }
+import ../helpers { check_round_trip, run_bytes, run_with_lists }
 
 test "bytes that were assembled by hand" {
   code: List<u8> = [
@@ -24,10 +24,25 @@ test "bytes that were assembled by hand" {
   }
 }
 
+test "items, in bytes that were assembled by hand" {
+  code: List<u8> = [
+    0x16, 4, 0, 0,     //  0 load w[0]
+    0x85, 1, 0, 0, 0,  //  4 div v[i]
+    0x14, 1, 0,        //  9 load v[]
+    0x25, 1, 0, 0, 0,  // 12 store v[i]
+    0x00,              // 17 halt
+  ]
+  after = run_with_lists<Instruction>(code)
+  expect after.answers(5) == [1, 10, 30, 30, 40]
+  expect after.counts
+    == cpu.Counts { instructions: 5, bytes_fetched: 18, bytes_read: 20, bytes_written: 4 }
+}
+
 test "an instruction reads back" (instruction: Instruction, rest: List<u8>) {
   check_round_trip(instruction, rest)
 }
 
 test "other opcodes are illegal" {
-  expect Instruction.decode([each(0x01, 0x10, 0x15, 0x21, 0x32, 0xa0), 0, 0, 0, 0]) is none
+  expect Instruction.decode([each(0x01, 0x10, 0x19, 0x24, 0x54, 0x21, 0x32, 0xa0), 0, 0, 0, 0])
+    is none
 }
