@@ -7,7 +7,7 @@
 import ./cpu { Condition, Operand, Source }
 import ./word { Operator }
 
-pub type Operation = halt | load | store | jump(Condition) | compute(Operator)
+pub type Operation = halt | load | store | jump(Condition) | compute(Operator) | prefix
 
 // A mode's number is its position here.
 pub table Mode | size: Size {
@@ -30,6 +30,7 @@ table operation_number(operation: Operation) -> u8 {
   :compute(:multiply)  => 7
   :compute(:divide)    => 8
   :compute(:remainder) => 9
+  :prefix              => 10
 }
 
 table numbered_operation(number: u8) -> Operation? {
@@ -43,6 +44,7 @@ table numbered_operation(number: u8) -> Operation? {
   7    => :compute(:multiply)
   8    => :compute(:divide)
   9    => :compute(:remainder)
+  10   => :prefix
   else => none
 }
 

@@ -47,13 +47,13 @@ fn compute(
   }
 
   match expression {
-    :constant(value) => code.push(:move(target, :constant(value)))
-    :variable(variable) => code.push(:move(target, :memory(variable)))
+    :constant(value) => code.push(:move(:address(target), :operand(:constant(value))))
+    :variable(variable) => code.push(:move(:address(target), :operand(:memory(variable))))
     :binary(operator, left, right) => {
       first = operand_for(left, spare, edit code)
       second =
         operand_for(right, if left is :binary(_, _, _) { spare + 1 } else { spare }, edit code)
-      code.push(:compute(operator, target, first, second))
+      code.push(:compute(operator, :address(target), :operand(first), :operand(second)))
     }
   }
 }
