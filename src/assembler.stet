@@ -4,7 +4,7 @@ part proofs/assembler
 import ./calculation { max_variables }
 import ./cpu { CodeAddress, InstructionSet, RegisterCount }
 import ./execution { Snapshot, Steps, executed, halts_with, stepped, switched_on }
-import ./meaning { State, after_all, first_values, values_after }
+import ./meaning { State, after_all, can_do, first_values, values_after }
 import ./plan { Plan, Step, Work, finishes_within, leads_to, position_after }
 import ./translation { Translator, does_step, has_shape, is_ready, runs_on, suits }
 import ./word { Word }

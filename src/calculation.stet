@@ -1,8 +1,8 @@
 // A calculation as the student wrote it, and the answers that it has. The answers are worked out
 // here with no machine at all, so that the machines can be checked against them.
-import ./cpu { Operand }
+import ./cpu { Operand, Source }
 import ./lists { Lists }
-import ./meaning { after_block, after_passes, first_values, reads_below, value_of }
+import ./meaning { after_block, after_passes, first_values, is_defined, value_of }
 import ./word { Operator, Word }
 
 pub const max_variables = 0x8000
@@ -10,15 +10,25 @@ pub const max_variables = 0x8000
 // A variable's number, which is also its address on every machine.
 pub type Variable = u16 where it < max_variables
 
-pub type Expression = constant(Word) | variable(Variable) | binary(Operator, Expression, Expression)
+pub type Expression =
+  | constant(Word)
+  | variable(Variable)
+  | item(list: Variable, index: Expression)
+  | binary(Operator, Expression, Expression)
 
 // Returns how an instruction can name this expression, or none if it has to be computed.
 pub fn Expression.operand(self) -> Operand? {
   match self {
     :constant(value) => :constant(value)
     :variable(variable) => :memory(variable)
-    :binary(_, _, _) => none
+    :item(_, _) | :binary(_, _, _) => none
   }
+}
+
+// The same, for an instruction that can also name an item whose index needn't be computed.
+pub fn Expression.source(self) -> Source? {
+  if self is :item(list, index) { return :item(list, try index.operand()) }
+  :operand(try @operand())
 }
 
 pub type Action =
@@ -36,10 +46,11 @@ pub data Calculation {
 } where names.size <= max_variables
 
 pub data DivisionByZero { line: Int }
+pub data OutsideList { line: Int, index: Word, name: Text, size: Size }
 
 // What the calculation means: the value that each variable should end with.
 pub spec fn Calculation.outcome(self) -> [Word]? {
-  after_block(@statements, first_values(@given, @names.size))
+  after_block(@statements, @lists, first_values(@given, @names.size))
 }
 
 // Returns the value that each variable ends with.
@@ -55,26 +66,26 @@ pub fn Calculation.answers(self) -> List<Word> {
     values[variable] = value
   }
 
-  perform(@statements, edit values)
+  @perform(@statements, edit values)
   values
 }
 
-fn perform(statements: [Statement], edit values: [Word]) {
-  claim if succeeds { after_block(statements, old values) == values }
+fn Calculation.perform(self, statements: [Statement], edit values: [Word]) {
+  claim if succeeds { after_block(statements, @lists, old values) == values }
 
   for statement in statements {
     match statement.action {
       :assign(variable, expression) => {
-        values[variable] = evaluate(expression, values, statement.line)
+        values[variable] = @evaluate(expression, values, statement.line)
       }
       :repeat(count, loop_variable, body) => {
-        passes = evaluate(count, values, statement.line)
+        passes = @evaluate(count, values, statement.line)
         if loop_variable is some(variable) { values[variable] = 0 }
         spec first = values
         for pass in 0..Int(passes) {
-          invariant after_passes(body, loop_variable, pass, first) == values
+          invariant after_passes(body, loop_variable, pass, @lists, first) == values
 
-          perform(body, edit values)
+          @perform(body, edit values)
           if loop_variable is some(variable) { values[variable] += 1 }
         }
       }
@@ -82,18 +93,24 @@ fn perform(statements: [Statement], edit values: [Word]) {
   }
 }
 
-fn evaluate(expression: Expression, values: [Word], line: Int) -> Word {
+fn Calculation.evaluate(self, expression: Expression, values: [Word], line: Int) -> Word {
   claim if succeeds { result == value_of(expression, values) }
-  claim if succeeds { reads_below(expression, values.size) }
+  claim if succeeds { is_defined(expression, @lists, values) }
 
   match expression {
     :constant(value) => value
     :variable(variable) => values[variable]
+    :item(list, index) => values[@locate(list, @evaluate(index, values, line), line)]
     :binary(operator, left, right) => {
-      left_value = evaluate(left, values, line)
-      right_value = evaluate(right, values, line)
+      left_value = @evaluate(left, values, line)
+      right_value = @evaluate(right, values, line)
       if right_value == 0 and operator is :divide | :remainder { fail DivisionByZero { line } }
       operator.apply(left_value, right_value)
     }
   }
+}
+
+fn Calculation.locate(self, list: Variable, index: Word, line: Int) -> Variable {
+  @lists.item(list, index)
+    else fail OutsideList { line, index, name: @names[list], size: @lists.size_of(list) }
 }

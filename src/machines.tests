@@ -75,6 +75,29 @@ test "the load-store machine loads only what's given, and stores only answers th
   expect figures(:load_store, source)[3..] == [4, 8, 0]
 }
 
+test "the figures for a product of two items, worked by hand" {
+  source = "given a = [2, 3], b = [5, 7], i = 1; x = a[i] * b[i]"
+
+  // load a[i], mul b[i], store x, halt
+  expect figures(:accumulator, source) == [14, 4, 14, 16, 4, 0]
+
+  // push i, push a[], push i, push b[], mul, pop x, halt
+  expect figures(:stack, source, registers: 2) == [17, 7, 17, 16, 4, 0]
+
+  // mul x a[i] b[i], halt
+  expect figures(:memory, source) == [13, 2, 13, 16, 4, 0]
+
+  // Each item takes two loads, unless i has a register of its own.
+  expect figures(:load_store, source, registers: 2) == [24, 7, 24, 16, 4, 0]
+  expect figures(:load_store, source) == [20, 6, 20, 12, 4, 0]
+}
+
+test "items are read on every machine, however their indexes nest" {
+  source =
+    "given v = [2, 0, 1], i = 1; x = v[v[i]] - v[v[i - 1] - v[i + 1]] - (v[0] - v[i * 2] * 9)"
+  _ = run_on(each(Machine.all), source, [2, 0, 1, 1, 9], registers: each(2..=5))
+}
+
 test "a variable isn't overwritten while its own assignment still reads it" {
   source = "given a = 5, b = 3; a = (a - b) * (b - a) - a; b = a - (b - a * b); a = a"
   _ = run_on(each(Machine.all), source, [-9, -39], registers: each(2..=6))

@@ -3,7 +3,7 @@ import cli
 import io
 import scan
 import system
-import ./calculation { DivisionByZero }
+import ./calculation { DivisionByZero, OutsideList }
 import ./cpu
 import ./listing { listing }
 import ./machines { Machine, Program, TooMuchCode }
@@ -61,6 +61,8 @@ fn main() -> u8 {
     return match failure {
       scan.ParseError(e) => complain(1, "line {e.line}, column {e.column}: {e.message}")
       DivisionByZero(e) => complain(1, "line {e.line}: division by zero")
+      OutsideList(e) =>
+        complain(1, "line {e.line}: index {e.index} is outside {e.name} (0 to {e.size - 1})")
       TooMuchCode(e) => complain(1, "the {e.machine.title} machine's code is over 65,536 bytes")
       NoRoomForCounter(e) => complain(1, "line {e.line}: there's no room for this loop's counter")
       io.Error(e) => complain(2, "{e}")

@@ -97,42 +97,46 @@ pub spec fn value_of(expression: Expression, values: [Word]) -> Word {
   match expression {
     :constant(value) => value
     :variable(variable) => values.get(variable) else 0
+    :item(list, index) => values.get(list + value_of(index, values)) else 0
     :binary(operator, left, right) =>
       operator.apply(value_of(left, values), value_of(right, values))
   }
 }
 
-// Whether an expression reads only the first `count` variables.
-pub spec fn reads_below(expression: Expression, count: Int) -> Bool {
+// Whether an expression reads only variables that exist, and items that are inside their lists.
+pub spec fn is_defined(expression: Expression, lists: Lists, values: [Word]) -> Bool {
   match expression {
     :constant(_) => true
-    :variable(variable) => variable < count
-    :binary(_, left, right) => reads_below(left, count) and reads_below(right, count)
+    :variable(variable) => variable < values.size
+    :item(list, index) => is_defined(index, lists, values)
+      and lists.item(list, value_of(index, values)) is some(variable)
+      and variable < values.size
+    :binary(_, left, right) => is_defined(left, lists, values) and is_defined(right, lists, values)
   }
 }
 
 // The variables' values once some statements are done. It's none if one that's reached names a
-// variable that doesn't exist.
-pub spec fn after_block(statements: [Statement], values: [Word]) -> [Word]? {
+// variable that doesn't exist, or an item outside its list.
+pub spec fn after_block(statements: [Statement], lists: Lists, values: [Word]) -> [Word]? {
   claim if result is some(end) { end.size == values.size }
 
   if statements.is_empty() { return values }
-  before = try after_block(statements[..statements.size - 1], values)
-  after_statement(statements[statements.size - 1], before)
+  before = try after_block(statements[..statements.size - 1], lists, values)
+  after_statement(statements[statements.size - 1], lists, before)
 }
 
-pub spec fn after_statement(statement: Statement, values: [Word]) -> [Word]? {
+pub spec fn after_statement(statement: Statement, lists: Lists, values: [Word]) -> [Word]? {
   claim if result is some(end) { end.size == values.size }
 
   match statement.action {
     :assign(variable, value) => {
-      if variable >= values.size or not reads_below(value, values.size) { return none }
+      if variable >= values.size or not is_defined(value, lists, values) { return none }
       values.with_item_at(variable, value_of(value, values))
     }
     :repeat(count, loop_variable, body) => {
-      if not reads_below(count, values.size) { return none }
+      if not is_defined(count, lists, values) { return none }
       first = try before_passes(loop_variable, values)
-      after_passes(body, loop_variable, value_of(count, values), first)
+      after_passes(body, loop_variable, value_of(count, values), lists, first)
     }
   }
 }
@@ -141,13 +145,14 @@ pub spec fn after_passes(
   body: [Statement],
   loop_variable: Variable?,
   count: Int,
+  lists: Lists,
   values: [Word],
 ) -> [Word]? {
   claim if result is some(end) { end.size == values.size }
 
   if count <= 0 { return values }
-  before = try after_passes(body, loop_variable, count - 1, values)
-  between_passes(loop_variable, try after_block(body, before))
+  before = try after_passes(body, loop_variable, count - 1, lists, values)
+  between_passes(loop_variable, try after_block(body, lists, before))
 }
 
 // A loop's variable starts at 0, and goes up by 1 after each pass.
@@ -159,6 +164,11 @@ pub spec fn before_passes(loop_variable: Variable?, values: [Word]) -> [Word]? {
 pub spec fn between_passes(loop_variable: Variable?, values: [Word]) -> [Word]? {
   variable = loop_variable else return values
   values.with_item_at(variable, Operator.add.apply(try values.get(variable), 1))
+}
+
+// Whether a step reaches only items that are inside their lists.
+pub spec fn can_do(work: Work, lists: Lists, values: [Word]) -> Bool {
+  work is not :assign(_, value) or is_defined(value, lists, values)
 }
 
 // The variables' values once a step is done.

@@ -6,7 +6,7 @@
 //   given      = NAME "=" NUMBER | NAME "=" "[" NUMBER {"," NUMBER} "]" | NAME "[" NUMBER "]"
 //   sum        = product {("+" | "-") product}
 //   product    = factor {("*" | "/" | "%") factor}
-//   factor     = NUMBER | NAME | "-" factor | "(" sum ")"
+//   factor     = NUMBER | NAME | NAME "[" sum "]" | "-" factor | "(" sum ")"
 import scan
 import ./calculation { Action, Calculation, Expression, Statement, Variable, max_variables }
 import ./lists { Lists }
@@ -16,7 +16,8 @@ import ./word { Operator, Word }
 // least 5 bytes for each. Stopping here keeps every later walk of a tree within the stack.
 const max_operators = 65_536 / 5
 
-// How deep loops or parentheses may go, so that the parser stays within the stack too.
+// How deep loops, or parentheses and indexes, may go, so that the parser stays within the stack
+// too.
 const max_nesting = 4096
 
 // Each of these ends a line, as LF does. CR LF comes before CR, so that it ends just one.
@@ -120,7 +121,7 @@ fn Parser.givens(edit self) {
     } else {
       @require_symbol("=")
       is_list = @eat("[")
-      values = if is_list { @items() } else { [@signed_number()] }
+      values = if is_list { @list_values() } else { [@signed_number()] }
       first = if is_list { @define_list(name, values.size, start) } else { @define(name, start) }
       for index, value in values { @given[u16(first + index)] = value }
     }
@@ -130,7 +131,7 @@ fn Parser.givens(edit self) {
 }
 
 // Reads a list's numbers and its closing bracket.
-fn Parser.items(edit self) -> List<Word> {
+fn Parser.list_values(edit self) -> List<Word> {
   if @eat("]") { return [] }
   var values: List<Word> = [@signed_number()]
   while @eat(",") {
@@ -166,11 +167,17 @@ fn Parser.factor(edit self) -> Expression {
   if @eat("(") {
     inner = @sum()
     @require_symbol(")")
+    @refuse_index()
     return inner
   }
 
   is_negative = @eat("-")
-  if @peek() is some('0'..='9') { return :constant(@number(is_negative)) }
+  if @peek() is some('0'..='9') {
+    value = @number(is_negative)
+    @refuse_index()
+    return :constant(value)
+  }
+
   if is_negative {
     @count_operator()
     return :binary(:subtract, :constant(0), @factor())
@@ -178,9 +185,30 @@ fn Parser.factor(edit self) -> Expression {
 
   start = @input.offset()
   name = @name("expected a number, a name or (")
+  if @peek() == '[' {
+    (list, index) = @item(name, start)
+    return :item(list, index)
+  }
+
   variable = @variables.get(name) else fail @input.error_at(start, "{name} has no value yet")
   @refuse_list(variable, start)
   :variable(variable)
+}
+
+// Reads the index that follows a name, and returns the list and the index.
+fn Parser.item(edit self, name: Str, offset: Size) -> (Variable, Expression) {
+  list = @list_named(name) else fail @input.error_at(offset, "{name} isn't a list")
+  @require_symbol("[")
+  index = @sum()
+  @require_symbol("]")
+  @refuse_index()
+  (list, index)
+}
+
+fn Parser.list_named(self, name: Str) -> Variable? { @owners[try @variables.get(name)] }
+
+fn Parser.refuse_index(edit self) {
+  if @peek() == '[' { fail @input.error("only a list can have an index") }
 }
 
 fn Parser.operator(edit self, choices: [Operator]) -> Operator? {

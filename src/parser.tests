@@ -1,3 +1,4 @@
+import ./calculation { OutsideList }
 import ./model { any_calculation }
 
 fn answers(source: Str) -> List<Word> { parse(source).answers() }
@@ -5,6 +6,11 @@ fn answers(source: Str) -> List<Word> { parse(source).answers() }
 fn complaint(source: Str) -> Text {
   _ = parse(source) catch e { return "{e.line}:{e.column} {e.message}" }
   "accepted"
+}
+
+fn outside(source: Str) -> OutsideList? {
+  _ = answers(source) catch OutsideList(e) { return e }
+  none
 }
 
 test "operators have their usual precedence, and group to the left" {
@@ -86,6 +92,28 @@ test "a list's name needs an index, even in a skipped loop" {
   expect complaint("given v[1]\nrepeat 0 \{ a = 1 + v \}") == "2:20 {message}"
   expect complaint("given v[1]\nrepeat 0 \{ v = 1 \}") == "2:12 {message}"
   expect complaint("given v[1]\nrepeat 0 as v \{\}") == "2:13 {message}"
+}
+
+test "an index is any expression, and wraps" {
+  expect answers(
+    "given v = [5, 6, 7], w = [1, 0]; a = v[w[0] + 1]; b = -v [65536 * 65536 + 1]"
+  )[5..] == [7, -6]
+}
+
+test "only a list has an index, even in a skipped loop" {
+  expect complaint("given a = 1\nrepeat 0 \{ b = a[0] \}") == "2:16 a isn't a list"
+  expect complaint("b = a[0]") == "1:5 a isn't a list"
+  expect complaint("given v[1]; b = {each("v[0]", "1234", "(12)")}[0]")
+    == "1:21 only a list can have an index"
+  expect complaint("given v[1]; b = v[]") == "1:19 expected a number, a name or ("
+  expect complaint("given v[1]; b = v[0") == "1:20 expected ]"
+}
+
+test "reading outside a list fails only if it's reached" {
+  index = each(i32(-1), 3, 4, 65_536, 2_147_483_647, -2_147_483_648)
+  lists = "given u[1], v[3], w[2]\n"
+  expect outside("{lists}a = v[{index}]") == OutsideList { line: 2, index, name: "v", size: 3 }
+  expect answers("{lists}repeat 0 \{ a = v[{index}] \}").size == 7
 }
 
 test "dividing by zero fails only if it's reached" {

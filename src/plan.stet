@@ -7,8 +7,8 @@ import ./cpu { Condition }
 import ./execution { Steps, is_met }
 import ./lists { Lists }
 import ./meaning {
-  after_block, after_passes, after_statement, before_passes, between_passes, first_values,
-  reads_below, value_of, values_after,
+  after_block, after_passes, after_statement, before_passes, between_passes, can_do, first_values,
+  is_defined, value_of, values_after,
 }
 import ./word { Word }
 
@@ -35,20 +35,27 @@ pub data NoRoomForCounter { line: Int }
 pub spec fn Plan.gives(self, answers: [Word]) -> Bool {
   answers.size == @answer_count
     and @steps.first()?.work == :start
-    and leads_to(@steps, 1, first_values(@given, max_variables), answers)
+    and leads_to(@steps, @lists, 1, first_values(@given, max_variables), answers)
 }
 
 // The same, from any step and any values.
-pub spec fn leads_to(steps: [Step], position: Int, values: [Word], answers: [Word]) -> Bool {
+pub spec fn leads_to(
+  steps: [Step],
+  lists: Lists,
+  position: Int,
+  values: [Word],
+  answers: [Word],
+) -> Bool {
   opaque
 
   any limit: Steps {
-    finishes_within(steps, position, values, answers, limit.count)
+    finishes_within(steps, lists, position, values, answers, limit.count)
   }
 }
 
 pub spec fn finishes_within(
   steps: [Step],
+  lists: Lists,
   position: Int,
   values: [Word],
   answers: [Word],
@@ -58,10 +65,10 @@ pub spec fn finishes_within(
 
   if limit <= 0 or not (0 <= position < steps.size) { return false }
   work = steps[position].work
-  if work is :start { return false }
+  if work is :start or not can_do(work, lists, values) { return false }
   if work is :finish { return answers.is_prefix_of(values) }
   next = position_after(work, position, values)
-  finishes_within(steps, next, values_after(work, values), answers, limit - 1)
+  finishes_within(steps, lists, next, values_after(work, values), answers, limit - 1)
 }
 
 pub spec fn position_after(work: Work, position: Int, values: [Word]) -> Int {

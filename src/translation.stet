@@ -2,7 +2,7 @@
 import ./calculation { Variable, max_variables }
 import ./cpu { InstructionSet, RegisterCount }
 import ./execution { switched_on }
-import ./meaning { State, after_all, values_after }
+import ./meaning { State, after_all, can_do, values_after }
 import ./plan { Plan, Work }
 import ./word { Word }
 
@@ -67,6 +67,7 @@ pub spec fn does_step<T: Translator>(
 ) -> Bool {
   before = after_all(earlier, start) else return true
   if not compiler.expects(work) or not is_ready(compiler, work, before, values) { return true }
+  if not can_do(work, before.lists, values) { return true }
   end = after_all(code, start) else return false
   match work {
     :start | :assign(_, _) => compiler.represents(end, values_after(work, values))

@@ -1,8 +1,8 @@
 // Compiles for the accumulator machine. When both sides of an operator have to be computed, the
 // right side goes first, and waits in memory.
 import ../calculation { Expression }
-import ../cpu { Operand, Temporary, first_temporary }
-import ../meaning { State, after_all, value_of }
+import ../cpu { Source, Temporary, first_temporary }
+import ../meaning { State, after_all, is_defined, value_of }
 import ../plan { Work }
 import ../translation { Translator, runs_on }
 import ../word { Word }
@@ -21,7 +21,7 @@ pub Compiler is Translator {
         code.push(:store(:address(variable)))
       }
       :branch(condition, counter, _) => {
-        load(:memory(counter), edit code)
+        load(:operand(:memory(counter)), edit code)
         code.push(:jump(condition, 0))
       }
       :finish => code.push(:halt)
@@ -39,7 +39,9 @@ pub Compiler is Translator {
 fn compute(expression: Expression, spare: Temporary, edit code: List<Instruction>) {
   claim runs_on(old code, code)
   claim every start: State {
-    if after_all(old code, start) is some(before) and before.registers.size > 0 {
+    if after_all(old code, start) is some(before)
+        and before.registers.size > 0
+        and is_defined(expression, before.lists, before.variables) {
       after_all(code, start) is some(end)
         and end.registers.first() == value_of(expression, before.variables)
         and end.variables == before.variables
@@ -48,15 +50,20 @@ fn compute(expression: Expression, spare: Temporary, edit code: List<Instruction
   }
 
   match expression {
-    :constant(value) => load(:constant(value), edit code)
-    :variable(variable) => load(:memory(variable), edit code)
+    :constant(value) => load(:operand(:constant(value)), edit code)
+    :variable(variable) => load(:operand(:memory(variable)), edit code)
+    :item(_, _) if expression.source() is some(source) => load(source, edit code)
+    :item(list, index) => {
+      compute(index, spare, edit code)
+      code.push(:look_up(list))
+    }
     :binary(operator, left, right) => {
-      if right.operand() is some(operand) {
+      if right.source() is some(source) {
         compute(left, spare, edit code)
-        code.push(:compute(operator, :operand(operand)))
-      } else if operator.is_commutative and left.operand() is some(operand) {
+        code.push(:compute(operator, source))
+      } else if operator.is_commutative and left.source() is some(source) {
         compute(right, spare, edit code)
-        code.push(:compute(operator, :operand(operand)))
+        code.push(:compute(operator, source))
       } else {
         compute(right, spare, edit code)
         code.push(:store(:address(spare)))
@@ -67,8 +74,11 @@ fn compute(expression: Expression, spare: Temporary, edit code: List<Instruction
   }
 }
 
-// What was just stored is still in the accumulator, so it isn't loaded again.
-fn load(operand: Operand, edit code: List<Instruction>) {
-  if code.last() is some(:store(:address(address))) and operand == :memory(address) { return }
-  code.push(:load(:operand(operand)))
+// A variable that was just stored is still in the accumulator, so it isn't loaded again.
+fn load(source: Source, edit code: List<Instruction>) {
+  if code.last() is some(:store(:address(address))) and source == :operand(:memory(address)) {
+    return
+  }
+
+  code.push(:load(source))
 }

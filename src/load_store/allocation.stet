@@ -24,9 +24,11 @@ pub fn allocate(job: Plan, registers: RegisterCount) -> Compiler {
   Compiler { scratch_count: registers, residents: [], answer_count: job.answer_count }
 }
 
-// Returns the variables that are worth a register, busiest first. One that's used just once isn't.
+// Returns the variables that are worth a register, busiest first. One that's used just once isn't,
+// and items stay in memory.
 fn busy_variables(job: Plan) -> List<Resident> {
   claim every i in 0..result.size, j in 0..i { result[i].variable != result[j].variable }
+  claim every resident in result { job.lists.owner(resident.variable) is none }
   claim every resident in result { resident.is_loaded == job.given.has(resident.variable) }
   claim every resident in result, step in job.steps {
     if step.work is :assign(variable, _) and variable == resident.variable { resident.is_changed }
@@ -50,7 +52,9 @@ fn busy_variables(job: Plan) -> List<Resident> {
     }
   }
 
-  busy = counts.entry_list().filter(entry => entry.value > 1.0).sorted_by(entry => -entry.value)
+  busy = counts.entry_list()
+    .filter(entry => entry.value > 1.0 and job.lists.owner(entry.key) is none)
+    .sorted_by(entry => -entry.value)
   busy.map(entry => Resident {
     variable: entry.key,
     is_loaded: job.given.has(entry.key),
@@ -62,6 +66,7 @@ fn count_uses(expression: Expression, weight: F64, edit counts: Map<Variable, F6
   match expression {
     :constant(_) => {}
     :variable(variable) => counts.get_or_insert(variable, 0.0) += weight
+    :item(_, index) => count_uses(index, weight, edit counts)
     :binary(_, left, right) => {
       count_uses(left, weight, edit counts)
       count_uses(right, weight, edit counts)

@@ -2,7 +2,8 @@
 // needs more registers goes first, and waits in memory only if the other side needs them all too.
 import ../calculation { Expression, Variable, max_variables }
 import ../cpu { Register, RegisterCount, Temporary, first_temporary, max_registers }
-import ../meaning { State, after_all, value_of }
+import ../lists { Lists }
+import ../meaning { State, after_all, is_defined, value_of }
 import ../plan { Work }
 import ../translation { Translator, runs_on }
 import ../word { Word }
@@ -51,6 +52,7 @@ pub Compiler is Translator {
 
   spec fn can_start(self, state: State) -> Bool {
     @has_distinct_residents()
+      and @leaves_items(state.lists)
       and state.registers.size == @scratch_count + @residents.size
       and every position, resident in @residents {
         resident.is_loaded
@@ -133,7 +135,9 @@ fn Compiler.fetch(
   claim result == (@home(expression) else spare.register)
   claim runs_on(old code, code)
   claim every start: State, values: List<Word> {
-    if after_all(old code, start) is some(before) and @holds(before, values) {
+    if after_all(old code, start) is some(before)
+        and @holds(before, values)
+        and is_defined(expression, before.lists, values) {
       after_all(code, start) is some(end)
         and end.registers.get(result) == value_of(expression, values)
         and @holds(end, values)
@@ -162,7 +166,9 @@ fn Compiler.compute(
   proved require target < @scratch_count + @residents.size
   claim runs_on(old code, code)
   claim every start: State, values: List<Word> {
-    if after_all(old code, start) is some(before) and @holds(before, values) {
+    if after_all(old code, start) is some(before)
+        and @holds(before, values)
+        and is_defined(expression, before.lists, values) {
       after_all(code, start) is some(end)
         and end.registers.size == before.registers.size
         and end.registers.get(target) == value_of(expression, values)
@@ -185,6 +191,10 @@ fn Compiler.compute(
     :constant(value) => code.push(:load(target, :constant(value)))
     :variable(_) if @home(expression) is some(home) => code.push(:move(target, home))
     :variable(variable) => load(target, variable, edit code)
+    :item(list, index) => {
+      source = @fetch(index, spare, edit code)
+      code.push(:load_item(target, list, source))
+    }
     :binary(operator, left, right) => {
       if right is :constant(value) {
         source = @fetch(left, spare, edit code)
@@ -192,7 +202,7 @@ fn Compiler.compute(
       } else if operator.is_commutative and left is :constant(value) {
         source = @fetch(right, spare, edit code)
         code.push(:compute_constant(operator, target, source, value))
-      } else if right is :binary(_, _, _) and @need(right) > @need(left) {
+      } else if right.operand() is none and @need(right) > @need(left) {
         (b, a) = @fetch_both(right, left, spare, edit code)
         code.push(:compute(operator, target, a, b))
       } else {
@@ -215,7 +225,10 @@ fn Compiler.fetch_both(
   proved require spare.register + 2 <= @scratch_count or @needed(first) == 0 or @needed(second) == 0
   claim runs_on(old code, code)
   claim every start: State, values: List<Word> {
-    if after_all(old code, start) is some(before) and @holds(before, values) {
+    if after_all(old code, start) is some(before)
+        and @holds(before, values)
+        and is_defined(first, before.lists, values)
+        and is_defined(second, before.lists, values) {
       after_all(code, start) is some(end)
         and end.registers.get(result.0) == value_of(first, values)
         and end.registers.get(result.1) == value_of(second, values)
@@ -254,6 +267,7 @@ fn Compiler.need(self, expression: Expression) -> Int {
   claim result == @needed(expression)
 
   if @home(expression) is not none { return 0 }
+  if expression is :item(_, index) { return max(@need(index), 1) }
   :binary(operator, left, right) = expression else return 1
   if right is :constant(_) { return max(@need(left), 1) }
   if operator.is_commutative and left is :constant(_) { return max(@need(right), 1) }
@@ -265,6 +279,7 @@ spec fn Compiler.needed(self, expression: Expression) -> Int {
   claim result >= 0 and (result == 0) == (@home(expression) is not none)
 
   if @home(expression) is not none { return 0 }
+  if expression is :item(_, index) { return max(@needed(index), 1) }
   :binary(operator, left, right) = expression else return 1
   if right is :constant(_) { return max(@needed(left), 1) }
   if operator.is_commutative and left is :constant(_) { return max(@needed(right), 1) }
@@ -288,12 +303,18 @@ spec fn Compiler.lookup(self, state: State, variable: Variable) -> Word? {
 // `values`.
 spec fn Compiler.holds(self, state: State, values: [Word]) -> Bool {
   state.registers.size == @scratch_count + @residents.size
+    and @leaves_items(state.lists)
     and values.size == max_variables
     and every variable in 0..max_variables { @lookup(state, u16(variable)) == values[variable] }
 }
 
 pub spec fn Compiler.has_distinct_residents(self) -> Bool {
   every i in 0..@residents.size, j in 0..i { @residents[i].variable != @residents[j].variable }
+}
+
+// Whether every item stays in memory, where an indexed load will find it.
+pub spec fn Compiler.leaves_items(self, lists: Lists) -> Bool {
+  every resident in @residents { lists.owner(resident.variable) is none }
 }
 
 // Whether the first `count` residents have their values in their registers.

@@ -1,8 +1,8 @@
 // Compiles for the memory-to-memory machine. Every partial result goes to a temporary, and only an
 // assignment's last instruction writes its variable, which the others may still need to read.
 import ../calculation { Expression }
-import ../cpu { Address, Operand, Temporary, first_temporary }
-import ../meaning { State, after_all, value_of }
+import ../cpu { Address, Operand, Source, Temporary, first_temporary }
+import ../meaning { State, after_all, is_defined, value_of }
 import ../plan { Work }
 import ../translation { Translator, runs_on }
 import ../word { Word }
@@ -37,7 +37,8 @@ fn compute(
   proved require target < first_temporary or target >= spare
   claim runs_on(old code, code)
   claim every start: State {
-    if after_all(old code, start) is some(before) {
+    if after_all(old code, start) is some(before)
+        and is_defined(expression, before.lists, before.variables) {
       value = value_of(expression, before.variables)
       after_all(code, start) is some(end)
         and end.fetch(:memory(target)) == value
@@ -46,16 +47,38 @@ fn compute(
     }
   }
 
-  match expression {
-    :constant(value) => code.push(:move(:address(target), :operand(:constant(value))))
-    :variable(variable) => code.push(:move(:address(target), :operand(:memory(variable))))
-    :binary(operator, left, right) => {
-      first = operand_for(left, spare, edit code)
-      second =
-        operand_for(right, if left is :binary(_, _, _) { spare + 1 } else { spare }, edit code)
-      code.push(:compute(operator, :address(target), :operand(first), :operand(second)))
+  if expression is :binary(operator, left, right) {
+    first = source_for(left, spare, edit code)
+    second = source_for(right, if left.source() is none { spare + 1 } else { spare }, edit code)
+    code.push(:compute(operator, :address(target), first, second))
+  } else {
+    source = source_for(expression, spare, edit code)
+    code.push(:move(:address(target), source))
+  }
+}
+
+// Returns where the expression's value can be read. An item is read where it is, so then it's only
+// the index that may have to be computed into `spare`.
+fn source_for(expression: Expression, spare: Temporary, edit code: List<Instruction>) -> Source {
+  claim if expression is :item(list, index) {
+    result == :item(list, index.operand() else :memory(spare))
+  } else {
+    result == :operand(expression.operand() else :memory(spare))
+  }
+
+  claim runs_on(old code, code)
+  claim every start: State {
+    if after_all(old code, start) is some(before)
+        and is_defined(expression, before.lists, before.variables) {
+      after_all(code, start) is some(end)
+        and end.read(result) == value_of(expression, before.variables)
+        and end.variables == before.variables
+        and end.keeps_temporaries(before, spare)
     }
   }
+
+  if expression is :item(list, index) { return :item(list, operand_for(index, spare, edit code)) }
+  :operand(operand_for(expression, spare, edit code))
 }
 
 // Returns an operand that has the expression's value, computing that into `spare` if it has to.
@@ -63,7 +86,8 @@ fn operand_for(expression: Expression, spare: Temporary, edit code: List<Instruc
   claim result == (expression.operand() else :memory(spare))
   claim runs_on(old code, code)
   claim every start: State {
-    if after_all(old code, start) is some(before) {
+    if after_all(old code, start) is some(before)
+        and is_defined(expression, before.lists, before.variables) {
       after_all(code, start) is some(end)
         and end.fetch(result) == value_of(expression, before.variables)
         and end.variables == before.variables

@@ -98,7 +98,7 @@ proof fn follows_the_plan<T: Translator>(
   values = first_values(job.given, max_variables)
   does_one_step(compiler, layout, 0, first, first, values, answers)
   prove every limit: Steps {
-    if finishes_within(job.steps, 1, values, answers, limit.count) {
+    if finishes_within(job.steps, job.lists, 1, values, answers, limit.count) {
       halts_with<T.Instruction>(layout.code, Snapshot { state: first, pc: 0 }, answers)
     }
   } by {
@@ -124,7 +124,8 @@ proof fn does_the_rest<T: Translator>(
   decreases limit
   require is_sound(compiler, layout), every step in layout.steps { compiler.expects(step.work) }
   require every variable in 0..min(answers.size, max_variables) { compiler.reports(u16(variable)) }
-  require 0 <= at < layout.steps.size, finishes_within(layout.steps, at, values, answers, limit)
+  require 0 <= at < layout.steps.size,
+    finishes_within(layout.steps, before.lists, at, values, answers, limit)
   require after_all(layout.pieces[at].earlier, start) == before
   require values.size == max_variables, compiler.represents(before, values)
   claim halts_with<T.Instruction>(
@@ -172,6 +173,7 @@ proof fn does_one_step<T: Translator>(
 
   require work is not :finish, compiler.expects(work), after_all(piece.earlier, start) == before
   require values.size == max_variables, is_ready(compiler, work, before, values)
+  require can_do(work, before.lists, values)
 
   claim after_all(piece.code, start) is some(end)
     and compiler.represents(end, values_after(work, values))

@@ -106,39 +106,42 @@ proof fn block_stays(a: [Step], b: [Step], statements: [Statement], counter: Int
 }
 
 // Whether the steps from `at` on lead to the answers, whatever the other variables hold.
-spec fn leads_from(steps: [Step], at: Int, live: [Word], answers: [Word]) -> Bool {
+spec fn leads_from(steps: [Step], lists: Lists, at: Int, live: [Word], answers: [Word]) -> Bool {
   opaque
 
   every values: List<Word> {
     if values.size == max_variables and live.is_prefix_of(values) {
-      leads_to(steps, at, values, answers)
+      leads_to(steps, lists, at, values, answers)
     }
   }
 }
 
 proof fn gives_the_outcome(plan: Plan, source: Calculation, answers: [Word]) {
   require source.outcome() == answers, plan.answer_count == source.names.size
-  require identical(plan.given, source.given), work_at(plan.steps, 0) == :start
+  require plan.lists == source.lists,
+    identical(plan.given, source.given),
+    work_at(plan.steps, 0) == :start
   require block_end(plan.steps, source.statements, plan.answer_count, 1) == plan.steps.size - 1
   require work_at(plan.steps, plan.steps.size - 1) == :finish
   claim plan.gives(answers)
 
   first = first_values(source.given, source.names.size)
   last = plan.steps.size - 1
-  unfold leads_from(plan.steps, last, answers, answers)
+  unfold leads_from(plan.steps, plan.lists, last, answers, answers)
   prove every values: List<Word> {
-    if answers.is_prefix_of(values) { leads_to(plan.steps, last, values, answers) }
+    if answers.is_prefix_of(values) { leads_to(plan.steps, plan.lists, last, values, answers) }
   } by {
-    leads_within(plan.steps, last, values, answers, Steps { count: 1 })
+    leads_within(plan.steps, plan.lists, last, values, answers, Steps { count: 1 })
   }
 
-  block_leads(plan.steps, source.statements, 1, first, [], answers)
-  unfold leads_from(plan.steps, 1, first, answers)
+  block_leads(plan.steps, plan.lists, source.statements, 1, first, [], answers)
+  unfold leads_from(plan.steps, plan.lists, 1, first, answers)
   prove first.is_prefix_of(first_values(source.given, max_variables))
 }
 
 proof fn block_leads(
   steps: [Step],
+  lists: Lists,
   statements: [Statement],
   at: Int,
   values: [Word],
@@ -146,21 +149,30 @@ proof fn block_leads(
   answers: [Word],
 ) {
   require block_end(steps, statements, values.size + counters.size, at) is some(end)
-    and after_block(statements, values) is some(later)
-    and leads_from(steps, end, later + counters, answers)
-  claim leads_from(steps, at, values + counters, answers)
+    and after_block(statements, lists, values) is some(later)
+    and leads_from(steps, lists, end, later + counters, answers)
+  claim leads_from(steps, lists, at, values + counters, answers)
 
   if statements.is_empty() { return }
   rest = statements[..statements.size - 1]
   if block_end(steps, rest, values.size + counters.size, at) is some(middle)
-      and after_block(rest, values) is some(before) {
-    statement_leads(steps, statements[statements.size - 1], middle, before, counters, answers)
-    block_leads(steps, rest, at, values, counters, answers)
+      and after_block(rest, lists, values) is some(before) {
+    statement_leads(
+      steps,
+      lists,
+      statements[statements.size - 1],
+      middle,
+      before,
+      counters,
+      answers,
+    )
+    block_leads(steps, lists, rest, at, values, counters, answers)
   }
 }
 
 proof fn statement_leads(
   steps: [Step],
+  lists: Lists,
   statement: Statement,
   at: Int,
   values: [Word],
@@ -168,15 +180,16 @@ proof fn statement_leads(
   answers: [Word],
 ) {
   require statement_end(steps, statement, values.size + counters.size, at) is some(end)
-    and after_statement(statement, values) is some(later)
-    and leads_from(steps, end, later + counters, answers)
-  claim leads_from(steps, at, values + counters, answers)
+    and after_statement(statement, lists, values) is some(later)
+    and leads_from(steps, lists, end, later + counters, answers)
+  claim leads_from(steps, lists, at, values + counters, answers)
 
   live = values + counters
   if statement.action is :assign(variable, value) {
-    reads_the_same(value, values, live)
+    reads_the_same(value, lists, values, live)
     assignment_leads(
       steps,
+      lists,
       at,
       live,
       values.with_item_at(variable, value_of(value, values)) + counters,
@@ -189,26 +202,27 @@ proof fn statement_leads(
     passes = value_of(count, values)
     top = loop_top(count, loop_variable, at)
     if passes >= 1 {
-      passes_lead(steps, body, loop_variable, top, passes, 0, first, counters, answers)
+      passes_lead(steps, lists, body, loop_variable, top, passes, 0, first, counters, answers)
     }
 
     // The test on the way in goes to the first pass, or past the loop.
     if not is_sure_to_run(count) {
-      branch_leads(steps, top - 1, first + counters + [passes], answers)
+      branch_leads(steps, lists, top - 1, first + counters + [passes], answers)
     }
 
     if loop_variable is not none {
-      assignment_leads(steps, at + 1, live + [passes], first + counters + [passes], answers)
+      assignment_leads(steps, lists, at + 1, live + [passes], first + counters + [passes], answers)
     }
 
-    reads_the_same(count, values, live)
-    assignment_leads(steps, at, live, live + [passes], answers)
+    reads_the_same(count, lists, values, live)
+    assignment_leads(steps, lists, at, live, live + [passes], answers)
   }
 }
 
 // A loop's first `done` passes lead to the answers, if its other `left` passes do.
 proof fn passes_lead(
   steps: [Step],
+  lists: Lists,
   body: [Statement],
   loop_variable: Variable?,
   top: Int,
@@ -223,101 +237,134 @@ proof fn passes_lead(
   require done >= 1, left >= 0, done + left <= 2_147_483_647
   require block_end(steps, body, counter + 1, top) is some(bottom)
     and ends_pass(steps, loop_variable, counter, top, bottom)
-    and after_passes(body, loop_variable, done, values) is some(later)
+    and after_passes(body, loop_variable, done, lists, values) is some(later)
     and leads_from(
       steps,
+      lists,
       if left > 0 { top } else { loop_end(loop_variable, bottom) },
       later + counters + [i32(left)],
       answers,
     )
 
-  claim leads_from(steps, top, values + counters + [i32(done + left)], answers)
+  claim leads_from(steps, lists, top, values + counters + [i32(done + left)], answers)
 
   if block_end(steps, body, counter + 1, top) is some(bottom)
-      and after_passes(body, loop_variable, done - 1, values) is some(before)
-      and after_block(body, before) is some(passed)
+      and after_passes(body, loop_variable, done - 1, lists, values) is some(before)
+      and after_block(body, lists, before) is some(passed)
       and between_passes(loop_variable, passed) is some(later) {
     counting = counters + [i32(left + 1)]
     end = loop_end(loop_variable, bottom)
 
     // A pass ends with the branch at the bottom.
-    branch_leads(steps, end - 1, later + counters + [i32(left)], answers)
+    branch_leads(steps, lists, end - 1, later + counters + [i32(left)], answers)
 
     // Before that branch comes the count down, before that any count up, and before that the body.
-    assignment_leads(steps, end - 2, later + counting, later + counters + [i32(left)], answers)
+    assignment_leads(
+      steps,
+      lists,
+      end - 2,
+      later + counting,
+      later + counters + [i32(left)],
+      answers,
+    )
     if loop_variable is not none {
-      assignment_leads(steps, bottom, passed + counting, later + counting, answers)
+      assignment_leads(steps, lists, bottom, passed + counting, later + counting, answers)
     }
 
-    block_leads(steps, body, top, before, counting, answers)
+    block_leads(steps, lists, body, top, before, counting, answers)
     if done > 1 {
-      passes_lead(steps, body, loop_variable, top, done - 1, left + 1, values, counters, answers)
+      passes_lead(
+        steps,
+        lists,
+        body,
+        loop_variable,
+        top,
+        done - 1,
+        left + 1,
+        values,
+        counters,
+        answers,
+      )
     }
   }
 }
 
 // `later` is the live values after the assignment, which may add a counter to them.
-proof fn assignment_leads(steps: [Step], at: Int, live: [Word], later: [Word], answers: [Word]) {
+proof fn assignment_leads(
+  steps: [Step],
+  lists: Lists,
+  at: Int,
+  live: [Word],
+  later: [Word],
+  answers: [Word],
+) {
   require work_at(steps, at) is some(:assign(variable, value))
-    and reads_below(value, live.size)
+    and is_defined(value, lists, live)
     and every index, word in later {
       if index == variable { word == value_of(value, live) } else { live.get(index) == word }
     }
 
-  require leads_from(steps, at + 1, later, answers)
-  claim leads_from(steps, at, live, answers)
+  require leads_from(steps, lists, at + 1, later, answers)
+  claim leads_from(steps, lists, at, live, answers)
 
   prove every values: List<Word> {
     if values.size == max_variables and live.is_prefix_of(values) {
-      leads_to(steps, at, values, answers)
+      leads_to(steps, lists, at, values, answers)
     }
   } by {
-    if steps[at].work is :assign(_, value) { reads_the_same(value, live, values) }
-    step_leads(steps, at, values, answers)
+    if steps[at].work is :assign(_, value) { reads_the_same(value, lists, live, values) }
+    step_leads(steps, lists, at, values, answers)
   }
 }
 
-proof fn branch_leads(steps: [Step], at: Int, live: [Word], answers: [Word]) {
+proof fn branch_leads(steps: [Step], lists: Lists, at: Int, live: [Word], answers: [Word]) {
   require work_at(steps, at) is some(:branch(_, counter, _)) and counter < live.size
-  require leads_from(steps, position_after(steps[at].work, at, live), live, answers)
-  claim leads_from(steps, at, live, answers)
+  require leads_from(steps, lists, position_after(steps[at].work, at, live), live, answers)
+  claim leads_from(steps, lists, at, live, answers)
 
   prove every values: List<Word> {
     if values.size == max_variables and live.is_prefix_of(values) {
-      leads_to(steps, at, values, answers)
+      leads_to(steps, lists, at, values, answers)
     }
   } by {
-    step_leads(steps, at, values, answers)
+    step_leads(steps, lists, at, values, answers)
   }
 }
 
-proof fn step_leads(steps: [Step], at: Int, values: [Word], answers: [Word]) {
+proof fn step_leads(steps: [Step], lists: Lists, at: Int, values: [Word], answers: [Word]) {
   require work_at(steps, at) is some(:assign(_, _) | :branch(_, _, _))
 
   spec next = position_after(steps[at].work, at, values)
   spec later = values_after(steps[at].work, values)
 
-  require leads_to(steps, next, later, answers)
+  require can_do(steps[at].work, lists, values), leads_to(steps, lists, next, later, answers)
 
-  claim leads_to(steps, at, values, answers)
+  claim leads_to(steps, lists, at, values, answers)
 
-  unfold leads_to(steps, next, later, answers)
+  unfold leads_to(steps, lists, next, later, answers)
   prove every limit: Steps {
-    if finishes_within(steps, next, later, answers, limit.count) {
-      leads_to(steps, at, values, answers)
+    if finishes_within(steps, lists, next, later, answers, limit.count) {
+      leads_to(steps, lists, at, values, answers)
     }
   } by {
-    leads_within(steps, at, values, answers, Steps { count: limit.count + 1 })
+    leads_within(steps, lists, at, values, answers, Steps { count: limit.count + 1 })
   }
 }
 
-proof fn leads_within(steps: [Step], at: Int, values: [Word], answers: [Word], limit: Steps) {
-  require finishes_within(steps, at, values, answers, limit.count)
-  claim leads_to(steps, at, values, answers)
+proof fn leads_within(
+  steps: [Step],
+  lists: Lists,
+  at: Int,
+  values: [Word],
+  answers: [Word],
+  limit: Steps,
+) {
+  require finishes_within(steps, lists, at, values, answers, limit.count)
+  claim leads_to(steps, lists, at, values, answers)
 }
 
-proof fn reads_the_same(expression: Expression, values: [Word], more: [Word]) {
-  require reads_below(expression, values.size), values.is_prefix_of(more)
-  claim reads_below(expression, more.size)
+proof fn reads_the_same(expression: Expression, lists: Lists, values: [Word], more: [Word]) {
+  require is_defined(expression, lists, values), values.is_prefix_of(more)
+  claim is_defined(expression, lists, more)
   claim value_of(expression, more) == value_of(expression, values)
 }

@@ -1,8 +1,8 @@
 // Compiles for the stack machine. An expression is written in postfix order, unless that would
 // overflow the stack. Then as few parts of it as will do are computed first, and wait in memory.
-import ../calculation { Expression }
+import ../calculation { Expression, Variable }
 import ../cpu { Operand, RegisterCount, Temporary, first_temporary }
-import ../meaning { State, after_all, value_of }
+import ../meaning { State, after_all, is_defined, value_of }
 import ../plan { Work }
 import ../translation { Translator, runs_on }
 import ../word { Operator, Word }
@@ -39,7 +39,7 @@ pub Compiler is Translator {
 }
 
 // An expression that can name temporaries, as well as variables.
-type Tree = leaf(Operand) | binary(Operator, Tree, Tree)
+type Tree = leaf(Operand) | item(list: Variable, index: Tree) | binary(Operator, Tree, Tree)
 
 // Stores parts of an expression in temporaries, from `spare` on, until the rest fits in `room`
 // places on the stack. Returns that rest, and the next spare temporary. It works up from the
@@ -54,7 +54,9 @@ fn make_fit(
   claim result.1 >= spare and result.1 > highest_address(result.0)
   claim runs_on(old code, code)
   claim every start: State {
-    if after_all(old code, start) is some(before) and has_room(before, room) {
+    if after_all(old code, start) is some(before)
+        and has_room(before, room)
+        and is_defined(expression, before.lists, before.variables) {
       after_all(code, start) is some(end)
         and end.depth == before.depth
         and end.registers.size == before.registers.size
@@ -67,6 +69,10 @@ fn make_fit(
   match expression {
     :constant(value) => (:leaf(:constant(value)), spare)
     :variable(variable) => (:leaf(:memory(variable)), spare)
+    :item(list, index) => {
+      (rest, next) = make_fit(index, room, spare, edit code)
+      (:item(list, rest), next)
+    }
     :binary(operator, left, right) => {
       (lower, after_left) = make_fit(left, room, spare, edit code)
       (upper, next) = make_fit(right, room, after_left, edit code)
@@ -87,16 +93,22 @@ fn compute(tree: Tree, room: Int, edit code: List<Instruction>) {
   proved require places(tree) <= room
   claim runs_on(old code, code)
   claim every start: State {
-    if after_all(old code, start) is some(before) and has_room(before, room) {
-      after_all(code, start) is some(end) and has_pushed(before, end, tree_value(tree, before))
+    if after_all(old code, start) is some(before)
+        and has_room(before, room)
+        and tree_value(tree, before) is some(value) {
+      after_all(code, start) is some(end) and has_pushed(before, end, value)
     }
   }
 
   match tree {
     :leaf(operand) => code.push(:push(operand))
+    :item(list, index) => {
+      compute(index, room, edit code)
+      code.push(:push_item(list))
+    }
     :binary(operator, left, right) => {
       // The deeper side goes first if it can, since nothing is waiting on the stack yet.
-      if operator.is_commutative and right is :binary(_, _, _) and depth(right) > depth(left) {
+      if operator.is_commutative and right is not :leaf(_) and depth(right) > depth(left) {
         compute(right, room, edit code)
         compute(left, room - 1, edit code)
       } else {
@@ -113,6 +125,7 @@ fn compute(tree: Tree, room: Int, edit code: List<Instruction>) {
 fn depth(tree: Tree) -> Int {
   claim result == places(tree)
 
+  if tree is :item(_, index) { return depth(index) }
   :binary(operator, left, right) = tree else return 1
   (a, b) = (depth(left), depth(right))
   if operator.is_commutative and b > a { b } else { max(a, b + 1) }
@@ -121,16 +134,19 @@ fn depth(tree: Tree) -> Int {
 spec fn places(tree: Tree) -> Int {
   claim result >= 1
 
+  if tree is :item(_, index) { return places(index) }
   :binary(operator, left, right) = tree else return 1
   (a, b) = (places(left), places(right))
   if operator.is_commutative { min(max(a, b + 1), max(b, a + 1)) } else { max(a, b + 1) }
 }
 
-spec fn tree_value(tree: Tree, state: State) -> Word {
+// It's none if an index is outside its list.
+spec fn tree_value(tree: Tree, state: State) -> Word? {
   match tree {
     :leaf(operand) => state.fetch(operand)
+    :item(list, index) => state.item(list, try tree_value(index, state))
     :binary(operator, left, right) =>
-      operator.apply(tree_value(left, state), tree_value(right, state))
+      operator.apply(try tree_value(left, state), try tree_value(right, state))
   }
 }
 
@@ -138,6 +154,7 @@ spec fn highest_address(tree: Tree) -> Int {
   match tree {
     :leaf(:constant(_)) => 0
     :leaf(:memory(address)) => address
+    :item(_, index) => highest_address(index)
     :binary(_, left, right) => max(highest_address(left), highest_address(right))
   }
 }
@@ -146,11 +163,14 @@ spec fn highest_address(tree: Tree) -> Int {
 proof fn keeps_its_value(tree: Tree, spare: Int) {
   require highest_address(tree) < spare
   claim every before: State, end: State {
-    if end.variables == before.variables and end.keeps_temporaries(before, spare) {
+    if end.variables == before.variables
+        and end.lists == before.lists
+        and end.keeps_temporaries(before, spare) {
       tree_value(tree, end) == tree_value(tree, before)
     }
   }
 
+  if tree is :item(_, index) { keeps_its_value(index, spare) }
   if tree is :binary(_, left, right) {
     keeps_its_value(left, spare)
     keeps_its_value(right, spare)
