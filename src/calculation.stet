@@ -33,6 +33,7 @@ pub fn Expression.source(self) -> Source? {
 
 pub type Action =
   | assign(Variable, Expression)
+  | assign_item(list: Variable, index: Expression, Expression)
   | repeat(Expression, loop_variable: Variable?, List<Statement>)
 
 // A loop's text is just its heading, such as "repeat n".
@@ -77,6 +78,10 @@ fn Calculation.perform(self, statements: [Statement], edit values: [Word]) {
     match statement.action {
       :assign(variable, expression) => {
         values[variable] = @evaluate(expression, values, statement.line)
+      }
+      :assign_item(list, index, expression) => {
+        item = @locate(list, @evaluate(index, values, statement.line), statement.line)
+        values[item] = @evaluate(expression, values, statement.line)
       }
       :repeat(count, loop_variable, body) => {
         passes = @evaluate(count, values, statement.line)

@@ -92,6 +92,34 @@ test "the figures for a product of two items, worked by hand" {
   expect figures(:load_store, source) == [20, 6, 20, 12, 4, 0]
 }
 
+test "the figures for copying an item, worked by hand" {
+  source = "given v[2], w = [5, 7], i = 1; v[i] = w[i]"
+  expect figures(:accumulator, source) == [11, 3, 11, 12, 4, 0]
+  expect figures(:stack, source, registers: 2) == [13, 5, 13, 12, 4, 0]
+  expect figures(:memory, source) == [11, 2, 11, 12, 4, 0]
+  expect figures(:load_store, source, registers: 2) == [17, 5, 17, 12, 4, 0]
+  expect figures(:load_store, source) == [13, 4, 13, 8, 4, 0]
+}
+
+test "a computed index that waits in memory is a temporary" {
+  source = "given v[3], i = 1; v[i + i] = i - v[i]"
+  expect figures(each(Machine.all), source, registers: 2)[5] == 1
+  expect figures(each(Machine.stack, Machine.load_store), source, registers: 3)[5] == 0
+}
+
+test "an item is charged every time, even straight after it's stored" {
+  source = "given v[1]; repeat 1 \{ v[0] = 5; v[0] = v[0] * v[0] \}"
+  machine = each(Machine.all)
+  (busy, idle) = (figures(machine, source), figures(machine, "repeat 1 \{\}"))
+  expect busy[3] - idle[3] == 8 and busy[4] - idle[4] == 8
+}
+
+test "lengthening a list doesn't lengthen the code" {
+  machine = each(Machine.all)
+  work = "w[3], s = 1; repeat 2 as i \{ w[i + 1] = v[i] + w[0]; v[1] = s \}"
+  expect figures(machine, "given v[2], {work}") == figures(machine, "given v[32000], {work}")
+}
+
 test "items are read on every machine, however their indexes nest" {
   source =
     "given v = [2, 0, 1], i = 1; x = v[v[i]] - v[v[i - 1] - v[i + 1]] - (v[0] - v[i * 2] * 9)"

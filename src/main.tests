@@ -102,6 +102,90 @@ test "--answers shows every item" with scenarios {
   })
 }
 
+fn answers_for(arguments: Str, input: Str) -> List<Text> {
+  outcome = run_command(arguments, input: input)
+  expect outcome.exit_code == 0 and outcome.stderr == ""
+  outcome.stdout.lines().map(line => copy line)
+}
+
+test "a dot product, and a matrix product with two registers" with scenarios {
+  with_tool(() => {
+    dot = """
+      given a = [1, 2, 3], b = [4, -5, 6], s = 0
+      repeat 3 as i \{ s = s + a[i] * b[i] \}
+      """
+    expect answers_for("-a", dot) == ["a = [1, 2, 3]", "b = [4, -5, 6]", "s = 12", "i = 3"]
+
+    matrices = """
+      given a = [1, 2, 3,  # two rows
+                 4, 5, 6]
+      given b = [7, 8,
+                 9, 10,
+                 11, 12], c[4]
+      repeat 2 as i \{
+        repeat 2 as j \{
+          repeat 3 as k \{ c[i * 2 + j] = c[i * 2 + j] + a[i * 3 + k] * b[k * 2 + j] \}
+        \}
+      \}
+      """
+    expect answers_for("--answers -r 2", matrices) == [
+      "a = [1, 2, 3, 4, 5, 6]",
+      "b = [7, 8, 9, 10, 11, 12]",
+      "c = [58, 64, 139, 154]",
+      "i = 2",
+      "j = 2",
+      "k = 3",
+    ]
+  })
+}
+
+test "an index and a value are both worked out before an item changes" with scenarios {
+  with_tool(() => {
+    source = """
+      given v = [0, 2, 2147483647, 5], i = 1
+      v[v[0]] = v[1] + 1
+      v[v[0]] = v[v[1]] + v[0]
+      x = v[65536 * 65536 + 1]
+      v[i] = 9
+      y = v[1] - x
+      repeat 0 \{ v[4] = v[-1] \}
+      """
+    expect answers_for("-a -r 2", source)
+      == ["v = [3, 9, 2147483647, -2147483646]", "i = 1", "x = 2", "y = 7"]
+  })
+}
+
+test "a loop's variable may be an old one, its own count, or named as" with scenarios {
+  with_tool(() => {
+    source = """
+      given n = 4, k = 7, f[12]
+      repeat n as n \{
+        repeat n as j \{ f[j] = f[j] + 1 \}
+      \}
+      repeat -5 as k \{ \}
+      repeat f[1] as as \{ f[11] = f[11] * 10 + as + 1 \}
+      """
+    expect answers_for("-a -r 3", source)
+      == ["n = 4", "k = 0", "f = [3, 2, 1, 0, 0, 0, 0, 0, 0, 0, 0, 12]", "j = 3", "as = 2"]
+  })
+}
+
+test "mistakes with lists are refused, and nothing is printed" with scenarios {
+  with_tool(() => {
+    options = each("", "-a", "-c -t")
+    shift = "given v = [1, 2, 3], after = 9\nrepeat 3 as i \{\n  v[i + 1] = v[i]\n\}\n"
+    expect run_command(options, input: shift) == refusal(1, "line 3: index 3 is outside v (0 to 2)")
+
+    inner = "given v[4]\nrepeat 0 as i \{\n  repeat 2 as i \{ v[i] = 1 \}\n\}\n"
+    expect run_command(options, input: inner)
+      == refusal(1, "line 3, column 15: i can't be assigned inside the loop that it counts")
+
+    room = "a machine has room for only 32768 variables and items"
+    expect run_command(options, input: "given v[32767], a = 1\ngiven w[1]\n")
+      == refusal(1, "line 2, column 7: w doesn't fit, since {room}")
+  })
+}
+
 test "an empty calculation just halts" with scenarios {
   with_tool(() => {
     expect run_command("--trace").stdout.contains("code bytes                    1      1")

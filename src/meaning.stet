@@ -133,6 +133,10 @@ pub spec fn after_statement(statement: Statement, lists: Lists, values: [Word]) 
       if variable >= values.size or not is_defined(value, lists, values) { return none }
       values.with_item_at(variable, value_of(value, values))
     }
+    :assign_item(list, index, value) => {
+      if not can_do(:assign_item(list, index, value), lists, values) { return none }
+      values.with_item_at(list + value_of(index, values), value_of(value, values))
+    }
     :repeat(count, loop_variable, body) => {
       if not is_defined(count, lists, values) { return none }
       first = try before_passes(loop_variable, values)
@@ -168,13 +172,27 @@ pub spec fn between_passes(loop_variable: Variable?, values: [Word]) -> [Word]? 
 
 // Whether a step reaches only items that are inside their lists.
 pub spec fn can_do(work: Work, lists: Lists, values: [Word]) -> Bool {
-  work is not :assign(_, value) or is_defined(value, lists, values)
+  match work {
+    :assign(_, value) => is_defined(value, lists, values)
+    :assign_item(list, index, value) =>
+      is_defined(:item(list, index), lists, values) and is_defined(value, lists, values)
+    :start | :branch(_, _, _) | :finish => true
+  }
+}
+
+// The variable that a step assigns, and the value that it's given.
+pub spec fn assignment(work: Work, values: [Word]) -> (Int, Word)? {
+  match work {
+    :assign(variable, value) => (Int(variable), value_of(value, values))
+    :assign_item(list, index, value) => (list + value_of(index, values), value_of(value, values))
+    :start | :branch(_, _, _) | :finish => none
+  }
 }
 
 // The variables' values once a step is done.
 pub spec fn values_after(work: Work, values: [Word]) -> [Word] {
-  if work is :assign(variable, expression) and variable < values.size {
-    values.with_item_at(variable, value_of(expression, values))
+  if assignment(work, values) is some((variable, value)) and 0 <= variable < values.size {
+    values.with_item_at(variable, value)
   } else {
     values
   }

@@ -2,6 +2,7 @@
 //
 //   statement  = "given" given {"," given}
 //              | NAME "=" sum
+//              | NAME "[" sum "]" "=" sum
 //              | "repeat" sum ["as" NAME] "{" {statement} "}"
 //   given      = NAME "=" NUMBER | NAME "=" "[" NUMBER {"," NUMBER} "]" | NAME "[" NUMBER "]"
 //   sum        = product {("+" | "-") product}
@@ -86,20 +87,27 @@ fn Parser.block(edit self, is_in_loop: Bool) -> List<Statement> {
       if not @eat("\}") { fail @input.error_at(start, "this loop has no closing \}") }
       statements.push(Statement { line, text, action: :repeat(count, loop_variable, body) })
     } else {
-      @require_symbol("=")
-      value = @sum()
-      variable = @assignable(name, start)
-      statements.push(Statement {
-        line,
-        text: @text_since(start),
-        action: :assign(variable, value),
-      })
+      action = @assignment(name, start)
+      statements.push(Statement { line, text: @text_since(start), action })
     }
 
     if @peek() is not (none | some('\n' | ';' | '}')) {
       fail @input.error("expected the end of the statement")
     }
   }
+}
+
+// Reads the rest of an assignment, after the name that it starts with.
+fn Parser.assignment(edit self, name: Str, offset: Size) -> Action {
+  if @peek() == '[' {
+    (list, index) = @item(name, offset)
+    @require_symbol("=")
+    return :assign_item(list, index, @sum())
+  }
+
+  @require_symbol("=")
+  value = @sum()
+  :assign(@assignable(name, offset), value)
 }
 
 // Reads "as NAME", if it's there.

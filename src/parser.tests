@@ -102,6 +102,7 @@ test "an index is any expression, and wraps" {
 
 test "only a list has an index, even in a skipped loop" {
   expect complaint("given a = 1\nrepeat 0 \{ b = a[0] \}") == "2:16 a isn't a list"
+  expect complaint("given a = 1\nrepeat 0 \{ a[0] = 1 \}") == "2:12 a isn't a list"
   expect complaint("b = a[0]") == "1:5 a isn't a list"
   expect complaint("given v[1]; b = {each("v[0]", "1234", "(12)")}[0]")
     == "1:21 only a list can have an index"
@@ -109,11 +110,12 @@ test "only a list has an index, even in a skipped loop" {
   expect complaint("given v[1]; b = v[0") == "1:20 expected ]"
 }
 
-test "reading outside a list fails only if it's reached" {
+test "reaching outside a list fails only if it's reached" {
   index = each(i32(-1), 3, 4, 65_536, 2_147_483_647, -2_147_483_648)
   lists = "given u[1], v[3], w[2]\n"
-  expect outside("{lists}a = v[{index}]") == OutsideList { line: 2, index, name: "v", size: 3 }
-  expect answers("{lists}repeat 0 \{ a = v[{index}] \}").size == 7
+  statement = each("a = v[{index}]", "v[{index}] = 1", "repeat v[{index}] \{\}")
+  expect outside("{lists}{statement}") == OutsideList { line: 2, index, name: "v", size: 3 }
+  expect answers("{lists}repeat 0 \{ {statement} \}").all(value => value == 0)
 }
 
 test "dividing by zero fails only if it's reached" {

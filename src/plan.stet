@@ -7,14 +7,15 @@ import ./cpu { Condition }
 import ./execution { Steps, is_met }
 import ./lists { Lists }
 import ./meaning {
-  after_block, after_passes, after_statement, before_passes, between_passes, can_do, first_values,
-  is_defined, value_of, values_after,
+  after_block, after_passes, after_statement, assignment, before_passes, between_passes, can_do,
+  first_values, is_defined, value_of, values_after,
 }
 import ./word { Word }
 
 pub type Work =
   | start
   | assign(Variable, Expression)
+  | assign_item(list: Variable, index: Expression, Expression)
   | branch(Condition, Variable, target: Size)  // The target is a step's position.
   | finish
 
@@ -125,6 +126,7 @@ fn Plan.add_statement(edit self, statement: Statement, loop_depth: Size) {
   heading = "line {statement.line}: {statement.text}"
   match statement.action {
     :assign(variable, value) => @add(:assign(variable, value), loop_depth, heading)
+    :assign_item(list, index, value) => @add(:assign_item(list, index, value), loop_depth, heading)
     :repeat(count, loop_variable, body) => {
       counter = @counter(loop_depth) else fail NoRoomForCounter { line: statement.line }
       @add(:assign(counter, count), loop_depth, heading)

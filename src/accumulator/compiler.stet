@@ -1,5 +1,5 @@
 // Compiles for the accumulator machine. When both sides of an operator have to be computed, the
-// right side goes first, and waits in memory.
+// right side goes first, and waits in memory. So does the index of an item that's assigned.
 import ../calculation { Expression }
 import ../cpu { Source, Temporary, first_temporary }
 import ../meaning { State, after_all, is_defined, value_of }
@@ -19,6 +19,17 @@ pub Compiler is Translator {
       :assign(variable, value) => {
         compute(value, first_temporary, edit code)
         code.push(:store(:address(variable)))
+      }
+      :assign_item(list, index, value) => {
+        if index.operand() is some(operand) {
+          compute(value, first_temporary, edit code)
+          code.push(:store(:item(list, operand)))
+        } else {
+          compute(index, first_temporary, edit code)
+          code.push(:store(:address(first_temporary)))
+          compute(value, first_temporary + 1, edit code)
+          code.push(:store(:item(list, :memory(first_temporary))))
+        }
       }
       :branch(condition, counter, _) => {
         load(:operand(:memory(counter)), edit code)

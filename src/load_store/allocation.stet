@@ -48,6 +48,10 @@ fn busy_variables(job: Plan) -> List<Resident> {
         counts.get_or_insert(variable, 0.0) += weight
         _ = assigned.add(variable)
       }
+      :assign_item(_, index, value) => {
+        count_uses(index, weight, edit counts)
+        count_uses(value, weight, edit counts)
+      }
       :branch(_, counter, _) => counts.get_or_insert(counter, 0.0) += weight
     }
   }

@@ -39,6 +39,15 @@ pub Compiler is Translator {
           code.push(:store(variable, source))
         }
       }
+      :assign_item(list, index, value) => {
+        if @need(index) > @need(value) {
+          (position, source) = @fetch_both(index, value, all_spare, edit code)
+          code.push(:store_item(list, position, source))
+        } else {
+          (source, position) = @fetch_both(value, index, all_spare, edit code)
+          code.push(:store_item(list, position, source))
+        }
+      }
       :branch(condition, counter, _) => {
         tested = @fetch(:variable(counter), all_spare, edit code)
         code.push(:jump(condition, tested, 0))
@@ -114,7 +123,11 @@ fn Compiler.store_residents(self, edit code: List<Instruction>) {
 
 // Whether a step can be compiled with no value waiting in memory.
 pub fn Compiler.fits_in_registers(self, work: Work) -> Bool {
-  work is not :assign(_, value) or @need(value) <= @scratch_count
+  match work {
+    :assign(_, value) => @need(value) <= @scratch_count
+    :assign_item(_, index, value) => @need_for_both(index, value) <= @scratch_count
+    :start | :branch(_, _, _) | :finish => true
+  }
 }
 
 // Returns the register that the expression lives in, if it's a resident variable.
@@ -271,6 +284,12 @@ fn Compiler.need(self, expression: Expression) -> Int {
   :binary(operator, left, right) = expression else return 1
   if right is :constant(_) { return max(@need(left), 1) }
   if operator.is_commutative and left is :constant(_) { return max(@need(right), 1) }
+  @need_for_both(left, right)
+}
+
+fn Compiler.need_for_both(self, left: Expression, right: Expression) -> Int {
+  claim result == max(max(@needed(left), @needed(right)), min(@needed(left), @needed(right)) + 1)
+
   (a, b) = (@need(left), @need(right))
   if a == b { a + 1 } else { max(a, b) }
 }

@@ -1,7 +1,7 @@
 // Compiles for the memory-to-memory machine. Every partial result goes to a temporary, and only an
 // assignment's last instruction writes its variable, which the others may still need to read.
 import ../calculation { Expression }
-import ../cpu { Address, Operand, Source, Temporary, first_temporary }
+import ../cpu { Operand, Source, Target, Temporary, first_temporary }
 import ../meaning { State, after_all, is_defined, value_of }
 import ../plan { Work }
 import ../translation { Translator, runs_on }
@@ -16,7 +16,12 @@ pub Compiler is Translator {
   fn compile(self, work: Work, edit code: List<Instruction>) {
     match work {
       :start => {}
-      :assign(variable, value) => compute(value, variable, first_temporary, edit code)
+      :assign(variable, value) => compute(value, :address(variable), first_temporary, edit code)
+      :assign_item(list, index, value) => {
+        operand = operand_for(index, first_temporary, edit code)
+        spare = if index.operand() is none { first_temporary + 1 } else { first_temporary }
+        compute(value, :item(list, operand), spare, edit code)
+      }
       :branch(condition, counter, _) => code.push(:jump(condition, counter, 0))
       :finish => code.push(:halt)
     }
@@ -28,21 +33,21 @@ pub Compiler is Translator {
 }
 
 // Stores the expression's value at `target`. Temporaries below `spare` are in use.
-fn compute(
-  expression: Expression,
-  target: Address,
-  spare: Temporary,
-  edit code: List<Instruction>,
-) {
-  proved require target < first_temporary or target >= spare
+fn compute(expression: Expression, target: Target, spare: Temporary, edit code: List<Instruction>) {
+  proved require match target {
+    :address(address) => address < first_temporary or address >= spare
+    :item(_, index) => index is not :memory(address) or address < spare
+  }
+
   claim runs_on(old code, code)
   claim every start: State {
     if after_all(old code, start) is some(before)
-        and is_defined(expression, before.lists, before.variables) {
+        and is_defined(expression, before.lists, before.variables)
+        and before.address_of(target) is some(address) {
       value = value_of(expression, before.variables)
       after_all(code, start) is some(end)
-        and end.fetch(:memory(target)) == value
-        and end.variables == before.stored(target, value).variables
+        and end.fetch(:memory(address)) == value
+        and end.variables == before.stored(address, value).variables
         and end.keeps_temporaries(before, spare)
     }
   }
@@ -50,10 +55,10 @@ fn compute(
   if expression is :binary(operator, left, right) {
     first = source_for(left, spare, edit code)
     second = source_for(right, if left.source() is none { spare + 1 } else { spare }, edit code)
-    code.push(:compute(operator, :address(target), first, second))
+    code.push(:compute(operator, target, first, second))
   } else {
     source = source_for(expression, spare, edit code)
-    code.push(:move(:address(target), source))
+    code.push(:move(target, source))
   }
 }
 
@@ -96,6 +101,6 @@ fn operand_for(expression: Expression, spare: Temporary, edit code: List<Instruc
   }
 
   if expression.operand() is some(operand) { return operand }
-  compute(expression, spare, spare, edit code)
+  compute(expression, :address(spare), spare, edit code)
   :memory(spare)
 }

@@ -21,6 +21,10 @@ spec fn statement_end(steps: [Step], statement: Statement, counter: Int, at: Int
       if work_at(steps, at) != :assign(variable, value) { return none }
       at + 1
     }
+    :assign_item(list, index, value) => {
+      if work_at(steps, at) != :assign_item(list, index, value) { return none }
+      at + 1
+    }
     :repeat(count, loop_variable, body) => {
       top = loop_top(count, loop_variable, at)
       bottom = try block_end(steps, body, counter + 1, top)
@@ -185,16 +189,10 @@ proof fn statement_leads(
   claim leads_from(steps, lists, at, values + counters, answers)
 
   live = values + counters
-  if statement.action is :assign(variable, value) {
-    reads_the_same(value, lists, values, live)
-    assignment_leads(
-      steps,
-      lists,
-      at,
-      live,
-      values.with_item_at(variable, value_of(value, values)) + counters,
-      answers,
-    )
+  if statement.action is not :repeat(_, _, _)
+      and after_statement(statement, lists, values) is some(later) {
+    does_the_same(steps[at].work, lists, values, live)
+    assignment_leads(steps, lists, at, live, later + counters, answers)
   }
 
   if statement.action is :repeat(count, loop_variable, body)
@@ -298,10 +296,11 @@ proof fn assignment_leads(
   later: [Word],
   answers: [Word],
 ) {
-  require work_at(steps, at) is some(:assign(variable, value))
-    and is_defined(value, lists, live)
+  require work_at(steps, at) is some(work)
+    and can_do(work, lists, live)
+    and assignment(work, live) is some((variable, value))
     and every index, word in later {
-      if index == variable { word == value_of(value, live) } else { live.get(index) == word }
+      if index == variable { word == value } else { live.get(index) == word }
     }
 
   require leads_from(steps, lists, at + 1, later, answers)
@@ -312,7 +311,7 @@ proof fn assignment_leads(
       leads_to(steps, lists, at, values, answers)
     }
   } by {
-    if steps[at].work is :assign(_, value) { reads_the_same(value, lists, live, values) }
+    does_the_same(steps[at].work, lists, live, values)
     step_leads(steps, lists, at, values, answers)
   }
 }
@@ -332,7 +331,7 @@ proof fn branch_leads(steps: [Step], lists: Lists, at: Int, live: [Word], answer
 }
 
 proof fn step_leads(steps: [Step], lists: Lists, at: Int, values: [Word], answers: [Word]) {
-  require work_at(steps, at) is some(:assign(_, _) | :branch(_, _, _))
+  require work_at(steps, at) is some(:assign(_, _) | :assign_item(_, _, _) | :branch(_, _, _))
 
   spec next = position_after(steps[at].work, at, values)
   spec later = values_after(steps[at].work, values)
@@ -361,6 +360,18 @@ proof fn leads_within(
 ) {
   require finishes_within(steps, lists, at, values, answers, limit.count)
   claim leads_to(steps, lists, at, values, answers)
+}
+
+proof fn does_the_same(work: Work, lists: Lists, values: [Word], more: [Word]) {
+  require can_do(work, lists, values), values.is_prefix_of(more)
+  claim can_do(work, lists, more) and assignment(work, more) == assignment(work, values)
+
+  if work is :assign(_, value) { reads_the_same(value, lists, values, more) }
+  if work is :assign_item(list, index, value) {
+    reads_the_same(:item(list, index), lists, values, more)
+    reads_the_same(index, lists, values, more)
+    reads_the_same(value, lists, values, more)
+  }
 }
 
 proof fn reads_the_same(expression: Expression, lists: Lists, values: [Word], more: [Word]) {

@@ -21,6 +21,13 @@ pub Compiler is Translator {
         compute(rest, @registers, edit code)
         code.push(:pop(variable))
       }
+      :assign_item(list, index, value) => {
+        (lower, upper, _) =
+          make_both_fit(value, index, false, @registers, first_temporary, edit code)
+        compute(lower, @registers, edit code)
+        compute(upper, @registers - 1, edit code)
+        code.push(:pop_item(list))
+      }
       :branch(condition, counter, _) => {
         code.push(:push(:memory(counter)))
         code.push(:jump(condition, 0))
@@ -74,18 +81,50 @@ fn make_fit(
       (:item(list, rest), next)
     }
     :binary(operator, left, right) => {
-      (lower, after_left) = make_fit(left, room, spare, edit code)
-      (upper, next) = make_fit(right, room, after_left, edit code)
-      proof keeps_its_value(lower, after_left)
-      if depth(upper) < room or (operator.is_commutative and depth(lower) < room) {
-        return (:binary(operator, lower, upper), next)
-      }
-
-      compute(upper, room, edit code)
-      code.push(:pop(next))
-      (:binary(operator, lower, :leaf(:memory(next))), next + 1)
+      (lower, upper, next) =
+        make_both_fit(left, right, operator.is_commutative, room, spare, edit code)
+      (:binary(operator, lower, upper), next)
     }
   }
+}
+
+// The same for two expressions, whose values have to be on the stack together. The right one goes
+// on top, unless they can be swapped.
+fn make_both_fit(
+  left: Expression,
+  right: Expression,
+  can_swap: Bool,
+  room: RegisterCount,
+  spare: Temporary,
+  edit code: List<Instruction>,
+) -> (Tree, Tree, Temporary) {
+  claim places(result.0) <= room and places(result.1) <= room
+  claim places(result.1) < room or (can_swap and places(result.0) < room)
+  claim result.2 >= spare and result.2 > max(highest_address(result.0), highest_address(result.1))
+  claim runs_on(old code, code)
+  claim every start: State {
+    if after_all(old code, start) is some(before)
+        and has_room(before, room)
+        and is_defined(left, before.lists, before.variables)
+        and is_defined(right, before.lists, before.variables) {
+      after_all(code, start) is some(end)
+        and end.depth == before.depth
+        and end.registers.size == before.registers.size
+        and end.variables == before.variables
+        and end.keeps_temporaries(before, spare)
+        and tree_value(result.0, end) == value_of(left, before.variables)
+        and tree_value(result.1, end) == value_of(right, before.variables)
+    }
+  }
+
+  (lower, after_left) = make_fit(left, room, spare, edit code)
+  (upper, next) = make_fit(right, room, after_left, edit code)
+  proof keeps_its_value(lower, after_left)
+  if depth(upper) < room or (can_swap and depth(lower) < room) { return (lower, upper, next) }
+
+  compute(upper, room, edit code)
+  code.push(:pop(next))
+  (lower, :leaf(:memory(next)), next + 1)
 }
 
 // Pushes the tree's value, using no more than `room` places on the stack.
