@@ -73,7 +73,11 @@ pub fn Counts.traffic(self) -> Int { @bytes_fetched + @bytes_read + @bytes_writt
 pub type Write = nothing | memory(Address, Word) | register(Register, Word)
 
 // What one instruction did, for the trace.
-pub data Activity { registers_read: u16 = 0, write: Write = :nothing }
+pub data Activity {
+  registers_read: u16 = 0,
+  items_read: [Variable?; 2] = [none, none],  // The latest is last.
+  write: Write = :nothing,
+}
 
 spec fn with_write(state: State, write: Write, depth: Int) -> State? {
   moved = State { ..state, depth }
@@ -250,7 +254,9 @@ pub inline fn Cpu.write(edit self, target: Target, value: Word) {
 }
 
 pub fn Cpu.fetch_item(edit self, list: Address, index: Word) -> Word {
-  @fetch(:memory(@item_address(list, index)))
+  item = @item_address(list, index)
+  @activity.items_read = [@activity.items_read[1], item]
+  @fetch(:memory(item))
 }
 
 pub fn Cpu.store_item(edit self, list: Address, index: Word, value: Word) {

@@ -1,7 +1,7 @@
 // Runs the machines side by side, a statement at a time, and shows each instruction with the value
 // that it wrote. The marks on temporary values come from watching what the hardware does.
-import ./cpu { Activity, Cpu, first_temporary }
-import ./encoding { Operation, read_opcode }
+import ./cpu { Activity, Address, Cpu, first_temporary }
+import ./encoding { read_opcode }
 import ./machines { Program }
 import ./plan { Plan }
 
@@ -13,8 +13,8 @@ const legend = """
 // A long trace is printed in pages, so that it starts at once and takes little memory.
 const statements_per_page = 200
 
-// One executed instruction.
-data Event { assembly: Text, operation: Operation, activity: Activity, has_jumped: Bool }
+// One executed instruction. It computes if it does arithmetic, or reads an item.
+data Event { assembly: Text, computes: Bool, activity: Activity, has_jumped: Bool }
 
 table Mark | symbol: Str {
   unmarked | " "
@@ -37,7 +37,7 @@ pub fn write_trace<E>(job: Plan, programs: [Program], add: fn([u8]) fails E) {
 
     var events = List<List<Event>>()
     for index, program in programs {
-      events.push(watch(program, program.binary.starts[end], job.names, edit processors[index]))
+      events.push(watch(program, program.binary.starts[end], job, edit processors[index]))
     }
 
     if events.any(column => not column.is_empty()) {
@@ -60,18 +60,20 @@ pub fn write_trace<E>(job: Plan, programs: [Program], add: fn([u8]) fails E) {
 }
 
 // Runs one machine until it jumps or reaches the address `end`.
-fn watch(program: Program, end: Size, names: [Text], edit processor: Cpu) -> List<Event> {
+fn watch(program: Program, end: Size, job: Plan, edit processor: Cpu) -> List<Event> {
   var events = List<Event>()
   while processor.pc != end {
     address = processor.pc
-    (assembly, size) = program.disassemble(address, names)
+    (assembly, size) = program.disassemble(address, job.names)
     opcode = read_opcode(program.binary.code[address..]) else panic("illegal instruction")
     program.step(edit processor)
     has_jumped = processor.pc != address + size
+    activity = processor.activity
+    items = items_reached(activity, job)
     events.push(Event {
-      assembly,
-      operation: opcode.operation,
-      activity: processor.activity,
+      assembly: if items.is_empty() { assembly } else { "{assembly} ({items.join(", ")})" },
+      computes: opcode.operation is :compute(_) or activity.items_read[1] is not none,
+      activity,
       has_jumped,
     })
 
@@ -79,6 +81,17 @@ fn watch(program: Program, end: Size, names: [Text], edit processor: Cpu) -> Lis
   }
 
   events
+}
+
+// Names the items that an instruction wrote and read, in the order that its assembly has them.
+fn items_reached(activity: Activity, job: Plan) -> List<Text> {
+  written: Address? = if activity.write is :memory(address, _) { address } else { none }
+  [first, second] = activity.items_read
+  [written, first, second].filter_map(reached => {
+    address = try reached
+    list = try job.lists.owner(address)
+    "{job.names[list]}[{address - list}]"
+  })
 }
 
 fn cells(events: [Event]) -> List<Cell> {
@@ -93,14 +106,14 @@ fn cells(events: [Event]) -> List<Cell> {
   })
 }
 
-// A result in a register has waited if more arithmetic is done before it's used.
+// A result in a register has waited if something else is computed before it's used.
 fn mark(event: Event, later: [Event]) -> Mark {
   match event.activity.write {
     :memory(address, _) if address >= first_temporary => :stored
-    :register(register, _) if event.operation is :compute(_) => {
+    :register(register, _) if event.computes => {
       for next in later {
         if next.activity.has_read(register) { return :unmarked }
-        if next.operation is :compute(_) { return :waiting }
+        if next.computes { return :waiting }
       }
 
       :unmarked

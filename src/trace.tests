@@ -39,6 +39,49 @@ test "a trace marks where each machine keeps a partial result" {
   ]
 }
 
+test "a trace shows which items an instruction reaches" {
+  text = traced(Plan(parser.parse("given v[3], w = [5, 2], i = 1\nv[w[i]] = w[0] - w[i]")), 8)
+  expect column(text, :accumulator) == [
+    "load w[i] (w[1]) 2",
+    "store %t1 2 *",
+    "load w[#0] (w[0]) 5",
+    "sub w[i] (w[1]) 3",
+    "store v[%t1] (v[2]) 3",
+    "halt",
+  ]
+  expect column(text, :stack) == [
+    "push #0 0",
+    "push w[] (w[0]) 5 +",
+    "push i 1",
+    "push w[] (w[1]) 2",
+    "sub 3 +",
+    "push i 1",
+    "push w[] (w[1]) 2",
+    "pop v[] (v[2]) 3",
+    "halt",
+  ]
+  expect column(text, :memory)
+    == ["move %t1, w[i] (w[1]) 2 *", "sub v[%t1], w[#0], w[i] (v[2], w[0], w[1]) 3", "halt"]
+  expect column(text, :load_store) == [
+    "load r7, i 1",
+    "load r0, #0 0",
+    "load r0, w[r0] (w[0]) 5 +",
+    "load r1, w[r7] (w[1]) 2",
+    "sub r0, r0, r1 3 +",
+    "load r1, w[r7] (w[1]) 2",
+    "store v[r1], r0 (v[2]) 3",
+    "halt",
+  ]
+}
+
+test "an index that's used at once, or needn't be computed, isn't a temporary" {
+  source = parser.parse("given v[3], w[3], i = 1; v[i] = w[i]; v[0] = w[i] + 1; x = v[i]")
+  expect marks(traced(Plan(source), each(2, 8)), each(Machine.all)) == (0, 0)
+
+  text = traced(Plan(parser.parse("given v[3], i = 1; x = v[i + 1]")), 2)
+  expect Machine.all.map(machine => marks(text, machine)) == [(0, 0), (0, 0), (1, 0), (0, 0)]
+}
+
 test "a trace follows loops, across pages" {
   text = traced(Plan(parser.parse("repeat 0 \{ a = 1 \}\nrepeat 250 \{\}")), 8)
   expect text.count("line 1: a = 1") == 0 and text.count("line 2: repeat 250 (count down)") == 250
