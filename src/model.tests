@@ -1,7 +1,7 @@
 // Makes up calculations, and checks every machine against a model that shares no code with them,
 // not even the parser. The model computes exactly, and then wraps.
 import random
-import ./calculation { DivisionByZero }
+import ./calculation { DivisionByZero, OutsideList }
 import ./cpu { RegisterCount }
 import ./load_store/allocation { allocate }
 import ./machines { Machine }
@@ -11,25 +11,37 @@ import ./plan { Plan }
 const numbers = [1, -1, 2, 3, 7, 127, 128, -128, -129, 65_537, 2_147_483_647, -2_147_483_648]
 
 // Names are numbered in the order that they first get a value, which is the order of the answers.
-type Term = number(Int) | name(Size) | negative(Term) | operation(u8, Term, Term)
-type Action = set(Size, Term) | times(Term, List<Line>)
+type Term = number(Int) | name(Size) | item(Size, Term) | negative(Term) | operation(u8, Term, Term)
+type Action = set(Size, Term) | set_item(Size, Term, Term) | times(Term, Size?, List<Line>)
 data Line { number: Int, action: Action }
+data Fault { line: Int }
 
 // Makes up a calculation, and writes its text as it goes.
 type Maker {
   rng: random.Rng,
   most_names: Int,
+  has_lists: Bool,  // and loop variables
   text: Text = "",
-  first_values: List<Int> = [],  // of each name so far
+  first_values: List<List<Int>> = [],  // of each name so far. A plain variable has one.
+  variables: List<Size> = [],
+  lists: List<Size> = [],
+  loop_variables: List<Size> = [],  // of the open loops, so each is from 0 to 3
 }
+
+fn Maker.one_of(edit self, names: [Size]) -> Size { names[@rng.below(names.size)] }
 
 fn Maker.one_in(edit self, count: Int) -> Bool { @rng.below(count) == 0 }
 
 fn Maker.term(edit self, height: Int) -> Term {
   if @one_in(10) { return :negative(@term(height)) }
+  if not @lists.is_empty() and @one_in(if height == 0 { 3 } else { 10 }) {
+    list = @one_of(@lists)
+    return :item(list, @index(list, height))
+  }
+
   if height == 0 or @one_in(7) {
-    if @first_values.is_empty() or @one_in(4) { return :number(numbers[@rng.below(numbers.size)]) }
-    return :name(@rng.below(@first_values.size))
+    if @variables.is_empty() or @one_in(4) { return :number(numbers[@rng.below(numbers.size)]) }
+    return :name(@one_of(@variables))
   }
 
   symbol = "+++---***/%".bytes[@rng.below(11)]
@@ -44,6 +56,22 @@ fn Maker.term(edit self, height: Int) -> Term {
   :operation(symbol, left, right)
 }
 
+// Nearly every index is inside its list.
+fn Maker.index(edit self, list: Size, height: Int) -> Term {
+  size = @first_values[list].size
+  if @one_in(60) {
+    return if @one_in(2) { @term(0) } else { :number([-1, size][@rng.below(2)]) }
+  }
+
+  if size >= 4 and not @loop_variables.is_empty() and @one_in(2) {
+    return :name(@one_of(@loop_variables))
+  }
+
+  if height == 0 or @one_in(3) { return :number(@rng.below(size)) }
+  rest = Term.operation('%', @term(height - 1), :number(size))
+  :operation('%', :operation('+', rest, :number(size)), :number(size))
+}
+
 // Writes parentheses where they're needed, and now and then where they aren't.
 fn Maker.write(edit self, term: Term, least_precedence: Int) {
   has_parentheses = precedence(term) < least_precedence or @one_in(12)
@@ -51,6 +79,11 @@ fn Maker.write(edit self, term: Term, least_precedence: Int) {
   match term {
     :number(n) => @text.add("{n}")
     :name(index) => @text.add("v{index}")
+    :item(list, index) => {
+      @text.add("v{list}[")
+      @write(index, 1)
+      @text.add("]")
+    }
     :negative(inner) => {
       @text.add("-")
       @write(inner, 3)
@@ -78,11 +111,41 @@ fn Maker.end_statement(edit self) {
 
 fn Maker.add_givens(edit self, count: Int) {
   for _ in 0..min(count, @most_names - @first_values.size) {
-    value = @rng.below(1 << 32) - (1 << 31)
-    @text.add("given v{@first_values.size} = {value}")
-    @first_values.push(value)
+    @text.add("given v{@first_values.size}")
+    if @has_lists and (@lists.is_empty() or @one_in(4)) {
+      @add_list()
+    } else {
+      value = @rng.below(1 << 32) - (1 << 31)
+      @text.add(" = {value}")
+      @variables.push(@first_values.size)
+      @first_values.push([value])
+    }
+
     @end_statement()
   }
+}
+
+fn Maker.add_list(edit self) {
+  var items = List.filled([1, 2, 4, 5, 12][@rng.below(5)], 0)
+  if @one_in(4) {
+    @text.add("[{items.size}]")
+  } else {
+    for edit item in items { item = numbers[@rng.below(numbers.size)] }
+    @text.add(" = [{items.map(item => "{item}").join(if @one_in(4) { ",\n" } else { ", " })}]")
+  }
+
+  @lists.push(@first_values.size)
+  @first_values.push(items)
+}
+
+// Picks a variable that may be assigned here, or adds one.
+fn Maker.target(edit self) -> Size {
+  free = @variables.filter(name => not @loop_variables.has(name))
+  known = @first_values.size
+  if not (free.is_empty() or (known < @most_names and @one_in(3))) { return @one_of(free) }
+  @variables.push(known)
+  @first_values.push([0])
+  known
 }
 
 fn Maker.lines(edit self, loop_depth: Int) -> List<Line> {
@@ -107,30 +170,47 @@ fn Maker.any_loop(edit self, loop_depth: Int) -> Action {
 
   @text.add("repeat ")
   @write(count, 1)
+  variable: Size? = if @has_lists and not @one_in(3) { @target() } else { none }
+  if variable is some(name) {
+    @text.add(" as v{name}")
+    @loop_variables.push(name)
+  }
+
   @text.add(" \{\n")
   body = if @one_in(10) { List<Line>() } else { @lines(loop_depth + 1) }
   @text.add("\}")
-  :times(count, body)
+  if variable is not none { _ = @loop_variables.pop() }
+  :times(count, variable, body)
 }
 
 fn Maker.assignment(edit self) -> Action {
   height = @rng.below(6)
   value = @term(height)
-  known = @first_values.size
-  index = if known == 0 or (known < @most_names and @one_in(3)) { known } else { @rng.below(known) }
-  if index == known { @first_values.push(0) }
-  @text.add("v{index} = ")
+  if not @lists.is_empty() and @one_in(2) {
+    list = @one_of(@lists)
+    index_height = @rng.below(4)
+    index = @index(list, index_height)
+    @text.add("v{list}[")
+    @write(index, 1)
+    @text.add("] = ")
+    @write(value, 1)
+    return :set_item(list, index, value)
+  }
+
+  name = @target()
+  @text.add("v{name} = ")
   @write(value, 1)
-  :set(index, value)
+  :set(name, value)
 }
 
 fn wrapped(n: Int) -> Int { (n + (1 << 31)).floor_mod(1 << 32) - (1 << 31) }
 
-// Returns none if the term divides by zero.
-fn term_value(term: Term, values: [Int]) -> Int? {
+// Returns none if the term divides by zero, or has an index outside its list.
+fn term_value(term: Term, values: [List<Int>]) -> Int? {
   match term {
     :number(n) => n
-    :name(index) => values[index]
+    :name(index) => values[index][0]
+    :item(list, index) => try values[list].get(try term_value(index, values))
     :negative(inner) => wrapped(0 - try term_value(inner, values))
     :operation(symbol, left, right) => {
       (x, y) = (try term_value(left, values), try term_value(right, values))
@@ -146,16 +226,31 @@ fn term_value(term: Term, values: [Int]) -> Int? {
   }
 }
 
-fn follow(lines: [Line], edit values: List<Int>, edit assigned: Set<Size>) {
+fn follow(lines: [Line], edit values: List<List<Int>>, edit assigned: Set<Size>) {
   for line in lines {
+    fault = Fault { line: line.number }
     match line.action {
-      :set(index, term) => {
-        values[index] = term_value(term, values) else fail DivisionByZero { line: line.number }
-        _ = assigned.add(index)
+      :set(name, term) => {
+        values[name][0] = term_value(term, values) else fail fault
+        _ = assigned.add(name)
       }
-      :times(count, body) => {
-        passes = term_value(count, values) else fail DivisionByZero { line: line.number }
-        for _ in 0..passes { follow(body, edit values, edit assigned) }
+      :set_item(list, index, term) => {
+        position = term_value(index, values) else fail fault
+        value = term_value(term, values) else fail fault
+        if not (0 <= position < values[list].size) { fail fault }
+        values[list][position] = value
+      }
+      :times(count, variable, body) => {
+        passes = term_value(count, values) else fail fault
+        for pass in 0..passes {
+          if variable is some(name) { values[name][0] = pass }
+          follow(body, edit values, edit assigned)
+        }
+
+        if variable is some(name) {
+          values[name][0] = max(passes, 0)
+          _ = assigned.add(name)
+        }
       }
     }
   }
@@ -164,37 +259,34 @@ fn follow(lines: [Line], edit values: List<Int>, edit assigned: Set<Size>) {
 pub data Sample {
   text: Text,
   expected: List<i32>,
-  zero_divisor_line: Int?,
+  fault_line: Int?,
   has_unset_name: Bool,  // It's only assigned in loops that are skipped.
 }
 
-fn any_sample(edit rng: random.Rng) -> Sample {
+fn any_sample(edit rng: random.Rng, has_lists: Bool = false) -> Sample {
   most_names = [2, 5, 5, 10, 24][rng.below(5)]
-  var maker = Maker { rng: random.new(rng.below(1 << 32)), most_names }
+  var maker = Maker { rng: random.new(rng.below(1 << 32)), most_names, has_lists }
   maker.add_givens(rng.below(most_names + 1))
   lines = maker.lines(0)
-  var values = copy maker.first_values, assigned = Set<Size>(), zero_divisor_line: Int? = none
-  follow(lines, edit values, edit assigned) catch e { zero_divisor_line = e.line }
-  var has_unset_name = false
-  for index, value in maker.first_values {
-    if value == 0 and not assigned.has(index) { has_unset_name = true }
-  }
-
-  expected = values.map(value => i32(value))
-  Sample { text: maker.text, expected, zero_divisor_line, has_unset_name }
+  var values = copy maker.first_values, assigned = Set<Size>(), fault_line: Int? = none
+  follow(lines, edit values, edit assigned) catch e { fault_line = e.line }
+  has_unset_name =
+    maker.variables.any(name => maker.first_values[name][0] == 0 and not assigned.has(name))
+  expected = values.flat_map(items => items.map(value => i32(value)))
+  Sample { text: maker.text, expected, fault_line, has_unset_name }
 }
 
-// Returns a calculation that doesn't divide by zero.
-pub fn any_calculation(seed: Int) -> Sample {
+// Returns a calculation that doesn't divide by zero, or reach outside a list.
+pub fn any_calculation(seed: Int, has_lists: Bool = false) -> Sample {
   var rng = random.new(seed)
   loop {
-    sample = any_sample(edit rng)
-    if sample.zero_divisor_line is none { return sample }
+    sample = any_sample(edit rng, has_lists)
+    if sample.fault_line is none { return sample }
   }
 }
 
-fn check_calculation(seed: Int, registers: RegisterCount) {
-  Sample { text, expected, .. } = any_calculation(seed)
+fn check_calculation(seed: Int, registers: RegisterCount, has_lists: Bool = false) {
+  Sample { text, expected, .. } = any_calculation(seed, has_lists)
   source = parser.parse(text)
   expect source.answers() == expected
   job = Plan(source)
@@ -205,11 +297,12 @@ fn check_calculation(seed: Int, registers: RegisterCount) {
 }
 
 test "every machine agrees with the model" (seed: u32, registers: RegisterCount) {
-  check_calculation(seed, registers)
+  check_calculation(seed, registers, has_lists: each(false, true))
 }
 
 test "every machine agrees with the model when registers are scarce" {
-  for seed in 0..200 { check_calculation(seed, 2 + seed % 4) }
+  has_lists = each(false, true)
+  for seed in 0..200 { check_calculation(seed, 2 + seed % 4, has_lists) }
 }
 
 test "every machine agrees with the model when variables fill the registers, or are never set" {
@@ -231,7 +324,7 @@ test "a division by zero is refused with the model's line" {
   var rng = random.new(1), refused = 0
   for _ in 0..1000 {
     sample = any_sample(edit rng)
-    line = sample.zero_divisor_line else continue
+    line = sample.fault_line else continue
     _ = parser.parse(sample.text).answers() catch DivisionByZero(e) {
       expect e.line == line
       refused += 1
@@ -242,4 +335,24 @@ test "a division by zero is refused with the model's line" {
   }
 
   expect refused >= 10
+}
+
+test "an index outside its list is refused with the model's line" {
+  var rng = random.new(1), outside = 0
+  for _ in 0..1000 {
+    sample = any_sample(edit rng, has_lists: true)
+    var line: Int? = none
+    _ = parser.parse(sample.text).answers() catch failure {
+      outside += Int(failure is OutsideList(_))
+      line = match failure {
+        OutsideList(e) => e.line
+        DivisionByZero(e) => e.line
+        else => panic("not read:\n{sample.text}")
+      }
+    }
+
+    expect line == sample.fault_line
+  }
+
+  expect outside >= 50
 }

@@ -32,7 +32,7 @@ test "a comment ends at a carriage return" { expect answers("a = 1 # one\rb = 2\
 
 // These are the characters that Unicode says have to break a line (UAX #14), and CR LF.
 test "a calculation and its line numbers are the same however its lines end" (seed: u32) {
-  lines = any_calculation(seed).text.lines()
+  lines = any_calculation(seed, has_lists: each(false, true)).text.lines()
   expected = parse(lines.join("\n"))
   for line_break in ["\r\n", "\r", "\u{b}", "\u{c}", "\u{85}", "\u{2028}", "\u{2029}"] {
     expect parse(lines.join(" # a comment{line_break}")) == expected
@@ -143,7 +143,11 @@ test "a mistake is reported where it is" {
 }
 
 test "damaged text is read or refused" (position: u8, new_byte: u8?) {
-  var source = copy "given a = -1, b = 2\nrepeat b \{ c = (a + 3) * -b # c\n\}; d = c % 7".bytes
+  text = each(
+    "given a = -1, b = 2\nrepeat b \{ c = (a + 3) * -b # c\n\}; d = c % 7",
+    "given v = [1,\n-2], w[2]\nrepeat 2 as i \{ w[v[0] - i] = v[i] \}",
+  )
+  var source = copy text.bytes
   index = Int(position) % source.size
   if new_byte is some(byte) { source[index] = byte } else { source.truncate(index) }
   _ = complaint(source.utf8_lossy())

@@ -9,16 +9,29 @@ import ./plan { Plan }
 
 // Makes up an expression in which each of these variables is used once, so none gets a register of
 // its own. Many lean to the right, since it takes a long chain to fill a large stack.
-fn any_expression(first: Int, count: Int, lean: Int, edit rng: random.Rng) -> Text {
+fn any_expression(
+  first: Int,
+  count: Int,
+  lean: Int,
+  has_items: Bool,
+  edit rng: random.Rng,
+) -> Text {
+  if has_items and rng.below(5) == 0 {
+    return "w[{any_expression(first, count, lean, has_items, edit rng)}]"
+  }
+
   if count == 1 { return "v{first}" }
   on_left = if rng.below(lean) == 0 { 1 + rng.below(count - 1) } else { 1 }
-  left = any_expression(first, on_left, lean, edit rng)
-  right = any_expression(first + on_left, count - on_left, lean, edit rng)
+  left = any_expression(first, on_left, lean, has_items, edit rng)
+  right = any_expression(first + on_left, count - on_left, lean, has_items, edit rng)
   "({left} {Char("+*----".bytes[rng.below(6)])} {right})"
 }
 
 // The fewest stores with which an expression's value can be had, for each number of free registers.
 fn fewest_stores(expression: Expression, machine: Machine, registers: Int) -> List<Int?> {
+  // An item takes its index's place.
+  if expression is :item(_, index) { return fewest_stores(index, machine, registers) }
+
   var fewest = List<Int?>()
   :binary(operator, left, right) = expression else {
     for free in 0..=registers {
@@ -60,11 +73,37 @@ test "a machine with registers stores as few temporaries as any order of work wo
     count = 1 + rng.below(80)
     lean = [1, 3, 20][rng.below(3)]
     givens = List.filled_by(count, index => "v{index} = {index + 2}").join(", ")
-    source = parser.parse("given {givens}; x = {any_expression(0, count, lean, edit rng)}")
+    source = parser.parse("given {givens}; x = {any_expression(0, count, lean, false, edit rng)}")
     :assign(_, value) = source.statements[0].action else panic("no assignment")
     job = Plan(source)
     stored = machine.compile(job, registers).run(job, source.answers()).counts.temporaries_stored
     expect fewest_stores(value, machine, registers)[registers] == stored
+    spilled += Int(stored > 0)
+  }
+
+  expect spilled >= 15
+}
+
+test "the same goes for items, and for an item's index and its new value" {
+  machine = each(Machine.stack, Machine.load_store)
+  var rng = random.new(1), spilled = 0
+  for trial in 0..300 {
+    registers = RegisterCount(2 + trial % 4)
+    (in_index, in_value) = (1 + rng.below(20), 1 + rng.below(20))
+    lean = [1, 3, 20][rng.below(3)]
+
+    // With nothing but zeros, every index is inside the list.
+    givens = List.filled_by(in_index + in_value, index => "v{index} = 0").join(", ")
+    target = "w[{any_expression(0, in_index, lean, true, edit rng)}]"
+    source = parser.parse(
+      "given w[1], {givens}; {target} = {any_expression(in_index, in_value, lean, true, edit rng)}"
+    )
+
+    // The store needs them both, in order, as a subtraction would.
+    :assign_item(_, index, value) = source.statements[0].action else panic("no assignment")
+    job = Plan(source)
+    stored = machine.compile(job, registers).run(job, source.answers()).counts.temporaries_stored
+    expect fewest_stores(:binary(:subtract, value, index), machine, registers)[registers] == stored
     spilled += Int(stored > 0)
   }
 

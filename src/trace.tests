@@ -100,7 +100,7 @@ test "a trace has every instruction and temporary that the figures count" (
   seed: u32,
   registers: RegisterCount,
 ) {
-  source = parser.parse(any_calculation(seed).text)
+  source = parser.parse(any_calculation(seed, has_lists: each(false, true)).text)
   job = Plan(source)
   text = traced(job, registers)
   for machine in Machine.all {
