@@ -1,12 +1,12 @@
 #!/usr/bin/env python3
 """Takes the hex bytes that the built program lists, and executes them on emulators written from the
 machines' descriptions. Every figure, answer and line of assembly has to match what it printed, and
-so does every cell of the trace, with its value and its mark."""
+so does every cell of the trace, with its items, its value and its mark."""
 import os
 import random
 import re
 import subprocess
-from dataclasses import dataclass
+from dataclasses import dataclass, field
 
 MACHINES = ["accumulator", "stack", "memory-memory", "load-store"]
 MNEMONICS = {3: "jgt", 4: "jle", 5: "add", 6: "sub", 7: "mul", 8: "div", 9: "rem"}
@@ -28,11 +28,12 @@ class Cell:
     assembly: str = ""
     value: str = ""
     mark: str = ""
+    items: list = field(default_factory=list)
 
 
 @dataclass
 class Value:
-    """A number, and if arithmetic made it, where that was and where it was then stored."""
+    """A number, and if arithmetic or a look-up made it, where that was and where it was then stored."""
     number: int
     statement: int = 0
     step: int = 0
@@ -42,6 +43,7 @@ class Value:
 
 class Emulator:
     def __init__(self, code, names, given, register_count):
+        """`names` has each word's name, which for an item is its list's."""
         self.code, self.names, self.pc = code, names, 0
         self.memory = {address: Value(number) for address, number in enumerate(given)}
         self.registers, self.stack = [Value(0)] * register_count, []
@@ -68,6 +70,31 @@ class Emulator:
         value = self.take({2: 1, 3: 4}[mode], signed=True)
         return Value(value), f"#{value}"
 
+    def item(self, start, index):
+        """Returns the address of an item, which has to be inside its list."""
+        name = self.names[start]
+        assert start == self.names.index(name) and 0 <= index.number < self.names.count(name)
+        self.cell.items.append(f"{name}[{index.number}]")
+        return start + index.number
+
+    def look_up(self, start, index):
+        self.use(index)
+        self.read += 4
+        return self.computed(self.memory[self.item(start, index)].number)
+
+    def source(self, is_item, mode):
+        if not is_item:
+            return self.operand(mode)
+        (start, name), (index, shown) = self.address(), self.operand(mode)
+        return self.look_up(start, index), f"{name}[{shown}]"
+
+    def target(self, mode):
+        if not mode:
+            return self.address()
+        (start, name), (index, shown) = self.address(), self.operand(mode)
+        self.use(index)
+        return self.item(start, index), f"{name}[{shown}]"
+
     def show(self, value):
         self.cell.value = str(value.number)
         return value
@@ -75,15 +102,21 @@ class Emulator:
     # The marks come from the flow of values, and not from addresses or register numbers. An operand
     # that this same statement computed is a temporary value. It gets a * where it was stored, or if
     # it never was, a + where it was computed, provided that the other operand was computed later.
-    def compute(self, operation, x, y):
-        statement = len(self.sections)
-        partial = [value for value in (x, y) if value.statement == statement]
+    # An index is an operand too. An item that's read by the instruction that uses it made none wait.
+    def use(self, *operands):
+        partial = [value for value in operands if value.statement == len(self.sections)]
         for value in partial:
             if value.stored_at:
                 value.stored_at.mark = "*"
-            elif any(other.step > value.step for other in partial):
+            elif any(self.steps > other.step > value.step for other in partial):
                 value.computed_at.mark = "+"
-        return Value(arithmetic(operation, x.number, y.number), statement, self.steps, self.cell)
+
+    def computed(self, number):
+        return Value(number, len(self.sections), self.steps, self.cell)
+
+    def compute(self, operation, x, y):
+        self.use(x, y)
+        return self.computed(arithmetic(operation, x.number, y.number))
 
     def store(self, place, value):
         self.written += 4
@@ -99,17 +132,30 @@ class Emulator:
         return target
 
     # Each of these executes the rest of one instruction, and returns it in assembly language.
-    def accumulator(self, operation, _, mode):
+    def accumulator(self, operation, is_item, mode):
         held = self.registers[0]
+        if (operation, is_item, mode) == (1, 1, 0):
+            start, name = self.address()
+            self.registers[0] = self.show(self.look_up(start, held))
+            return f"load {name}[]"
         if operation == 2:
-            return f"store {self.store(self.address(), held)}"
+            assert bool(is_item) == bool(mode)
+            return f"store {self.store(self.target(mode), held)}"
         if operation in (3, 4):
             return f"{MNEMONICS[operation]} {self.jump(operation, held)}"
-        value, name = self.operand(mode)
+        value, name = self.source(is_item, mode)
         self.registers[0] = self.show(value if operation == 1 else self.compute(operation, held, value))
         return f"{MNEMONICS.get(operation, 'load')} {name}"
 
-    def stack_machine(self, operation, _, mode):
+    def stack_machine(self, operation, is_item, mode):
+        if is_item:
+            (start, name), index = self.address(), self.stack.pop()
+            if operation == 1:
+                self.stack.append(self.show(self.look_up(start, index)))
+                return f"push {name}[]"
+            value = self.stack.pop()
+            self.use(index, value)
+            return f"pop {self.store((self.item(start, index), name), value)}[]"
         if operation == 1:
             value, name = self.operand(mode)
             self.stack.append(self.show(value))
@@ -124,20 +170,32 @@ class Emulator:
         return MNEMONICS[operation]
 
     def memory_memory(self, operation, first, second):
+        index_mode = items = 0
+        if operation == 10:
+            index_mode, items, opcode = first, second, self.take(1)
+            operation, first, second = opcode >> 4, opcode >> 2 & 3, opcode & 3
         if operation in (3, 4):
             value, name = self.operand(1)
             return f"{MNEMONICS[operation]} {name}, {self.jump(operation, value)}"
-        place = self.address()
+        place = self.target(index_mode)
         if operation == 1:
-            value, name = self.operand(second)
+            value, name = self.source(items & 1, second)
             return f"move {self.store(place, value)}, {name}"
-        (x, left), (y, right) = self.operand(first), self.operand(second)
+        (x, left), (y, right) = self.source(items & 2, first), self.source(items & 1, second)
         target = self.store(place, self.compute(operation, x, y))
         return f"{MNEMONICS[operation]} {target}, {left}, {right}"
 
-    def load_store(self, operation, _, mode):
+    def load_store(self, operation, is_item, mode):
         registers = self.registers
         r, s = divmod(self.take(1), 16)
+        if is_item:
+            start, name = self.address()
+            if operation == 1:
+                registers[r] = self.show(self.look_up(start, registers[s]))
+                return f"load r{r}, {name}[r{s}]"
+            self.use(registers[s], registers[r])
+            self.store((self.item(start, registers[s]), name), registers[r])
+            return f"store {name}[r{s}], r{r}"
         if operation == 1:
             registers[r], name = self.operand(mode) if mode else (registers[s], f"r{s}")
             self.show(registers[r])
@@ -167,22 +225,36 @@ class Emulator:
                 break
         traffic = [self.fetched, self.read, self.written]
         answers = [self.memory.get(address, Value(0)).number for address in range(len(self.names))]
-        return [len(self.code), self.steps, *traffic, sum(traffic), self.temporaries, *answers]
+        return [len(self.code), self.steps, *traffic, sum(traffic), self.temporaries], answers
 
 
-# An expression is a number, a name, ("-", operand) or (operator, left, right).
-def expression(height, names):
+# An expression is a number, a name, ("-", operand), ("[", list, index) or (operator, left, right).
+def expression(height, scope):
     if random.random() < 0.1:
-        return "-", expression(height, names)
+        return "-", expression(height, scope)
+    if scope.lists and random.random() < (0.15 if height else 0.4):
+        return item(height, scope)
     if height == 0 or random.random() < 0.15:
-        if names and random.random() < 0.7:
-            return random.choice(names)
+        if scope.variables and random.random() < 0.7:
+            return random.choice(scope.variables)
         return random.choice([1, -128, 128, 70000, -2**31])
     operator = random.choice("++--**/%")
-    right = expression(height - 1, names)
+    right = expression(height - 1, scope)
     if operator in "/%" and not isinstance(right, int):
         right = "+", ("*", right, 2), 1
-    return operator, expression(height - 1, names), right
+    return operator, expression(height - 1, scope), right
+
+
+# A loop's variable is below 4, and so is each item of the list `small`, which nothing assigns.
+def item(height, scope):
+    name = random.choice(scope.lists)
+    size = len(scope.first[name])
+    index = random.choice([random.randrange(size), *scope.loop_variables])
+    if height and random.random() < 0.6:
+        index = "%", ("+", ("%", expression(height - 1, scope), 4), 4), 4
+    if random.random() < 0.2 and not (isinstance(index, int) and index >= 4):
+        index = "[", "small", index
+    return "[", name, index
 
 
 def written(term, least_precedence=1):
@@ -190,54 +262,105 @@ def written(term, least_precedence=1):
         return str(term)
     if len(term) == 2:
         return f"-{written(term[1], 3)}"
+    if term[0] == "[":
+        return f"{term[1]}[{written(term[2])}]"
     precedence = 1 if term[0] in "+-" else 2
     text = f"{written(term[1], precedence)} {term[0]} {written(term[2], precedence + 1)}"
     return f"({text})" if precedence < least_precedence else text
 
 
-def evaluate(term, values):
+def evaluate(term, values, reached):
+    """Adds each item that's read to `reached`."""
     if not isinstance(term, tuple):
-        return term if isinstance(term, int) else values[term]
-    operator, left, right = term if len(term) == 3 else ("-", 0, term[1])
-    return arithmetic(OPERATIONS[operator], evaluate(left, values), evaluate(right, values))
+        return term if isinstance(term, int) else values[term][0]
+    if term[0] == "[":
+        return values[term[1]][locate(term, values, reached)]
+    operator, *sides = term if len(term) == 3 else ("-", 0, term[1])
+    return arithmetic(OPERATIONS[operator], *(evaluate(side, values, reached) for side in sides))
+
+
+def locate(term, values, reached):
+    index = evaluate(term[2], values, reached)
+    reached.append(f"{term[1]}[{index}]")
+    return index
 
 
 class Calculation:
-    def __init__(self, most_names):
-        self.most_names = most_names
-        self.given = [random.randrange(-2**31, 2**31) for _ in range(random.randint(1, most_names))]
-        self.names = [f"v{index}" for index in range(len(self.given))]
-        self.lines = [f"given {name} = {value}" for name, value in zip(self.names, self.given)]
+    def __init__(self, most_names, has_lists):
+        self.most_names, self.lines = most_names, []
+        self.first = {}  # each name's words at the start
+        self.variables, self.lists, self.loop_variables = [], [], []
+        if has_lists:
+            self.give("small", [2, 0, 3, 1])
+        for index in range(random.randint(1, most_names)):
+            is_list = has_lists and (index == 0 or random.random() < 0.3)
+            size = random.choice([4, 10, 11, 200]) if is_list else 1
+            self.give(f"v{index}", [random.randrange(-2**31, 2**31) for _ in range(size)])
+            (self.lists if is_list else self.variables).append(f"v{index}")
         self.statements = [self.statement(0) for _ in range(4 + most_names // 4)]
 
-    # Returns a heading, an expression, and the name that it's assigned to or the loop's body.
+    def give(self, name, words):
+        self.first[name] = words
+        self.lines.append(f"given {name} = {words if len(words) > 1 else words[0]}")
+
+    def variable_to_assign(self):
+        free = [name for name in self.variables if name not in self.loop_variables]
+        if free and not (len(self.first) < self.most_names and random.random() < 0.3):
+            return random.choice(free)
+        name = f"v{len(self.first)}"
+        self.first[name] = [0]
+        self.variables.append(name)
+        return name
+
+    # Returns a heading, an expression, the name or item that's assigned, if any, and a loop's body.
     def statement(self, depth):
         if depth < 2 and random.random() < 0.3:
-            count = random.choice([3, ("%", expression(1, self.names), 5)])
-            heading = f"line {len(self.lines) + 1}: repeat {written(count)}"
-            self.lines.append(f"repeat {written(count)} {{")
+            count = random.choice([3, ("%", expression(1, self), 5)])
+            names = [self.variable_to_assign()] if self.lists and random.random() < 0.7 else []
+            text = " as ".join([f"repeat {written(count)}", *names])
+            self.lines.append(f"{text} {{")
+            heading, outer = f"line {len(self.lines)}: {text}", self.loop_variables
+            self.loop_variables = outer + names
             body = [self.statement(depth + 1) for _ in range(2)]
+            self.loop_variables = outer
             self.lines.append("}")
-            return heading, count, body
-        term, name = expression(random.randrange(6), self.names), random.choice(self.names)
-        if len(self.names) < self.most_names and random.random() < 0.3:
-            name = f"v{len(self.names)}"
-            self.names.append(name)
-        self.lines.append(f"{name} = {written(term)}")
-        return f"line {len(self.lines)}: {self.lines[-1]}", term, name
+            return heading, count, names[0] if names else None, body
+        term = expression(random.randrange(6), self)
+        is_item = self.lists and random.random() < 0.5
+        target = item(random.randrange(4), self) if is_item else self.variable_to_assign()
+        self.lines.append(f"{written(target)} = {written(term)}")
+        return f"line {len(self.lines)}: {self.lines[-1]}", term, target, None
 
 
 def follow(statements, values):
-    """Yields the heading of each statement that's executed, and the value that it ends with."""
-    for heading, term, target in statements:
-        value = evaluate(term, values)
-        yield heading, value
-        if isinstance(target, str):
-            values[target] = value
+    """Yields the heading of each statement that's executed, the value that it ends with, and the
+    items that it reaches."""
+    for heading, term, target, body in statements:
+        reached = []
+        value = evaluate(term, values, reached)
+        if isinstance(target, tuple):
+            values[target[1]][locate(target, values, reached)] = value
+        elif target:
+            values[target][0] = value if body is None else 0
+        yield heading, value, sorted(reached)
+        if body is None:
             continue
-        for left in reversed(range(value)):
-            yield from follow(target, values)
-            yield f"{heading} (count down)", left
+        if target:
+            yield f"{heading} (start at 0)", 0, []
+        for done in range(1, value + 1):
+            yield from follow(body, values)
+            if target:
+                values[target][0] = done
+                yield f"{heading} (count up)", done, []
+            yield f"{heading} (count down)", value - done, []
+
+
+def answer_rows(values):
+    for name, words in values.items():
+        for index, word in enumerate(words[:10]):
+            yield [f"{name}[{index}]" if len(words) > 1 else name, "=", *[str(word)] * 4]
+        if len(words) > 10:
+            yield ["...", str(len(words) - 10), "more"]
 
 
 def traced_sections(pages, machine):
@@ -246,27 +369,36 @@ def traced_sections(pages, machine):
         if not line.startswith(" "):
             sections.append((line, []))
         elif text := line.split("|")[machine].strip():
-            parts = re.fullmatch(r"(.+?)(?: {2,}(\S+)(?: ([*+]))?)?", text).groups("")
-            sections[-1][1].append(Cell(*parts))
+            pattern = r"(.+?)(?: \((.+)\))?(?: {2,}(\S+)(?: ([*+]))?)?"
+            assembly, items, value, mark = re.fullmatch(pattern, text).groups("")
+            sections[-1][1].append(Cell(assembly, value, mark, items.split(", ") if items else []))
     return [(heading, cells) for heading, cells in sections if cells]
 
 
-def last_written(cells):
-    return int([cell.value for cell in cells if cell.value not in ("", "taken")][-1])
+# Once a loop's variable is set to 0, its counter may be loaded for the test on the way in.
+def assigned_value(heading, cells):
+    values = [cell.value for cell in cells if cell.value not in ("", "taken")]
+    return int(values[0 if heading.endswith("(start at 0)") else -1])
+
+
+def items_reached(cells):
+    return sorted(name for cell in cells for name in cell.items)
 
 
 def check(calculation, register_count):
-    source, names = "\n".join(calculation.lines), calculation.names
-    values = dict.fromkeys(names, 0) | dict(zip(names, calculation.given))
+    source = "\n".join(calculation.lines)
+    values = {name: list(words) for name, words in calculation.first.items()}
+    names = [name for name, words in values.items() for _ in words]
+    given = sum(values.values(), [])
     executed = list(follow(calculation.statements, values))
 
     command = [os.environ["PROGRAM"], "--code", "--trace", "--registers", str(register_count)]
     output = subprocess.run(command, input=source, text=True, capture_output=True, check=True).stdout
     parts = output.strip().split("\n\n")
     listings, (_legend, *pages, figures, answers) = parts[:4], parts[4:]
-    rows = [row.split()[-4:] for row in figures.split("\n")[1:] + answers.split("\n")]
+    rows = [row.split()[-4:] for row in figures.split("\n")[1:]]
     assert [listing.split("\n")[0] for listing in listings] == MACHINES
-    assert [row.split()[0] for row in answers.split("\n")] == names
+    assert [row.split() for row in answers.split("\n")] == list(answer_rows(values)), source
     for machine, listing in enumerate(listings):
         case = source, register_count, MACHINES[machine]
         code, assembly = b"", {}
@@ -277,19 +409,20 @@ def check(calculation, register_count):
             assembly[len(code)] = text, heading
             code += bytes.fromhex(encoded)
         printed = [int(row[machine].replace(",", "")) for row in rows]
-        emulator = Emulator(code, names, calculation.given, register_count)
-        replayed = emulator.run(machine, assembly)
+        emulator = Emulator(code, names, given, register_count)
+        replayed, memory = emulator.run(machine, assembly)
         assert replayed == printed, (case, replayed, printed)
-        assert printed[-len(names):] == list(values.values()), case
+        assert memory == sum(values.values(), []), case
 
         sections = traced_sections(pages, machine)
         for shown, expected in zip(sections, emulator.sections, strict=True):
             assert shown == expected, (case, shown, expected)
         statements = [section for section in sections if section[0] not in ("start", "finish")]
-        assert [(heading, last_written(cells)) for heading, cells in statements] == executed, case
+        done = [(title, assigned_value(title, cells), items_reached(cells)) for title, cells in statements]
+        assert done == executed, case
 
 
 random.seed(1)
-for _ in range(300):
+for trial in range(600):
     register_count = random.choice([2, 2, 3, 4, 5, 8, 16, random.randint(2, 16)])
-    check(Calculation(random.choice([4, 4, 10, 24])), register_count)
+    check(Calculation(random.choice([4, 4, 10, 24]), has_lists=trial >= 300), register_count)
