@@ -41,6 +41,21 @@ awk 'BEGIN { for (n = 1; n <= 32768; n++) print "given v" n " = " n }' > full
 { cat full; echo 'x = 1'; } > in; refuses 'room for only 32768 variables'
 { cat full; echo 'repeat 2 {}'; } > in; refuses "no room for this loop's counter"
 
+# The longest lists, and the deepest indexes.
+{ printf 'given v = ['; copies '7,\n' 32767; echo '9]'; } > full
+{ cat full; echo 'v[32767] = v[32767] * v[0]'; } > in
+"$PROGRAM" --answers --code --trace in | tail -n 1 | grep -q '^v = \[7, .*, 7, 63\]$'
+{ cat full; echo 'v[32768] = 1'; } > in; refuses 'line 32769: index 32768 is outside v (0 to 32767)'
+{ printf 'given v = ['; copies '7,' 1000000; echo '9]'; } > in; refuses "v doesn't fit"
+echo 'given v[32765]; repeat 32765 as i { v[i] = i }; x = v[32764]' > in; answers 32764
+{ printf 'given v = [1, 0]; x = '; copies 'v[' 4095; printf 0; copies ']' 4095; } > in; answers 1
+{ printf 'given v[1]; x = '; copies 'v[' 1000000; } > in; refuses 'nested too deeply'
+{ printf 'given v[1];'; copies 'repeat 1 {' 4095; printf 'x = '; copies 'v[' 4095; printf 0
+  copies ']' 4095; copies ' - 0' 13107; copies '}' 4095; } > in
+refuses 'code is over'
+{ printf 'given v[1]; x = '; copies 'v[' 4095; printf 0; copies ']' 4095; copies ' - 0' 5000; } > in
+answers 0
+
 # A long run, in which the sum wraps many times.
 echo 'given i = 0, sum = 0; repeat 10000000 { i = i + 1; sum = sum + i }' | "$PROGRAM" > out
 tail -n 1 out | grep -Eq '=( +-2004260032){4}$'
