@@ -11,6 +11,8 @@
 // y is then its index's. A prefix byte comes before the opcode, and says which are items. It's a0,
 // plus 4 times the mode of the result's index, plus 1 if the last operand is an item, plus 2 if the
 // one before it is.
+part round_trip
+
 import ../cpu { Address, CodeAddress, Condition, Cpu, InstructionSet, Source, Target, address_name }
 import ../encoding {
   Mode, Opcode, address_bytes, mode_of, read_opcode, read_operand, read_source, source_bytes,
@@ -55,6 +57,14 @@ pub Instruction is InstructionSet {
   }
 
   fn decode(bytes: [u8]) -> (Instruction, Size)? {
+    claim every instruction: Instruction {
+      if bytes.starts_with(instruction.encode()) {
+        result == (instruction, instruction.encode().size)
+      }
+    } by {
+      has_its_parts(instruction, bytes)
+    }
+
     (prefix, at) = try read_prefix(bytes)
     Opcode { operation, first, second } = try read_opcode(bytes[at..])
     match (operation, first, second) {
