@@ -68,6 +68,8 @@ pub spec fn stepped<I: InstructionSet>(code: [u8], now: Snapshot) -> Snapshot? {
 
 // Returns the machine after `count` instructions, or none if it doesn't get that far.
 pub spec fn executed<I: InstructionSet>(code: [u8], start: Snapshot, count: Int) -> Snapshot? {
+  claim if result is some(end) { end.state.lists == start.state.lists }
+
   if count <= 0 { return start }
   stepped<I>(code, try executed<I>(code, start, count - 1))
 }
@@ -149,14 +151,29 @@ spec fn Access.stored_index(self) -> Operand {
 
 spec fn Access.stored_address(self, state: State) -> Address? { state.address_of(try @stored) }
 
+// Whether each item that's read or written is inside its list.
+spec fn Access.is_inside(self, state: State) -> Bool {
+  state.read(@first) is not none
+    and state.read(@second) is not none
+    and (@stored is none or @stored_address(state) is not none)
+}
+
 // Whether an instruction can only be executed if each item that it names is inside its list.
 pub spec fn stays_in_lists<I: InstructionSet>(instruction: I, state: State) -> Bool {
-  access = instruction.access(state)
-  if instruction.after(state) is not none {
-    state.read(access.first) is not none
-      and state.read(access.second) is not none
-      and (access.stored is none or access.stored_address(state) is not none)
-  }
+  if instruction.after(state) is not none { instruction.access(state).is_inside(state) }
+}
+
+// Whether a machine never so much as comes to an instruction that would reach outside a list.
+pub spec fn never_strays<I: InstructionSet>(code: [u8], start: Snapshot) -> Bool {
+  opaque
+
+  every steps: Steps { is_safe_at<I>(code, start, steps.count) }
+}
+
+spec fn is_safe_at<I: InstructionSet>(code: [u8], start: Snapshot, count: Int) -> Bool {
+  now = executed<I>(code, start, count) else return true
+  (instruction, _) = next_instruction<I>(code, now) else return true
+  now.state.lists == start.state.lists and instruction.access(now.state).is_inside(now.state)
 }
 
 // Whether an instruction changes no word of memory but the one that it's charged for.
@@ -217,4 +234,30 @@ proof fn stays_halted<I: InstructionSet>(code: [u8], start: Snapshot, count: Int
   claim if later > count { executed<I>(code, start, later) is none }
 
   if later > count { stays_halted<I>(code, start, count, later - 1) }
+}
+
+// A machine that strayed would be stuck there, so one that goes on to halt never does.
+pub proof fn halts_without_straying<I: InstructionSet>(
+  code: [u8],
+  start: Snapshot,
+  answers: [Word],
+) {
+  claim if halts_with<I>(code, start, answers) { never_strays<I>(code, start) }
+
+  prove every last: Steps, steps: Steps {
+    if executed<I>(code, start, last.count) is some(end) and end.is_halted {
+      is_safe_at<I>(code, start, steps.count)
+    }
+  } by {
+    stays_halted<I>(code, start, max(last.count, 0), steps.count)
+    got_that_far<I>(code, start, max(steps.count, 0) + 1, last.count)
+  }
+}
+
+proof fn got_that_far<I: InstructionSet>(code: [u8], start: Snapshot, count: Int, later: Int) {
+  decreases later
+  require executed<I>(code, start, later) is not none
+  claim if count <= later { executed<I>(code, start, count) is not none }
+
+  if later > max(count, 0) { got_that_far<I>(code, start, count, later - 1) }
 }

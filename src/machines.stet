@@ -4,7 +4,10 @@ import ./accumulator/machine as accumulator
 import ./assembler { Binary, assemble }
 import ./calculation { Calculation }
 import ./cpu { Counts, Cpu, InstructionSet, RegisterCount }
-import ./execution { Figures, Snapshot, cost, executed, figures_of, halts_with, switched_on }
+import ./execution {
+  Figures, Snapshot, cost, executed, figures_of, halts_with, halts_without_straying, never_strays,
+  switched_on,
+}
 import ./load_store/allocation { allocate }
 import ./load_store/machine as load_store
 import ./memory/compiler as memory_compiler
@@ -35,6 +38,25 @@ pub proof fn gives_the_answers(source: Calculation, machine: Machine, registers:
       and source.answers() returns answers {
     program.halts_with(job, answers)
       and if program.execute(job) returns run { run.answers == answers }
+  }
+}
+
+// No machine ever reaches outside a list. This owes nothing to the check in `Cpu`.
+pub proof fn stays_inside_lists(source: Calculation, machine: Machine, registers: RegisterCount) {
+  claim if Plan(source) returns job
+      and machine.compile(job, registers) returns program
+      and source.answers() returns _ {
+    job.lists == source.lists and program.never_strays(job)
+  }
+
+  prove every job: Plan, program: Program, answers: List<Word> {
+    if program.halts_with(job, answers) { program.never_strays(job) }
+  } by {
+    start = switched_on(program.registers, job.given, job.lists)
+    halts_without_straying<accumulator.Instruction>(program.binary.code, start, answers)
+    halts_without_straying<stack.Instruction>(program.binary.code, start, answers)
+    halts_without_straying<memory.Instruction>(program.binary.code, start, answers)
+    halts_without_straying<load_store.Instruction>(program.binary.code, start, answers)
   }
 }
 
@@ -128,6 +150,16 @@ spec fn Program.halts_with(self, job: Plan, answers: [Word]) -> Bool {
     :stack => halts_with<stack.Instruction>(@binary.code, start, answers)
     :memory => halts_with<memory.Instruction>(@binary.code, start, answers)
     :load_store => halts_with<load_store.Instruction>(@binary.code, start, answers)
+  }
+}
+
+spec fn Program.never_strays(self, job: Plan) -> Bool {
+  start = switched_on(@registers, job.given, job.lists)
+  match @machine {
+    :accumulator => never_strays<accumulator.Instruction>(@binary.code, start)
+    :stack => never_strays<stack.Instruction>(@binary.code, start)
+    :memory => never_strays<memory.Instruction>(@binary.code, start)
+    :load_store => never_strays<load_store.Instruction>(@binary.code, start)
   }
 }
 

@@ -145,6 +145,18 @@ pub spec fn after_statement(statement: Statement, lists: Lists, values: [Word]) 
   }
 }
 
+// Assigning an item changes that item, which is inside its list, and nothing else.
+pub proof fn changes_one_item(statement: Statement, lists: Lists, values: [Word]) {
+  claim if statement.action is :assign_item(list, index, value)
+      and after_statement(statement, lists, values) is some(end) {
+    lists.item(list, value_of(index, values)) is some(item)
+      and lists.owner(item) == list
+      and every variable, word in end {
+        word == if variable == item { value_of(value, values) } else { values[variable] }
+      }
+  }
+}
+
 pub spec fn after_passes(
   body: [Statement],
   loop_variable: Variable?,

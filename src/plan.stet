@@ -79,6 +79,7 @@ pub spec fn position_after(work: Work, position: Int, values: [Word]) -> Int {
 
 pub fn Plan.new(source: Calculation) -> Plan {
   claim if succeeds and source.outcome() is some(answers) { result.gives(answers) }
+  claim if succeeds { result.lists == source.lists }
 
   var plan = Plan {
     names: source.names,
