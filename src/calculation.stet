@@ -40,7 +40,7 @@ pub type Action =
 pub data Statement { line: Int, text: Text, action: Action }
 
 pub data Calculation {
-  names: List<Text>,  // of each variable. An item has its list's name.
+  names: List<Text>,  // of each variable. A list's is at its first item, and the rest are blank.
   lists: Lists,
   given: Map<Variable, Word>,  // These are in memory at the start. Other variables start at 0.
   statements: List<Statement>,

@@ -312,7 +312,8 @@ fn Parser.define_list(edit self, name: Str, size: Int, offset: Size) -> Variable
 
   list = u16(@names.size)
   @variables[name] = list
-  @names.grow_by(size, name)
+  @names.push(name)
+  @names.grow_by(size - 1, "")
   @owners.grow_by(size, list)
   list
 }

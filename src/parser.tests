@@ -68,7 +68,7 @@ test "only its loop may change a loop's variable" {
 test "lists mix with other givens, and their lines may break after a comma" {
   source = parse("given a = 1, v = [3,  # one\n\n  -1,\n4], w[2], b = 5")
   expect source.answers() == [1, 3, -1, 4, 0, 0, 5]
-  expect source.names == ["a", "v", "v", "v", "w", "w", "b"]
+  expect source.names == ["a", "v", "", "", "w", "", "b"]
   expect source.lists.owners == [none, 1, 1, 1, 4, 4, none]
 }
 

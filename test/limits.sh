@@ -47,6 +47,7 @@ awk 'BEGIN { for (n = 1; n <= 32768; n++) print "given v" n " = " n }' > full
 "$PROGRAM" --answers --code --trace in | tail -n 1 | grep -q '^v = \[7, .*, 7, 63\]$'
 { cat full; echo 'v[32768] = 1'; } > in; refuses 'line 32769: index 32768 is outside v (0 to 32767)'
 { printf 'given v = ['; copies '7,' 1000000; echo '9]'; } > in; refuses "v doesn't fit"
+{ printf 'given '; copies v 1000000; echo '[32767], x = 3'; } > in; answers 3
 echo 'given v[32765]; repeat 32765 as i { v[i] = i }; x = v[32764]' > in; answers 32764
 { printf 'given v = [1, 0]; x = '; copies 'v[' 4095; printf 0; copies ']' 4095; } > in; answers 1
 { printf 'given v[1]; x = '; copies 'v[' 1000000; } > in; refuses 'nested too deeply'
