@@ -235,7 +235,6 @@ proof fn finishes<T: Translator>(
   halt = piece.code[piece.code.size - 1]
   halt_address = layout.starts[at] + bytes_from(body, piece.earlier.size).size
   runs_back(layout.code, layout.starts[at], piece.earlier, body, start, answers)
-  reads_back(halt, layout.code[halt_address..])
   if after_all(body, start) is some(state) and halt.after(state) is some(end) {
     last = Snapshot { state: end, pc: halt_address + halt.encode().size, is_halted: true }
     prove answers.is_prefix_of(end.variables)

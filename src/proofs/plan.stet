@@ -192,6 +192,8 @@ proof fn statement_leads(
   if statement.action is not :repeat(_, _, _)
       and after_statement(statement, lists, values) is some(later) {
     does_the_same(steps[at].work, lists, values, live)
+
+    // An assignment, to a variable or an item, is a single step.
     assignment_leads(steps, lists, at, live, later + counters, answers)
   }
 
@@ -368,7 +370,6 @@ proof fn does_the_same(work: Work, lists: Lists, values: [Word], more: [Word]) {
 
   if work is :assign(_, value) { reads_the_same(value, lists, values, more) }
   if work is :assign_item(list, index, value) {
-    reads_the_same(:item(list, index), lists, values, more)
     reads_the_same(index, lists, values, more)
     reads_the_same(value, lists, values, more)
   }
