@@ -25,7 +25,7 @@ sum =                    338350  338350         338350      338350
 |-|-|
 | `-t`, `--trace` | Shows every instruction that's run, side by side, with the value that it wrote |
 | `-c`, `--code` | Lists each machine's code bytes |
-| `-a`, `--answers` | Replaces the table with a line for each name, such as `s = 32` |
+| `-a`, `--answers` | Replaces the table with a line for each name, such as `s = 32` or `v = [3, -1, 4]` |
 | `-r N`, `--registers N` | Gives the load-store machine N registers, and the stack N places: 2 to 16, and 8 by default |
 
 In a trace, `*` marks a temporary value that's stored in memory, and `+` one that waits in a register or on the stack while another is computed. Add `-r 2` to this, and watch each `+` turn into a `*`.
@@ -45,7 +45,7 @@ line 3: x = (a + b) * (c - d)
                     | pop x   12   |                       | store x, r0     12
 ```
 
-`%t1` is a temporary in memory, `%n1` is a loop's counter, and `#5` is a constant.
+`%t1` is a temporary in memory, `%n1` is a loop's counter, and `#5` is a constant. An instruction that reads or writes items is followed by which ones, as in `load v[i] (v[2])`. Reading an item counts as computing it, so an item or an index that has to wait is marked too.
 
 The exit code is 1 if the calculation is refused, and 2 for a bad option, a file that can't be read or output that can't be written.
 
@@ -58,9 +58,15 @@ repeat n {            # the count is worked out once, and one below 1 skips the 
   n = n - 1
 }
 ```
-`repeat n as i { … }` works out its count, sets i to 0, and adds 1 to it after each pass. Nothing inside the loop may assign i.
-
 A statement ends at a line break or a `;`. Expressions have `+ - * / %`, a leading `-` and parentheses. Values are signed 32-bit integers that wrap, and division rounds toward zero.
+
+```
+given v = [3, -1, 4], w[100]   # w has 100 zeros. A line may break after a comma between numbers
+repeat 3 as i {                # i starts at 0 and goes up after each pass, so it ends as 3
+  w[v[i] + 1] = v[i] * 2       # items are counted from 0, and an index is any expression
+}
+```
+An index outside its list is refused when it's reached, as dividing by zero is. Nothing inside a loop may assign its `as` variable. The table shows a list's first 10 items, and `--answers` shows them all. [examples/dot.txt](examples/dot.txt) is a dot product.
 
 ## The machines
 | Machine | Working values are in | `a = b + c` | Bytes |
@@ -70,25 +76,45 @@ A statement ends at a line break or a `;`. Expressions have `+ - * / %`, a leadi
 | [memory-memory](src/memory/machine.stet) | memory | `add a, b, c` | 7 |
 | [load-store](src/load_store/machine.stet) | numbered registers | `load r0, b`, `load r1, c`, `add r0, r0, r1`, `store a, r0` | 15 |
 
-Each link has that machine's encoding. On all four, an opcode takes 1 byte, an address 2, a constant 1 or 4, and a value in memory 4. A register's number takes half a byte. The figures include a final 1-byte `halt`.
+Each link has that machine's encoding. On all four, an opcode takes 1 byte, an address 2, a constant 1 or 4, and a value in memory 4. A register's number takes half a byte. A list is named by its address, and the memory-memory machine has a 1-byte prefix that says which operands are items. The figures include a final 1-byte `halt`.
 
 The compilers are plain, so that the code can be followed. They order operands to store as few temporaries as they can, but don't fold constants, regroup operators or share repeated subexpressions. The accumulator and load-store machines skip a load that would come straight after the store of the same variable, and read it from memory any other time. The load-store machine keeps variables in the registers that no expression needs. It picks those that look busiest, guessing that every loop runs ten times, whatever its count.
 
+### Reaching an item
+| Machine | An index is in | `v[i] = w[i]` | Bytes |
+|-|-|-|-|
+| accumulator | memory or the instruction, or for a load, the accumulator | `load w[i]`, `store v[i]` | 10 |
+| stack | the top of the stack | `push i`, `push w[]`, `push i`, `pop v[]` | 12 |
+| memory-memory | memory or the instruction | `move v[i], w[i]` | 10 |
+| load-store | a register | `load r0, i`, `load r0, w[r0]`, `load r1, i`, `store v[r1], r0` | 16 |
+
+After `given v[2], w[2], i = 1`, and with `-r 2`, the bytes are:
+
+```
+accumulator     15 02 00 04 00 | 25 00 00 04 00
+stack           11 04 00 | 14 02 00 | 11 04 00 | 24 00 00
+memory-memory   a5 11 00 00 04 00 02 00 04 00
+load-store      11 00 04 00 | 14 00 02 00 | 11 10 04 00 | 24 01 00 00
+```
+
+With a register to spare for i, the load-store machine loads it once, and then needs only `load r0, w[r7]` and `store v[r7], r0`, which take 8 bytes. Items always stay in memory, and cost 4 bytes each time that they're read or assigned. So does an index that's read from memory, or stored there.
+
 ## What's proved, and what's tested
 **Proved,** for every calculation once it has been read, on all four machines, with 2 to 16 registers:
-- **The answers.** The bytes compiled for a calculation run to a halt, and leave in memory the answers that its statements and loops give. So no value is overwritten while it's needed, the stack never overflows, and no instruction that's run names a register that the machine doesn't have. That takes in what each branch tests, where each jump goes, each load that's left out, and the load-store machine's first loads and last stores. The claim is `gives_the_answers`, in [machines.stet](src/machines.stet), and it doesn't rely on the check below.
+- **The answers.** The bytes compiled for a calculation run to a halt, and leave in memory the answers that its statements and loops give, every item included. So no value is overwritten while it's needed, the stack never overflows, and no instruction that's run names a register that the machine doesn't have. That takes in what each branch tests, where each jump goes, each load that's left out, and the load-store machine's first loads and last stores. The claim is `gives_the_answers`, in [machines.stet](src/machines.stet), and it doesn't rely on the check below.
+- **Lists.** Assigning an item means changing that item and nothing else (`changes_one_item`, in [meaning.stet](src/meaning.stet)), and that's the meaning that the answers above have. No index that a machine uses is outside its list (`stays_inside_lists`, in machines.stet), and an index is inside just if it's from 0 to below the list's size.
 - **The figures.** Instructions run, bytes fetched, read and written, and temporaries stored are the sums over the instructions that those bytes execute, and code bytes is their size. No instruction changes a word of memory, or depends on one, that it isn't charged for.
 - **Single steps.** Stepping a machine follows the same rules as running it, and the write that a step records is the only value that it changed. Putting those steps together as a trace is only tested.
 - Every instruction's bytes decode to that instruction.
 - Each operator gives the exact result, wrapped to 32 bits.
 
-**Where the proofs stop.** They start from the tree that the parser makes, and end at the numbers that are handed to the report. They say nothing of a run that's refused or crashes, or of whether a refusal was called for, or that the code is short. They take a calculation's meaning from [meaning.stet](src/meaning.stet), and a machine's from [execution.stet](src/execution.stet) and its own decoder and `spec` functions.
+**Where the proofs stop.** They start from the tree that the parser makes and its record of where the lists are, and end at the numbers that are handed to the report. They say nothing of a run that's refused or crashes, or of whether a refusal was called for, or that the code is short. They take a calculation's meaning from [meaning.stet](src/meaning.stet), and a machine's from [execution.stet](src/execution.stet) and its own decoder and `spec` functions.
 
-**Checked on every run:** each machine's final answers are compared with a direct evaluation of the calculation. If they differed, the command would stop with a panic, and print no listing, trace or figures. A test corrupts each machine's code to see that happen.
+**Checked on every run:** each machine's final answers are compared with a direct evaluation of the calculation. If they differed, the command would stop with a panic, and print no listing, trace or figures. A test corrupts each machine's code to see that happen. The command also checks that each list is one unbroken run of memory, and, at no charge to the machines, that each item that they reach is in its list.
 
 **Only tested:**
-- Reading a calculation, and refusing one that divides by zero. Made-up calculations are checked against a model that doesn't use the parser. They have up to 24 variables, some first assigned in a skipped loop, and they rely on precedence and leading minus signs. They're also read with each kind of line break.
-- That the encodings are the ones that each machine's file describes, and all that's printed: the listing, the table with its total traffic, and the trace. test/replay.py executes the listed bytes on emulators of its own. It compares every figure and answer, and every cell of the trace with its value and its mark.
-- That the stack and load-store machines store no more temporaries than they have to. Made-up expressions are checked against a model that tries every order of work.
-- Which variables get registers, and which loads and stores are left out, on examples worked by hand.
+- Reading a calculation, laying out its lists, and refusing one that divides by zero, has an index outside a list or assigns a loop's variable. Made-up calculations are checked against a model that doesn't use the parser. They have up to about 24 variables and lists, some first assigned in a skipped loop, and they rely on precedence and leading minus signs. They're also read with each kind of line break.
+- That the encodings are the ones that each machine's file describes, and all that's printed: the listing, the table with its total traffic, the lines of `--answers`, and the trace. test/replay.py executes the listed bytes on emulators of its own. It compares every figure and answer, and every cell of the trace with its items, its value and its mark. It also checks that each item that a statement names is reached, and charged, every time.
+- That the stack and load-store machines store no more temporaries than they have to. Made-up expressions and assignments to items are checked against a model that tries every order of work.
+- Which variables get registers, which loads and stores are left out, and that a longer list doesn't make longer code, on examples worked by hand.
 - The messages for mistakes, and that the largest inputs are accepted or refused without a crash.
