@@ -102,7 +102,7 @@ class Emulator:
     # The marks come from the flow of values, and not from addresses or register numbers. An operand
     # that this same statement computed is a temporary value. It gets a * where it was stored, or if
     # it never was, a + where it was computed, provided that the other operand was computed later.
-    # An index is an operand too. An item that's read by the instruction that uses it made none wait.
+    # An index is an operand too. Nothing waits for an item that the same instruction reads.
     def use(self, *operands):
         partial = [value for value in operands if value.statement == len(self.sections)]
         for value in partial:
@@ -418,7 +418,8 @@ def check(calculation, register_count):
         for shown, expected in zip(sections, emulator.sections, strict=True):
             assert shown == expected, (case, shown, expected)
         statements = [section for section in sections if section[0] not in ("start", "finish")]
-        done = [(title, assigned_value(title, cells), items_reached(cells)) for title, cells in statements]
+        done = [(heading, assigned_value(heading, cells), items_reached(cells))
+                for heading, cells in statements]
         assert done == executed, case
 
 
