@@ -10,6 +10,7 @@ None.
 4. The trace marks each place where a machine needed a temporary value, and no other.
 5. A calculation that's mistaken or too large gets a message, and never a crash or a wrong figure.
 6. Assigning an item changes that item and nothing else, and no machine ever reaches outside a list.
+7. A swap exchanges the two places that it names when it starts, and changes nothing else.
 
 ## Other rules
 - Values are 32 bits and addresses are 16. So each machine has room for 65,536 bytes of code and 32,768 variables, and a calculation that doesn't fit is refused. Each item of a list takes one variable's room.
@@ -22,11 +23,16 @@ None.
 - `given` takes only numbers and lists of them, only for new names, and can't be inside a loop. A list's size is a number too. Its numbers may have line breaks and comments after a comma between them, and nowhere else.
 - These are refused with their line and column, even in a skipped loop: an empty list, a list that doesn't fit, a list's name without an index, an index on anything but a list, and assigning a loop's `as` variable inside that loop, even by an inner `as`.
 - In `v[e] = f`, both e and f are worked out before anything changes. An index wraps like any other value.
+- In a swap, each index is worked out once, before anything changes. So `swap i, v[i]` and `swap v[i], i` do the same, and both use the old i.
+- A statement that starts with `swap` is an assignment if `=` or `[` comes next, and otherwise a swap. A swap stays on one line.
+- A swap is refused with its line and column, even in a skipped loop, unless it has just two places with a comma between them. A place is an item, or a variable that already has a value and isn't the `as` variable of a loop that the swap is in. It can't be in parentheses.
+- A swap reads each of its places once and assigns it once, even if they're the same place. To swap two variables, the stack and load-store machines store no temporary.
+- The value that a swap holds while its place is overwritten is a temporary, and so is an index that it computes. The trace marks them.
 - `repeat n as i` works out n, then sets i to 0, even if the loop is skipped, and adds 1 after each pass. The loop still has its counter, and the listing and the trace show the addition under a heading of its own.
 - Items stay in memory. Each one that a statement reads or assigns is charged 4 bytes, every time, and so is an index that's read from memory or stored there. Lengthening a list doesn't lengthen the code.
 - A computed index that has to wait is a temporary. Reading an item counts as computing it, so in `a[i] * b[i]` the trace marks `a[i]` where it waits in a register or on the stack.
 - The table shows a list's first 10 items, and then a line such as `... 1990 more`, with no commas. `--answers` shows them all.
-- A name is ASCII letters, digits and `_`, doesn't start with a digit, and isn't `given` or `repeat`, though it may be `as`. An expression stays on one line, and a loop's `{` goes on the line of its `repeat`.
+- A name is ASCII letters, digits and `_`, doesn't start with a digit, and isn't `given` or `repeat`, though it may be `as` or `swap`. An expression stays on one line, and a loop's `{` goes on the line of its `repeat`.
 - A line, and any comment on it, ends at LF, CR, CR LF or one of Unicode's other line breaks: VT, FF, NEL, U+2028 and U+2029.
 - A number that doesn't fit in 32 bits is refused, and isn't wrapped. A remainder has the sign of the number that's divided.
 - Parentheses, indexes and minus signs may be nested 4,095 deep. Loops may be nested until their code doesn't fit, which is before 3,000 deep. Each depth of loop takes one variable's room for its counter.
