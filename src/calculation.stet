@@ -34,6 +34,7 @@ pub fn Expression.source(self) -> Source? {
 pub type Action =
   | assign(Variable, Expression)
   | assign_item(list: Variable, index: Expression, Expression)
+  | swap(Variable, Variable)
   | repeat(Expression, loop_variable: Variable?, List<Statement>)
 
 // A loop's text is just its heading, such as "repeat n".
@@ -83,6 +84,7 @@ fn Calculation.perform(self, statements: [Statement], edit values: [Word]) {
         item = @locate(list, @evaluate(index, values, statement.line), statement.line)
         values[item] = @evaluate(expression, values, statement.line)
       }
+      :swap(first, second) => values.swap(first, second)
       :repeat(count, loop_variable, body) => {
         passes = @evaluate(count, values, statement.line)
         if loop_variable is some(variable) { values[variable] = 0 }

@@ -158,6 +158,35 @@ test "arithmetic wraps on every machine" {
   ])
 }
 
+test "the figures for swapping two variables, worked by hand" {
+  source = "given a = 1, b = 2; swap a, b"
+  registers = each(2, 8)
+
+  // load a, store t, load b, store a, load t, store b, halt
+  expect figures(:accumulator, source) == [19, 7, 19, 12, 12, 1]
+
+  // push a, push b, pop a, pop b, halt
+  expect figures(:stack, source, registers) == [13, 5, 13, 8, 8, 0]
+
+  // move t a, move a b, move b t, halt
+  expect figures(:memory, source) == [16, 4, 16, 12, 12, 1]
+
+  // Two loads, two stores and a halt.
+  expect figures(:load_store, source, registers) == [17, 5, 17, 8, 8, 0]
+}
+
+test "two variables are swapped with no temporary in memory, whichever have registers" {
+  source = "given a = 1, b = 2, c = 3; repeat 4 \{ swap a, b; swap c, a; swap b, b \}"
+  run = run_on(each(Machine.stack, Machine.load_store), source, [3, 1, 2], registers: each(2..=16))
+  expect run.counts.temporaries_stored == 0
+}
+
+test "a swap leaves out a load that would come straight after its store" {
+  source = "given a = 1, b = 2; a = 5; swap a, b"
+  expect figures(:accumulator, source)[3] == 8
+  expect figures(:load_store, source, registers: 2)[3] == 4
+}
+
 test "a calculation that doesn't fit is refused" {
   machine = each(Machine.all)
   expect machine.compile(Plan(parser.parse("a = 1000\n".repeat(11_000))), 8) fails TooMuchCode {

@@ -186,6 +186,27 @@ test "mistakes with lists are refused, and nothing is printed" with scenarios {
   })
 }
 
+test "two variables are swapped, and no name is added to the answers" with scenarios {
+  with_tool(() => {
+    expect answers_for("-a", "given a = 3, b = -2147483648\nswap a, b\n")
+      == ["a = -2147483648", "b = 3"]
+    expect answers_for("-a -r 3", "a = 0; b = 1\nrepeat 10 \{ a = a + b; swap a, b \}\n")
+      == ["a = 55", "b = 89"]
+    expect answers_for("-a", "given x = 4\nswap = 1\nswap swap, x\nswap = swap + 10\n")
+      == ["x = 1", "swap = 14"]
+  })
+}
+
+test "mistakes in a swap are refused, and nothing is printed" with scenarios {
+  with_tool(() => {
+    options = each("", "-a", "-c -t")
+    expect run_command(options, input: "given x = 1\nrepeat 0 as i \{\n  swap x, i\n\}\n")
+      == refusal(1, "line 3, column 11: i can't be assigned inside the loop that it counts")
+    expect run_command(options, input: "given a = 1\nswap a, b\n")
+      == refusal(1, "line 2, column 9: b has no value yet")
+  })
+}
+
 test "an empty calculation just halts" with scenarios {
   with_tool(() => {
     expect run_command("--trace").stdout.contains("code bytes                    1      1")

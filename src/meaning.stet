@@ -137,12 +137,21 @@ pub spec fn after_statement(statement: Statement, lists: Lists, values: [Word]) 
       if not can_do(:assign_item(list, index, value), lists, values) { return none }
       values.with_item_at(list + value_of(index, values), value_of(value, values))
     }
+    :swap(first, second) => {
+      if not can_do(:swap(first, second), lists, values) { return none }
+      exchanged(values, first, second)
+    }
     :repeat(count, loop_variable, body) => {
       if not is_defined(count, lists, values) { return none }
       first = try before_passes(loop_variable, values)
       after_passes(body, loop_variable, value_of(count, values), lists, first)
     }
   }
+}
+
+pub spec fn exchanged(values: [Word], first: Int, second: Int) -> [Word] {
+  (some(a), some(b)) = (values.get(first), values.get(second)) else return values
+  values.with_item_at(first, b).with_item_at(second, a)
 }
 
 // Assigning an item changes that item, which is inside its list, and nothing else.
@@ -188,6 +197,7 @@ pub spec fn can_do(work: Work, lists: Lists, values: [Word]) -> Bool {
     :assign(_, value) => is_defined(value, lists, values)
     :assign_item(list, index, value) =>
       is_defined(:item(list, index), lists, values) and is_defined(value, lists, values)
+    :swap(first, second) => first < values.size and second < values.size
     :start | :branch(_, _, _) | :finish => true
   }
 }
@@ -197,12 +207,13 @@ pub spec fn assignment(work: Work, values: [Word]) -> (Int, Word)? {
   match work {
     :assign(variable, value) => (Int(variable), value_of(value, values))
     :assign_item(list, index, value) => (list + value_of(index, values), value_of(value, values))
-    :start | :branch(_, _, _) | :finish => none
+    :start | :swap(_, _) | :branch(_, _, _) | :finish => none
   }
 }
 
 // The variables' values once a step is done.
 pub spec fn values_after(work: Work, values: [Word]) -> [Word] {
+  if work is :swap(first, second) { return exchanged(values, first, second) }
   if assignment(work, values) is some((variable, value)) and 0 <= variable < values.size {
     values.with_item_at(variable, value)
   } else {

@@ -3,6 +3,7 @@
 //   statement  = "given" given {"," given}
 //              | NAME "=" sum
 //              | NAME "[" sum "]" "=" sum
+//              | "swap" NAME "," NAME
 //              | "repeat" sum ["as" NAME] "{" {statement} "}"
 //   given      = NAME "=" NUMBER | NAME "=" "[" NUMBER {"," NUMBER} "]" | NAME "[" NUMBER "]"
 //   sum        = product {("+" | "-") product}
@@ -87,7 +88,9 @@ fn Parser.block(edit self, is_in_loop: Bool) -> List<Statement> {
       if not @eat("\}") { fail @input.error_at(start, "this loop has no closing \}") }
       statements.push(Statement { line, text, action: :repeat(count, loop_variable, body) })
     } else {
-      action = @assignment(name, start)
+      // A variable or a list may be named swap too.
+      is_swap = name == "swap" and @peek() is not some('=' | '[')
+      action = if is_swap { @swap() } else { @assignment(name, start) }
       statements.push(Statement { line, text: @text_since(start), action })
     }
 
@@ -108,6 +111,20 @@ fn Parser.assignment(edit self, name: Str, offset: Size) -> Action {
   @require_symbol("=")
   value = @sum()
   :assign(@assignable(name, offset), value)
+}
+
+// Reads the rest of a swap, after its first word.
+fn Parser.swap(edit self) -> Action {
+  first = @place()
+  @require_symbol(",")
+  :swap(first, @place())
+}
+
+// Reads one side of a swap, which is both read and assigned.
+fn Parser.place(edit self) -> Variable {
+  (name, start) = @variable_name()
+  _ = @readable(name, start)
+  @assignable(name, start)
 }
 
 // Reads "as NAME", if it's there.
@@ -198,9 +215,7 @@ fn Parser.factor(edit self) -> Expression {
     return :item(list, index)
   }
 
-  variable = @variables.get(name) else fail @input.error_at(start, "{name} has no value yet")
-  @refuse_list(variable, start)
-  :variable(variable)
+  :variable(@readable(name, start))
 }
 
 // Reads the index that follows a name, and returns the list and the index.
@@ -267,6 +282,13 @@ fn Parser.variable_name(edit self) -> (Text, Size) {
   name = @name("expected a name")
   if name is "given" | "repeat" { fail @input.error_at(start, "{name} can't be a name") }
   (name, start)
+}
+
+// Returns the variable that a statement is to read.
+fn Parser.readable(self, name: Str, offset: Size) -> Variable {
+  variable = @variables.get(name) else fail @input.error_at(offset, "{name} has no value yet")
+  @refuse_list(variable, offset)
+  variable
 }
 
 // Returns the variable that a statement is to assign, which is added if it's new.

@@ -118,6 +118,29 @@ test "reaching outside a list fails only if it's reached" {
   expect answers("{lists}repeat 0 \{ {statement} \}").all(value => value == 0)
 }
 
+test "a swap exchanges two variables, and swap is still a name" {
+  expect answers("given a = 1, b = 2, c = 3; swap a, b; swap b,c; swap a, a") == [2, 3, 1]
+  expect answers("swap = 1; swapped = 2; swap swap, swapped; swap = swap * 5") == [10, 1]
+  expect answers("given swap[2]; swap[0] = 1; swap [1] = swap[0] + 1") == [1, 2]
+  expect answers("given a = 5; repeat 2 as swap \{\}; swap a, swap") == [2, 5]
+}
+
+test "a swap needs two places and a comma, on one line, even in a skipped loop" {
+  start = "given a = 1, b = 2, v[2]; repeat 0 as i \{ repeat 1 \{\n"
+  expect complaint("{start}swap{each("", " # a, b", "\na, b")}").ends_with(" expected a name")
+  expect complaint("{start}swap {each("1", "-a", "(a)", "")}, b") == "2:6 expected a name"
+  expect complaint("{start}swap a,{each("", "1", "(b)", "\nb")}") == "2:8 expected a name"
+  expect complaint("{start}swap a {each("", "b", "+ 1, b", "= b", "\n, b")}") == "2:8 expected ,"
+  expect complaint("{start}swap a, b{each(", a", "+ 1", "= 1")}")
+    == "2:10 expected the end of the statement"
+  expect complaint("{start}swap a, c") == "2:9 c has no value yet"
+  expect complaint("{start}swap c, c") == "2:6 c has no value yet"
+  expect complaint("{start}swap v, a") == "2:6 v is a list, so it needs an index"
+  expect complaint("{start}swap a, v") == "2:9 v is a list, so it needs an index"
+  expect complaint("{start}swap i, a") == "2:6 i can't be assigned inside the loop that it counts"
+  expect complaint("{start}swap a, i") == "2:9 i can't be assigned inside the loop that it counts"
+}
+
 test "dividing by zero fails only if it's reached" {
   expect answers("a = 0\nb = 1 / a") fails calculation.DivisionByZero { line: 2 }
   expect answers("repeat 1 % 0 \{\}") fails calculation.DivisionByZero { line: 1 }

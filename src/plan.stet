@@ -16,8 +16,18 @@ pub type Work =
   | start
   | assign(Variable, Expression)
   | assign_item(list: Variable, index: Expression, Expression)
+  | swap(Variable, Variable)
   | branch(Condition, Variable, target: Size)  // The target is a step's position.
   | finish
+
+// Whether a step gives a value to a variable that it names.
+pub spec fn Work.assigns(self, variable: Variable) -> Bool {
+  match self {
+    :assign(assigned, _) => assigned == variable
+    :swap(first, second) => first == variable or second == variable
+    :start | :assign_item(_, _, _) | :branch(_, _, _) | :finish => false
+  }
+}
 
 // A step with no heading belongs under the heading of the one before it.
 pub data Step { work: Work, loop_depth: Size, heading: Text? }
@@ -128,6 +138,7 @@ fn Plan.add_statement(edit self, statement: Statement, loop_depth: Size) {
   match statement.action {
     :assign(variable, value) => @add(:assign(variable, value), loop_depth, heading)
     :assign_item(list, index, value) => @add(:assign_item(list, index, value), loop_depth, heading)
+    :swap(first, second) => @add(:swap(first, second), loop_depth, heading)
     :repeat(count, loop_variable, body) => {
       counter = @counter(loop_depth) else fail NoRoomForCounter { line: statement.line }
       @add(:assign(counter, count), loop_depth, heading)

@@ -46,7 +46,7 @@ pub spec fn runs_on<I: InstructionSet>(earlier: [I], code: [I]) -> Bool {
 
 // Only a step's last instruction may jump or halt, and it does so just if the step does.
 pub spec fn has_shape<I: InstructionSet>(work: Work, earlier: [I], code: [I]) -> Bool {
-  if work is :start | :assign(_, _) | :assign_item(_, _, _) { return runs_on(earlier, code) }
+  if work is not (:branch(_, _, _) | :finish) { return runs_on(earlier, code) }
   last = code.last() else return false
   runs_on(earlier, code[..code.size - 1]) and match (work, last.flow()) {
     (:branch(wanted, _, _), :jump(condition, _)) => condition == wanted
@@ -70,7 +70,7 @@ pub spec fn does_step<T: Translator>(
   if not can_do(work, before.lists, values) { return true }
   end = after_all(code, start) else return false
   match work {
-    :start | :assign(_, _) | :assign_item(_, _, _) =>
+    :start | :assign(_, _) | :assign_item(_, _, _) | :swap(_, _) =>
       compiler.represents(end, values_after(work, values))
     :branch(_, counter, _) =>
       compiler.represents(end, values) and last_tested(code, start) == values.get(counter)

@@ -31,6 +31,14 @@ pub Compiler is Translator {
           code.push(:store(:item(list, :memory(first_temporary))))
         }
       }
+      :swap(first, second) => {
+        load(:operand(:memory(first)), edit code)
+        code.push(:store(:address(first_temporary)))
+        code.push(:load(:operand(:memory(second))))
+        code.push(:store(:address(first)))
+        code.push(:load(:operand(:memory(first_temporary))))
+        code.push(:store(:address(second)))
+      }
       :branch(condition, counter, _) => {
         load(:operand(:memory(counter)), edit code)
         code.push(:jump(condition, 0))

@@ -31,13 +31,13 @@ fn busy_variables(job: Plan) -> List<Resident> {
   claim every resident in result { job.lists.owner(resident.variable) is none }
   claim every resident in result { resident.is_loaded == job.given.has(resident.variable) }
   claim every resident in result, step in job.steps {
-    if step.work is :assign(variable, _) and variable == resident.variable { resident.is_changed }
+    if step.work.assigns(resident.variable) { resident.is_changed }
   }
 
   var counts = Map<Variable, F64>(), assigned = Set<Variable>()
   for position, step in job.steps {
-    invariant every done in job.steps[..position] {
-      if done.work is :assign(variable, _) { assigned.has(variable) }
+    invariant every done in job.steps[..position], variable: Variable {
+      if done.work.assigns(variable) { assigned.has(variable) }
     }
 
     weight = F64(10).powi(step.loop_depth)  // This guesses that a loop runs ten times.
@@ -51,6 +51,11 @@ fn busy_variables(job: Plan) -> List<Resident> {
       :assign_item(_, index, value) => {
         count_uses(index, weight, edit counts)
         count_uses(value, weight, edit counts)
+      }
+      :swap(first, second) => for variable in [first, second] {
+        // This counts as one use, since a register saves nothing for a single swap.
+        counts.get_or_insert(variable, 0.0) += weight
+        _ = assigned.add(variable)
       }
       :branch(_, counter, _) => counts.get_or_insert(counter, 0.0) += weight
     }

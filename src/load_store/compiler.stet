@@ -1,5 +1,7 @@
 // Compiles for the load-store machine, by Sethi and Ullman's method: the side of an operator that
 // needs more registers goes first, and waits in memory only if the other side needs them all too.
+part swap
+
 import ../calculation { Expression, Variable, max_variables }
 import ../cpu { Register, RegisterCount, Temporary, first_temporary, max_registers }
 import ../lists { Lists }
@@ -48,6 +50,7 @@ pub Compiler is Translator {
           code.push(:store_item(list, position, source))
         }
       }
+      :swap(first, second) => @swap(first, second, edit code)
       :branch(condition, counter, _) => {
         tested = @fetch(:variable(counter), all_spare, edit code)
         code.push(:jump(condition, tested, 0))
@@ -77,8 +80,7 @@ pub Compiler is Translator {
   }
 
   spec fn expects(self, work: Work) -> Bool {
-    work is not :assign(variable, _)
-      or every resident in @residents { resident.is_changed or resident.variable != variable }
+    every resident in @residents { resident.is_changed or not work.assigns(resident.variable) }
   }
 
   spec fn reports(self, variable: Variable) -> Bool { variable < @answer_count }
@@ -126,7 +128,7 @@ pub fn Compiler.fits_in_registers(self, work: Work) -> Bool {
   match work {
     :assign(_, value) => @need(value) <= @scratch_count
     :assign_item(_, index, value) => @need_for_both(index, value) <= @scratch_count
-    :start | :branch(_, _, _) | :finish => true
+    :start | :swap(_, _) | :branch(_, _, _) | :finish => true
   }
 }
 

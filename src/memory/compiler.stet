@@ -22,6 +22,11 @@ pub Compiler is Translator {
         spare = if index.operand() is none { first_temporary + 1 } else { first_temporary }
         compute(value, :item(list, operand), spare, edit code)
       }
+      :swap(first, second) => {
+        code.push(:move(:address(first_temporary), :operand(:memory(first))))
+        code.push(:move(:address(first), :operand(:memory(second))))
+        code.push(:move(:address(second), :operand(:memory(first_temporary))))
+      }
       :branch(condition, counter, _) => code.push(:jump(condition, counter, 0))
       :finish => code.push(:halt)
     }

@@ -25,6 +25,10 @@ spec fn statement_end(steps: [Step], statement: Statement, counter: Int, at: Int
       if work_at(steps, at) != :assign_item(list, index, value) { return none }
       at + 1
     }
+    :swap(first, second) => {
+      if work_at(steps, at) != :swap(first, second) { return none }
+      at + 1
+    }
     :repeat(count, loop_variable, body) => {
       top = loop_top(count, loop_variable, at)
       bottom = try block_end(steps, body, counter + 1, top)

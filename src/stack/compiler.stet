@@ -28,6 +28,12 @@ pub Compiler is Translator {
         compute(upper, @registers - 1, edit code)
         code.push(:pop_item(list))
       }
+      :swap(first, second) => {
+        code.push(:push(:memory(first)))
+        code.push(:push(:memory(second)))
+        code.push(:pop(first))
+        code.push(:pop(second))
+      }
       :branch(condition, counter, _) => {
         code.push(:push(:memory(counter)))
         code.push(:jump(condition, 0))
