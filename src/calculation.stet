@@ -31,10 +31,18 @@ pub fn Expression.source(self) -> Source? {
   :operand(try @operand())
 }
 
+// One side of a swap.
+pub type Place = variable(Variable) | item(list: Variable, index: Expression)
+
+// Whether this is a variable, and the other place's index is just that variable.
+pub fn Place.is_index_of(self, other: Place) -> Bool {
+  self is :variable(variable) and other is :item(_, :variable(index)) and index == variable
+}
+
 pub type Action =
   | assign(Variable, Expression)
   | assign_item(list: Variable, index: Expression, Expression)
-  | swap(Variable, Variable)
+  | swap(Place, Place)
   | repeat(Expression, loop_variable: Variable?, List<Statement>)
 
 // A loop's text is just its heading, such as "repeat n".
@@ -84,7 +92,11 @@ fn Calculation.perform(self, statements: [Statement], edit values: [Word]) {
         item = @locate(list, @evaluate(index, values, statement.line), statement.line)
         values[item] = @evaluate(expression, values, statement.line)
       }
-      :swap(first, second) => values.swap(first, second)
+      :swap(first, second) => {
+        a = @locate_place(first, values, statement.line)
+        b = @locate_place(second, values, statement.line)
+        values.swap(a, b)
+      }
       :repeat(count, loop_variable, body) => {
         passes = @evaluate(count, values, statement.line)
         if loop_variable is some(variable) { values[variable] = 0 }
@@ -114,6 +126,16 @@ fn Calculation.evaluate(self, expression: Expression, values: [Word], line: Int)
       if right_value == 0 and operator is :divide | :remainder { fail DivisionByZero { line } }
       operator.apply(left_value, right_value)
     }
+  }
+}
+
+fn Calculation.locate_place(self, place: Place, values: [Word], line: Int) -> Variable {
+  // The parser never names an item as a variable, so assigning an item can't change such an index.
+  require place is not :item(_, :variable(index)) or @lists.owner(index) is none
+
+  match place {
+    :variable(variable) => variable
+    :item(list, index) => @locate(list, @evaluate(index, values, line), line)
   }
 }
 

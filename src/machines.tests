@@ -187,6 +187,65 @@ test "a swap leaves out a load that would come straight after its store" {
   expect figures(:load_store, source, registers: 2)[3] == 4
 }
 
+test "the figures for swapping two items, worked by hand" {
+  source = "given v = [5, 6, 7], i = 0, j = 2; swap v[i], v[j]"
+
+  // load v[i], store t, load v[j], store v[i], load t, store v[j], halt
+  expect figures(:accumulator, source) == [27, 7, 27, 28, 12, 1]
+
+  // push i, push v[], push j, push v[], push i, pop v[], push j, pop v[], halt
+  expect figures(:stack, source, registers: 3) == [25, 9, 25, 24, 8, 0]
+  expect figures(:stack, source, registers: 2) == [31, 11, 31, 28, 12, 1]
+
+  // move t v[i], move v[i] v[j], move v[j] t, halt
+  expect figures(:memory, source) == [27, 4, 27, 28, 12, 1]
+
+  // Four loads and two stores. With three registers j is loaded twice, and with two v[i] is stored.
+  expect figures(:load_store, source, registers: 4) == [25, 7, 25, 16, 8, 0]
+  expect figures(:load_store, source, registers: 3) == [29, 8, 29, 20, 8, 0]
+  expect figures(:load_store, source, registers: 2) == [37, 10, 37, 24, 12, 1]
+}
+
+// The temporaries that each machine stores for a swap, which are the same whichever place is first.
+fn stored_by_swap(first: Str, second: Str, registers: RegisterCount) -> List<Int> {
+  places = each("{first}, {second}", "{second}, {first}")
+  source = "given v[3], x = 5, i = 0, j = 1; swap {places}"
+  Machine.all.map(machine => figures(machine, source, registers)[5])
+}
+
+test "a swap stores its first value and its computed indexes, unless they can wait in registers" {
+  expect stored_by_swap("x", "v[i]", 2) == [1, 0, 1, 0]
+  expect stored_by_swap("i", "v[i]", 2) == [1, 1, 1, 1]
+  expect stored_by_swap("i", "v[i]", 3) == [1, 0, 1, 0]
+  expect stored_by_swap("x", "v[i + 1]", 2) == [2, 1, 2, 1]
+  expect stored_by_swap("x", "v[i + 1]", 3) == [2, 1, 2, 0]
+  expect stored_by_swap("v[i]", "v[j + 1]", 2) == [2, 2, 2, 1]
+  expect stored_by_swap("v[i]", "v[j + 1]", 3) == [2, 1, 2, 0]
+  expect stored_by_swap("v[i + 1]", "v[j + 1]", 2) == [3, 3, 3, 2]
+  expect stored_by_swap("v[i + 1]", "v[j + 1]", 3) == [3, 2, 3, 1]
+  expect stored_by_swap("v[i + 1]", "v[j + 1]", 4) == [3, 2, 3, 0]
+}
+
+test "both of a swap's indexes are worked out before anything changes" {
+  (a, b, expected) = each<(Str, Str, List<Word>)>(
+    ("i", "v[i]", [1, 1, 0, 2]),
+    ("i", "v[i - 1]", [1, 2, 0, 1]),
+    ("i", "v[i + 1]", [1, 2, 1, 0]),
+    ("v[0]", "v[v[0]]", [2, 1, 0, 1]),
+    ("v[v[i]]", "v[v[2]]", [0, 2, 1, 1]),
+    ("v[i]", "v[2 - i]", [1, 2, 0, 1]),
+  )
+
+  // In a loop, i gets a register if there's one to spare.
+  swap = each("swap {a}, {b}", "swap {b}, {a}", "repeat 1 \{ swap {a}, {b} \}")
+  source = "given v = [1, 2, 0], i = 1; {swap}"
+  for registers in 2..=5 {
+    for machine in Machine.all {
+      expect run_on(machine, source, expected, registers).answers == expected
+    }
+  }
+}
+
 test "a calculation that doesn't fit is refused" {
   machine = each(Machine.all)
   expect machine.compile(Plan(parser.parse("a = 1000\n".repeat(11_000))), 8) fails TooMuchCode {

@@ -197,6 +197,28 @@ test "two variables are swapped, and no name is added to the answers" with scena
   })
 }
 
+test "items are swapped with items, with variables and with themselves" with scenarios {
+  with_tool(() => {
+    reversal = """
+      given v = [1, 2, 3, 4, 5], n = 5
+      repeat n / 2 as i \{
+        swap v[i], v[n - 1 - i]
+      \}
+      """
+    expect answers_for("-a", reversal) == ["v = [5, 4, 3, 2, 1]", "n = 5", "i = 2"]
+
+    mixture = """
+      given x = 9, v = [1, 2], w = [7, 8], k = 1
+      swap x, w[0]
+      swap v[k], w[k]
+      swap v[0], x
+      swap x, x
+      swap v[1], v[k]
+      """
+    expect answers_for("-a", mixture) == ["x = 1", "v = [7, 8]", "w = [9, 2]", "k = 1"]
+  })
+}
+
 test "mistakes in a swap are refused, and nothing is printed" with scenarios {
   with_tool(() => {
     options = each("", "-a", "-c -t")
@@ -204,6 +226,9 @@ test "mistakes in a swap are refused, and nothing is printed" with scenarios {
       == refusal(1, "line 3, column 11: i can't be assigned inside the loop that it counts")
     expect run_command(options, input: "given a = 1\nswap a, b\n")
       == refusal(1, "line 2, column 9: b has no value yet")
+
+    shift = "given v = [1, 2, 3]\nrepeat 3 as i \{\n  swap v[i], v[i + 1]\n\}\n"
+    expect run_command(options, input: shift) == refusal(1, "line 3: index 3 is outside v (0 to 2)")
   })
 }
 

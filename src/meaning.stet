@@ -1,5 +1,5 @@
 // The terms that the claims about machines and compilers are written in. None of this is ever run.
-import ./calculation { Expression, Statement, Variable, max_variables }
+import ./calculation { Expression, Place, Statement, Variable, max_variables }
 import ./cpu { Address, InstructionSet, Operand, Source, Target, first_temporary }
 import ./lists { Lists }
 import ./plan { Work }
@@ -115,6 +115,23 @@ pub spec fn is_defined(expression: Expression, lists: Lists, values: [Word]) -> 
   }
 }
 
+// The variable or item that a place stands for, given the value of each variable.
+pub spec fn place_of(place: Place, values: [Word]) -> Int {
+  match place {
+    :variable(variable) => variable
+    :item(list, index) => list + value_of(index, values)
+  }
+}
+
+// Whether a place exists, and doesn't pass an item off as the variable that's its index.
+pub spec fn is_place(place: Place, lists: Lists, values: [Word]) -> Bool {
+  match place {
+    :variable(variable) => variable < values.size
+    :item(list, index) => is_defined(:item(list, index), lists, values)
+      and if index is :variable(variable) { lists.owner(variable) is none }
+  }
+}
+
 // The variables' values once some statements are done. It's none if one that's reached names a
 // variable that doesn't exist, or an item outside its list.
 pub spec fn after_block(statements: [Statement], lists: Lists, values: [Word]) -> [Word]? {
@@ -138,8 +155,8 @@ pub spec fn after_statement(statement: Statement, lists: Lists, values: [Word]) 
       values.with_item_at(list + value_of(index, values), value_of(value, values))
     }
     :swap(first, second) => {
-      if not can_do(:swap(first, second), lists, values) { return none }
-      exchanged(values, first, second)
+      if not is_place(first, lists, values) or not is_place(second, lists, values) { return none }
+      exchanged(values, place_of(first, values), place_of(second, values))
     }
     :repeat(count, loop_variable, body) => {
       if not is_defined(count, lists, values) { return none }
@@ -191,13 +208,15 @@ pub spec fn between_passes(loop_variable: Variable?, values: [Word]) -> [Word]? 
   values.with_item_at(variable, Operator.add.apply(try values.get(variable), 1))
 }
 
-// Whether a step reaches only items that are inside their lists.
+// Whether a step reaches only items that are inside their lists, and a swap's places are in order.
 pub spec fn can_do(work: Work, lists: Lists, values: [Word]) -> Bool {
   match work {
     :assign(_, value) => is_defined(value, lists, values)
     :assign_item(list, index, value) =>
       is_defined(:item(list, index), lists, values) and is_defined(value, lists, values)
-    :swap(first, second) => first < values.size and second < values.size
+    :swap(first, second) => is_place(first, lists, values)
+      and is_place(second, lists, values)
+      and not first.is_index_of(second)
     :start | :branch(_, _, _) | :finish => true
   }
 }
@@ -213,7 +232,10 @@ pub spec fn assignment(work: Work, values: [Word]) -> (Int, Word)? {
 
 // The variables' values once a step is done.
 pub spec fn values_after(work: Work, values: [Word]) -> [Word] {
-  if work is :swap(first, second) { return exchanged(values, first, second) }
+  if work is :swap(first, second) {
+    return exchanged(values, place_of(first, values), place_of(second, values))
+  }
+
   if assignment(work, values) is some((variable, value)) and 0 <= variable < values.size {
     values.with_item_at(variable, value)
   } else {

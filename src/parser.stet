@@ -3,14 +3,15 @@
 //   statement  = "given" given {"," given}
 //              | NAME "=" sum
 //              | NAME "[" sum "]" "=" sum
-//              | "swap" NAME "," NAME
+//              | "swap" place "," place
 //              | "repeat" sum ["as" NAME] "{" {statement} "}"
 //   given      = NAME "=" NUMBER | NAME "=" "[" NUMBER {"," NUMBER} "]" | NAME "[" NUMBER "]"
+//   place      = NAME | NAME "[" sum "]"
 //   sum        = product {("+" | "-") product}
 //   product    = factor {("*" | "/" | "%") factor}
 //   factor     = NUMBER | NAME | NAME "[" sum "]" | "-" factor | "(" sum ")"
 import scan
-import ./calculation { Action, Calculation, Expression, Statement, Variable, max_variables }
+import ./calculation { Action, Calculation, Expression, Place, Statement, Variable, max_variables }
 import ./lists { Lists }
 import ./word { Operator, Word }
 
@@ -121,10 +122,15 @@ fn Parser.swap(edit self) -> Action {
 }
 
 // Reads one side of a swap, which is both read and assigned.
-fn Parser.place(edit self) -> Variable {
+fn Parser.place(edit self) -> Place {
   (name, start) = @variable_name()
+  if @peek() == '[' {
+    (list, index) = @item(name, start)
+    return :item(list, index)
+  }
+
   _ = @readable(name, start)
-  @assignable(name, start)
+  :variable(@assignable(name, start))
 }
 
 // Reads "as NAME", if it's there.

@@ -113,7 +113,14 @@ test "only a list has an index, even in a skipped loop" {
 test "reaching outside a list fails only if it's reached" {
   index = each(i32(-1), 3, 4, 65_536, 2_147_483_647, -2_147_483_648)
   lists = "given u[1], v[3], w[2]\n"
-  statement = each("a = v[{index}]", "v[{index}] = 1", "repeat v[{index}] \{\}")
+  statement = each(
+    "a = v[{index}]",
+    "v[{index}] = 1",
+    "repeat v[{index}] \{\}",
+    "swap v[{index}], u[0]",
+    "swap u[0], v[{index}]",
+    "swap v[{index}], v[{index}]",
+  )
   expect outside("{lists}{statement}") == OutsideList { line: 2, index, name: "v", size: 3 }
   expect answers("{lists}repeat 0 \{ {statement} \}").all(value => value == 0)
 }
@@ -122,6 +129,7 @@ test "a swap exchanges two variables, and swap is still a name" {
   expect answers("given a = 1, b = 2, c = 3; swap a, b; swap b,c; swap a, a") == [2, 3, 1]
   expect answers("swap = 1; swapped = 2; swap swap, swapped; swap = swap * 5") == [10, 1]
   expect answers("given swap[2]; swap[0] = 1; swap [1] = swap[0] + 1") == [1, 2]
+  expect answers("given swap = [1, 2]; swap swap[0], swap[1]") == [2, 1]
   expect answers("given a = 5; repeat 2 as swap \{\}; swap a, swap") == [2, 5]
 }
 
@@ -137,6 +145,10 @@ test "a swap needs two places and a comma, on one line, even in a skipped loop" 
   expect complaint("{start}swap c, c") == "2:6 c has no value yet"
   expect complaint("{start}swap v, a") == "2:6 v is a list, so it needs an index"
   expect complaint("{start}swap a, v") == "2:9 v is a list, so it needs an index"
+  expect complaint("{start}swap b, a[0]") == "2:9 a isn't a list"
+  expect complaint("{start}swap v[c], a") == "2:8 c has no value yet"
+  expect complaint("{start}swap v[0][0], a") == "2:10 only a list can have an index"
+  expect complaint("{start}swap v[i], v[i + 1] \} \}") == "accepted"
   expect complaint("{start}swap i, a") == "2:6 i can't be assigned inside the loop that it counts"
   expect complaint("{start}swap a, i") == "2:9 i can't be assigned inside the loop that it counts"
 }
@@ -144,6 +156,7 @@ test "a swap needs two places and a comma, on one line, even in a skipped loop" 
 test "dividing by zero fails only if it's reached" {
   expect answers("a = 0\nb = 1 / a") fails calculation.DivisionByZero { line: 2 }
   expect answers("repeat 1 % 0 \{\}") fails calculation.DivisionByZero { line: 1 }
+  expect answers("given v[1]; swap v[0], v[0 / 0]") fails calculation.DivisionByZero { line: 1 }
   expect answers("repeat 0 \{ a = 1 / 0 \}") == [0]
 }
 
@@ -169,6 +182,7 @@ test "damaged text is read or refused" (position: u8, new_byte: u8?) {
   text = each(
     "given a = -1, b = 2\nrepeat b \{ c = (a + 3) * -b # c\n\}; d = c % 7",
     "given v = [1,\n-2], w[2]\nrepeat 2 as i \{ w[v[0] - i] = v[i] \}",
+    "given v[2], a = 1\nswap a, v[a - 1]; swap v[0], a",
   )
   var source = copy text.bytes
   index = Int(position) % source.size

@@ -2,7 +2,7 @@
 // are given the same job. A loop becomes a counter, and a branch at each end.
 part proofs/plan
 
-import ./calculation { Calculation, Expression, Statement, Variable, max_variables }
+import ./calculation { Calculation, Expression, Place, Statement, Variable, max_variables }
 import ./cpu { Condition }
 import ./execution { Steps, is_met }
 import ./lists { Lists }
@@ -16,7 +16,7 @@ pub type Work =
   | start
   | assign(Variable, Expression)
   | assign_item(list: Variable, index: Expression, Expression)
-  | swap(Variable, Variable)
+  | swap(first: Place, second: Place)          // They're assigned in this order.
   | branch(Condition, Variable, target: Size)  // The target is a step's position.
   | finish
 
@@ -24,7 +24,7 @@ pub type Work =
 pub spec fn Work.assigns(self, variable: Variable) -> Bool {
   match self {
     :assign(assigned, _) => assigned == variable
-    :swap(first, second) => first == variable or second == variable
+    :swap(first, second) => first == :variable(variable) or second == :variable(variable)
     :start | :assign_item(_, _, _) | :branch(_, _, _) | :finish => false
   }
 }
@@ -138,7 +138,7 @@ fn Plan.add_statement(edit self, statement: Statement, loop_depth: Size) {
   match statement.action {
     :assign(variable, value) => @add(:assign(variable, value), loop_depth, heading)
     :assign_item(list, index, value) => @add(:assign_item(list, index, value), loop_depth, heading)
-    :swap(first, second) => @add(:swap(first, second), loop_depth, heading)
+    :swap(first, second) => @add(swap_in_order(first, second), loop_depth, heading)
     :repeat(count, loop_variable, body) => {
       counter = @counter(loop_depth) else fail NoRoomForCounter { line: statement.line }
       @add(:assign(counter, count), loop_depth, heading)
@@ -168,6 +168,18 @@ fn Plan.add_statement(edit self, statement: Statement, loop_depth: Size) {
       proof block_stays(with_body, @steps, body, free + 1, top)
     }
   }
+}
+
+// A variable is assigned before an item, which takes the least room on a stack. But if it's that
+// item's index, it has to be assigned last.
+fn swap_in_order(a: Place, b: Place) -> Work {
+  is_reversed = match (a, b) {
+    (:variable(_), :item(_, _)) => a.is_index_of(b)
+    (:item(_, _), :variable(_)) => not b.is_index_of(a)
+    else => false
+  }
+
+  if is_reversed { :swap(b, a) } else { :swap(a, b) }
 }
 
 spec fn Plan.extends(self, earlier: Plan) -> Bool {

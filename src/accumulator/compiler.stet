@@ -1,7 +1,7 @@
 // Compiles for the accumulator machine. When both sides of an operator have to be computed, the
 // right side goes first, and waits in memory. So does the index of an item that's assigned.
-import ../calculation { Expression }
-import ../cpu { Source, Temporary, first_temporary }
+import ../calculation { Expression, Place }
+import ../cpu { Source, Target, Temporary, first_temporary }
 import ../meaning { State, after_all, is_defined, value_of }
 import ../plan { Work }
 import ../translation { Translator, runs_on }
@@ -21,23 +21,19 @@ pub Compiler is Translator {
         code.push(:store(:address(variable)))
       }
       :assign_item(list, index, value) => {
-        if index.operand() is some(operand) {
-          compute(value, first_temporary, edit code)
-          code.push(:store(:item(list, operand)))
-        } else {
-          compute(index, first_temporary, edit code)
-          code.push(:store(:address(first_temporary)))
-          compute(value, first_temporary + 1, edit code)
-          code.push(:store(:item(list, :memory(first_temporary))))
-        }
+        (target, spare) = target_for(:item(list, index), first_temporary, edit code)
+        compute(value, spare, edit code)
+        code.push(:store(target))
       }
       :swap(first, second) => {
-        load(:operand(:memory(first)), edit code)
-        code.push(:store(:address(first_temporary)))
-        code.push(:load(:operand(:memory(second))))
-        code.push(:store(:address(first)))
-        code.push(:load(:operand(:memory(first_temporary))))
-        code.push(:store(:address(second)))
+        (a, next) = target_for(first, first_temporary, edit code)
+        (b, spare) = target_for(second, next, edit code)
+        load(a.source(), edit code)
+        code.push(:store(:address(spare)))
+        code.push(:load(b.source()))
+        code.push(:store(a))
+        code.push(:load(:operand(:memory(spare))))
+        code.push(:store(b))
       }
       :branch(condition, counter, _) => {
         load(:operand(:memory(counter)), edit code)
@@ -51,6 +47,20 @@ pub Compiler is Translator {
 
   spec fn represents(self, state: State, values: [Word]) -> Bool {
     @can_start(state) and state.variables == values
+  }
+}
+
+// Returns how an instruction can name a place, and the next spare temporary. An index that has to
+// be computed waits in `spare`.
+fn target_for(place: Place, spare: Temporary, edit code: List<Instruction>) -> (Target, Temporary) {
+  match place {
+    :variable(variable) => (:address(variable), spare)
+    :item(list, index) if index.operand() is some(operand) => (:item(list, operand), spare)
+    :item(list, index) => {
+      compute(index, spare, edit code)
+      code.push(:store(:address(spare)))
+      (:item(list, :memory(spare)), spare + 1)
+    }
   }
 }
 

@@ -1,6 +1,6 @@
 // Chooses which variables live in the load-store machine's registers for the whole run. The busiest
 // ones get the registers that no expression needs for its partial results.
-import ../calculation { Expression, Variable }
+import ../calculation { Expression, Place, Variable }
 import ../cpu { RegisterCount }
 import ../plan { Plan }
 import ../translation { suits }
@@ -52,10 +52,9 @@ fn busy_variables(job: Plan) -> List<Resident> {
         count_uses(index, weight, edit counts)
         count_uses(value, weight, edit counts)
       }
-      :swap(first, second) => for variable in [first, second] {
-        // This counts as one use, since a register saves nothing for a single swap.
-        counts.get_or_insert(variable, 0.0) += weight
-        _ = assigned.add(variable)
+      :swap(first, second) => {
+        count_place(first, weight, edit counts, edit assigned)
+        count_place(second, weight, edit counts, edit assigned)
       }
       :branch(_, counter, _) => counts.get_or_insert(counter, 0.0) += weight
     }
@@ -69,6 +68,22 @@ fn busy_variables(job: Plan) -> List<Resident> {
     is_loaded: job.given.has(entry.key),
     is_changed: assigned.has(entry.key),
   })
+}
+
+// A swapped variable counts as one use, since a register saves nothing on a single swap.
+fn count_place(
+  place: Place,
+  weight: F64,
+  edit counts: Map<Variable, F64>,
+  edit assigned: Set<Variable>,
+) {
+  match place {
+    :variable(variable) => {
+      counts.get_or_insert(variable, 0.0) += weight
+      _ = assigned.add(variable)
+    }
+    :item(_, index) => count_uses(index, weight, edit counts)
+  }
 }
 
 fn count_uses(expression: Expression, weight: F64, edit counts: Map<Variable, F64>) {

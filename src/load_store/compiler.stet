@@ -2,8 +2,8 @@
 // needs more registers goes first, and waits in memory only if the other side needs them all too.
 part swap
 
-import ../calculation { Expression, Variable, max_variables }
-import ../cpu { Register, RegisterCount, Temporary, first_temporary, max_registers }
+import ../calculation { Expression, Place, Variable, max_variables }
+import ../cpu { Operand, Register, RegisterCount, Temporary, first_temporary, max_registers }
 import ../lists { Lists }
 import ../meaning { State, after_all, is_defined, value_of }
 import ../plan { Work }
@@ -50,7 +50,13 @@ pub Compiler is Translator {
           code.push(:store_item(list, position, source))
         }
       }
-      :swap(first, second) => @swap(first, second, edit code)
+      :swap(first, second) => {
+        if @is_better_first(second, first) {
+          @swap(second, first, edit code)
+        } else {
+          @swap(first, second, edit code)
+        }
+      }
       :branch(condition, counter, _) => {
         tested = @fetch(:variable(counter), all_spare, edit code)
         code.push(:jump(condition, tested, 0))
@@ -128,7 +134,9 @@ pub fn Compiler.fits_in_registers(self, work: Work) -> Bool {
   match work {
     :assign(_, value) => @need(value) <= @scratch_count
     :assign_item(_, index, value) => @need_for_both(index, value) <= @scratch_count
-    :start | :swap(_, _) | :branch(_, _, _) | :finish => true
+    :swap(first, second) if @is_better_first(second, first) => @can_hold(second, first)
+    :swap(first, second) => @can_hold(first, second)
+    :start | :branch(_, _, _) | :finish => true
   }
 }
 

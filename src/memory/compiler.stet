@@ -1,6 +1,6 @@
 // Compiles for the memory-to-memory machine. Every partial result goes to a temporary, and only an
 // assignment's last instruction writes its variable, which the others may still need to read.
-import ../calculation { Expression }
+import ../calculation { Expression, Place }
 import ../cpu { Operand, Source, Target, Temporary, first_temporary }
 import ../meaning { State, after_all, is_defined, value_of }
 import ../plan { Work }
@@ -18,14 +18,15 @@ pub Compiler is Translator {
       :start => {}
       :assign(variable, value) => compute(value, :address(variable), first_temporary, edit code)
       :assign_item(list, index, value) => {
-        operand = operand_for(index, first_temporary, edit code)
-        spare = if index.operand() is none { first_temporary + 1 } else { first_temporary }
-        compute(value, :item(list, operand), spare, edit code)
+        (target, spare) = target_for(:item(list, index), first_temporary, edit code)
+        compute(value, target, spare, edit code)
       }
       :swap(first, second) => {
-        code.push(:move(:address(first_temporary), :operand(:memory(first))))
-        code.push(:move(:address(first), :operand(:memory(second))))
-        code.push(:move(:address(second), :operand(:memory(first_temporary))))
+        (a, next) = target_for(first, first_temporary, edit code)
+        (b, spare) = target_for(second, next, edit code)
+        code.push(:move(:address(spare), a.source()))
+        code.push(:move(a, b.source()))
+        code.push(:move(b, :operand(:memory(spare))))
       }
       :branch(condition, counter, _) => code.push(:jump(condition, counter, 0))
       :finish => code.push(:halt)
@@ -35,6 +36,18 @@ pub Compiler is Translator {
   spec fn can_start(self, _state: State) -> Bool { true }
 
   spec fn represents(self, state: State, values: [Word]) -> Bool { state.variables == values }
+}
+
+// Returns how an instruction can name a place, and the next spare temporary. An index that has to
+// be computed waits in `spare`.
+fn target_for(place: Place, spare: Temporary, edit code: List<Instruction>) -> (Target, Temporary) {
+  match place {
+    :variable(variable) => (:address(variable), spare)
+    :item(list, index) => {
+      operand = operand_for(index, spare, edit code)
+      (:item(list, operand), if index.operand() is none { spare + 1 } else { spare })
+    }
+  }
 }
 
 // Stores the expression's value at `target`. Temporaries below `spare` are in use.

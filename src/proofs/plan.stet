@@ -26,7 +26,7 @@ spec fn statement_end(steps: [Step], statement: Statement, counter: Int, at: Int
       at + 1
     }
     :swap(first, second) => {
-      if work_at(steps, at) != :swap(first, second) { return none }
+      if work_at(steps, at) != swap_in_order(first, second) { return none }
       at + 1
     }
     :repeat(count, loop_variable, body) => {

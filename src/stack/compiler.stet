@@ -1,7 +1,7 @@
 // Compiles for the stack machine. An expression is written in postfix order, unless that would
 // overflow the stack. Then as few parts of it as will do are computed first, and wait in memory.
-import ../calculation { Expression, Variable }
-import ../cpu { Operand, RegisterCount, Temporary, first_temporary }
+import ../calculation { Expression, Place, Variable }
+import ../cpu { Operand, RegisterCount, Target, Temporary, first_temporary }
 import ../meaning { State, after_all, is_defined, value_of }
 import ../plan { Work }
 import ../translation { Translator, runs_on }
@@ -29,10 +29,17 @@ pub Compiler is Translator {
         code.push(:pop_item(list))
       }
       :swap(first, second) => {
-        code.push(:push(:memory(first)))
-        code.push(:push(:memory(second)))
-        code.push(:pop(first))
-        code.push(:pop(second))
+        (a, next) = target_for(first, @registers, first_temporary, edit code)
+        (b, spare) = target_for(second, @registers, next, edit code)
+
+        // Assigning an item takes a third place on the stack, for its index.
+        is_cramped = a is :item(_, _) and @registers < 3
+        push_from(a, edit code)
+        if is_cramped { code.push(:pop(spare)) }
+        push_from(b, edit code)
+        pop_into(a, edit code)
+        if is_cramped { code.push(:push(:memory(spare))) }
+        pop_into(b, edit code)
       }
       :branch(condition, counter, _) => {
         code.push(:push(:memory(counter)))
@@ -48,6 +55,46 @@ pub Compiler is Translator {
 
   spec fn represents(self, state: State, values: [Word]) -> Bool {
     @can_start(state) and state.variables == values
+  }
+}
+
+// Returns where a place is, and the next spare temporary. A swap uses an index twice, and no
+// instruction copies a value on the stack, so one that has to be computed waits in `spare`.
+fn target_for(
+  place: Place,
+  room: RegisterCount,
+  spare: Temporary,
+  edit code: List<Instruction>,
+) -> (Target, Temporary) {
+  match place {
+    :variable(variable) => (:address(variable), spare)
+    :item(list, index) if index.operand() is some(operand) => (:item(list, operand), spare)
+    :item(list, index) => {
+      (rest, _) = make_fit(index, room, spare, edit code)
+      compute(rest, room, edit code)
+      code.push(:pop(spare))
+      (:item(list, :memory(spare)), spare + 1)
+    }
+  }
+}
+
+fn push_from(target: Target, edit code: List<Instruction>) {
+  match target {
+    :address(address) => code.push(:push(:memory(address)))
+    :item(list, index) => {
+      code.push(:push(index))
+      code.push(:push_item(list))
+    }
+  }
+}
+
+fn pop_into(target: Target, edit code: List<Instruction>) {
+  match target {
+    :address(address) => code.push(:pop(address))
+    :item(list, index) => {
+      code.push(:push(index))
+      code.push(:pop_item(list))
+    }
   }
 }
 
