@@ -12,7 +12,13 @@ const numbers = [1, -1, 2, 3, 7, 127, 128, -128, -129, 65_537, 2_147_483_647, -2
 
 // Names are numbered in the order that they first get a value, which is the order of the answers.
 type Term = number(Int) | name(Size) | item(Size, Term) | negative(Term) | operation(u8, Term, Term)
-type Action = set(Size, Term) | set_item(Size, Term, Term) | times(Term, Size?, List<Line>)
+
+type Action =
+  | set(Size, Term)
+  | set_item(Size, Term, Term)
+  | exchange(Term, Term)  // Each is a name or an item.
+  | times(Term, Size?, List<Line>)
+
 data Line { number: Int, action: Action }
 data Fault { line: Int }
 
@@ -21,6 +27,7 @@ type Maker {
   rng: random.Rng,
   most_names: Int,
   has_lists: Bool,  // and loop variables
+  has_swaps: Bool,
   text: Text = "",
   first_values: List<List<Int>> = [],  // of each name so far. A plain variable has one.
   variables: List<Size> = [],
@@ -68,7 +75,12 @@ fn Maker.index(edit self, list: Size, height: Int) -> Term {
   }
 
   if height == 0 or @one_in(3) { return :number(@rng.below(size)) }
-  rest = Term.operation('%', @term(height - 1), :number(size))
+  inside(@term(height - 1), size)
+}
+
+// Makes a term into one that's from 0 to below `size`.
+fn inside(term: Term, size: Int) -> Term {
+  rest = Term.operation('%', term, :number(size))
   :operation('%', :operation('+', rest, :number(size)), :number(size))
 }
 
@@ -78,12 +90,7 @@ fn Maker.write(edit self, term: Term, least_precedence: Int) {
   if has_parentheses { @text.add("(") }
   match term {
     :number(n) => @text.add("{n}")
-    :name(index) => @text.add("v{index}")
-    :item(list, index) => {
-      @text.add("v{list}[")
-      @write(index, 1)
-      @text.add("]")
-    }
+    :name(_) | :item(_, _) => @write_place(term)
     :negative(inner) => {
       @text.add("-")
       @write(inner, 3)
@@ -97,6 +104,15 @@ fn Maker.write(edit self, term: Term, least_precedence: Int) {
   }
 
   if has_parentheses { @text.add(")") }
+}
+
+fn Maker.write_place(edit self, place: Term) {
+  if place is :name(index) { @text.add("v{index}") }
+  if place is :item(list, index) {
+    @text.add("v{list}[")
+    @write(index, 1)
+    @text.add("]")
+  }
 }
 
 table precedence(term: Term) -> Int {
@@ -153,7 +169,14 @@ fn Maker.lines(edit self, loop_depth: Int) -> List<Line> {
   for _ in 0..=@rng.below(4 + @most_names / 6) {
     if loop_depth == 0 and @one_in(4) { @add_givens(1) }
     number = @text.count("\n") + 1
-    action = if loop_depth < 3 and @one_in(4) { @any_loop(loop_depth) } else { @assignment() }
+    action = if loop_depth < 3 and @one_in(4) {
+      @any_loop(loop_depth)
+    } else if @has_swaps and @one_in(2) and @any_swap() is some(action) {
+      action
+    } else {
+      @assignment()
+    }
+
     lines.push(Line { number, action })
     @end_statement()
   }
@@ -203,6 +226,32 @@ fn Maker.assignment(edit self) -> Action {
   :set(name, value)
 }
 
+// Returns none if there's nothing to swap yet.
+fn Maker.any_swap(edit self) -> Action? {
+  var a = try @place(), b = try @place()
+
+  // Often one place decides where the other is.
+  if not @lists.is_empty() and @one_in(3) {
+    list = @one_of(@lists)
+    b = :item(list, inside(a, @first_values[list].size))
+  }
+
+  if @one_in(2) { swap(edit a, edit b) }
+  @text.add("swap ")
+  @write_place(a)
+  @text.add(if @one_in(4) { "," } else { ", " })
+  @write_place(b)
+  :exchange(a, b)
+}
+
+fn Maker.place(edit self) -> Term? {
+  free = @variables.filter(name => not @loop_variables.has(name))
+  if not free.is_empty() and (@lists.is_empty() or @one_in(2)) { return :name(@one_of(free)) }
+  if @lists.is_empty() { return none }
+  (list, height) = (@one_of(@lists), @rng.below(4))
+  :item(list, @index(list, height))
+}
+
 fn wrapped(n: Int) -> Int { (n + (1 << 31)).floor_mod(1 << 32) - (1 << 31) }
 
 // Returns none if the term divides by zero, or has an index outside its list.
@@ -226,6 +275,15 @@ fn term_value(term: Term, values: [List<Int>]) -> Int? {
   }
 }
 
+// Returns a place's name, and its position among that name's values.
+fn position_of(place: Term, values: [List<Int>]) -> (Size, Int)? {
+  match place {
+    :name(name) => (name, 0)
+    :item(list, index) => (list, try term_value(index, values))
+    else => panic("not a place")
+  }
+}
+
 fn follow(lines: [Line], edit values: List<List<Int>>, edit assigned: Set<Size>) {
   for line in lines {
     fault = Fault { line: line.number }
@@ -239,6 +297,13 @@ fn follow(lines: [Line], edit values: List<List<Int>>, edit assigned: Set<Size>)
         value = term_value(term, values) else fail fault
         if not (0 <= position < values[list].size) { fail fault }
         values[list][position] = value
+      }
+      :exchange(a, b) => {
+        (some(x), some(y)) = (term_value(a, values), term_value(b, values)) else fail fault
+        (a_name, a_position) = position_of(a, values) else fail fault
+        (b_name, b_position) = position_of(b, values) else fail fault
+        values[a_name][a_position] = y
+        values[b_name][b_position] = x
       }
       :times(count, variable, body) => {
         passes = term_value(count, values) else fail fault
@@ -263,9 +328,9 @@ pub data Sample {
   has_unset_name: Bool,  // It's only assigned in loops that are skipped.
 }
 
-fn any_sample(edit rng: random.Rng, has_lists: Bool = false) -> Sample {
+fn any_sample(edit rng: random.Rng, has_lists: Bool = false, has_swaps: Bool = false) -> Sample {
   most_names = [2, 5, 5, 10, 24][rng.below(5)]
-  var maker = Maker { rng: random.new(rng.below(1 << 32)), most_names, has_lists }
+  var maker = Maker { rng: random.new(rng.below(1 << 32)), most_names, has_lists, has_swaps }
   maker.add_givens(rng.below(most_names + 1))
   lines = maker.lines(0)
   var values = copy maker.first_values, assigned = Set<Size>(), fault_line: Int? = none
@@ -277,16 +342,21 @@ fn any_sample(edit rng: random.Rng, has_lists: Bool = false) -> Sample {
 }
 
 // Returns a calculation that doesn't divide by zero, or reach outside a list.
-pub fn any_calculation(seed: Int, has_lists: Bool = false) -> Sample {
+pub fn any_calculation(seed: Int, has_lists: Bool = false, has_swaps: Bool = false) -> Sample {
   var rng = random.new(seed)
   loop {
-    sample = any_sample(edit rng, has_lists)
+    sample = any_sample(edit rng, has_lists, has_swaps)
     if sample.fault_line is none { return sample }
   }
 }
 
-fn check_calculation(seed: Int, registers: RegisterCount, has_lists: Bool = false) {
-  Sample { text, expected, .. } = any_calculation(seed, has_lists)
+fn check_calculation(
+  seed: Int,
+  registers: RegisterCount,
+  has_lists: Bool = false,
+  has_swaps: Bool = false,
+) {
+  Sample { text, expected, .. } = any_calculation(seed, has_lists, has_swaps)
   source = parser.parse(text)
   expect source.answers() == expected
   job = Plan(source)
@@ -297,12 +367,12 @@ fn check_calculation(seed: Int, registers: RegisterCount, has_lists: Bool = fals
 }
 
 test "every machine agrees with the model" (seed: u32, registers: RegisterCount) {
-  check_calculation(seed, registers, has_lists: each(false, true))
+  check_calculation(seed, registers, has_lists: each(false, true), has_swaps: each(false, true))
 }
 
 test "every machine agrees with the model when registers are scarce" {
-  has_lists = each(false, true)
-  for seed in 0..200 { check_calculation(seed, 2 + seed % 4, has_lists) }
+  (has_lists, has_swaps) = (each(false, true), each(false, true))
+  for seed in 0..200 { check_calculation(seed, 2 + seed % 4, has_lists, has_swaps) }
 }
 
 test "every machine agrees with the model when variables fill the registers, or are never set" {
@@ -338,9 +408,10 @@ test "a division by zero is refused with the model's line" {
 }
 
 test "an index outside its list is refused with the model's line" {
+  has_swaps = each(false, true)
   var rng = random.new(1), outside = 0
   for _ in 0..1000 {
-    sample = any_sample(edit rng, has_lists: true)
+    sample = any_sample(edit rng, has_lists: true, has_swaps: has_swaps)
     var line: Int? = none
     _ = parser.parse(sample.text).answers() catch failure {
       outside += Int(failure is OutsideList(_))
