@@ -1,6 +1,6 @@
 // Runs the machines side by side, a statement at a time, and shows each instruction with the value
 // that it wrote. The marks on temporary values come from watching what the hardware does.
-import ./cpu { Activity, Address, Cpu, first_temporary }
+import ./cpu { Activity, Address, Cpu, Register, first_temporary }
 import ./encoding { read_opcode }
 import ./machines { Program }
 import ./plan { Plan }
@@ -30,7 +30,8 @@ data Section { heading: Text, columns: List<List<Cell>> }
 pub fn write_trace<E>(job: Plan, programs: [Program], add: fn([u8]) fails E) {
   var processors = programs.map(program => Cpu.new(program.registers, job.given, job.lists))
   var page = List<Section>(), first = 0
-  add("{legend}\n\n")
+  has_swaps = job.steps.any(step => step.work is :swap(_, _))
+  add(if has_swaps { "{legend} or moved\n\n" } else { "{legend}\n\n" })
   while first < job.steps.size {
     var end = first + 1
     while end < job.steps.size and job.steps[end].heading is none { end += 1 }
@@ -42,7 +43,8 @@ pub fn write_trace<E>(job: Plan, programs: [Program], add: fn([u8]) fails E) {
 
     if events.any(column => not column.is_empty()) {
       heading = job.steps[first].heading else panic("a statement starts with a heading")
-      page.push(Section { heading, columns: events.map(column => cells(column)) })
+      is_swap = job.steps[first].work is :swap(_, _)
+      page.push(Section { heading, columns: events.map(column => cells(column, is_swap)) })
     }
 
     has_jumped = events[0].last()?.has_jumped else false
@@ -94,32 +96,57 @@ fn items_reached(activity: Activity, job: Plan) -> List<Text> {
   })
 }
 
-fn cells(events: [Event]) -> List<Cell> {
-  List.filled_by(events.size, index => {
+fn cells(events: [Event], is_swap: Bool) -> List<Cell> {
+  var column = List.filled_by(events.size, index => {
     event = events[index]
     value = match event.activity.write {
       :memory(_, written) | :register(_, written) => "{written}"
       :nothing => if event.has_jumped { "taken" } else { "" }
     }
 
-    Cell { assembly: event.assembly, value, mark: mark(event, events[index + 1..]) }
+    Cell { assembly: event.assembly, value, mark: mark(event, events[index + 1..], is_swap) }
   })
+
+  // Every swap holds a value. If that was in a register already, so that its load was left out, the
+  // mark goes on its store.
+  if is_swap and column.all(cell => cell.mark is :unmarked) {
+    column[column.size - 1].mark = :waiting
+  }
+
+  column
 }
 
-// A result in a register has waited if something else is computed before it's used.
-fn mark(event: Event, later: [Event]) -> Mark {
+fn mark(event: Event, later: [Event], is_swap: Bool) -> Mark {
   match event.activity.write {
     :memory(address, _) if address >= first_temporary => :stored
-    :register(register, _) if event.computes => {
-      for next in later {
-        if next.activity.has_read(register) { return :unmarked }
-        if next.computes { return :waiting }
-      }
-
-      :unmarked
-    }
+    :register(register, _) if event.computes and outlasts_a_result(register, later) => :waiting
+    :register(register, _) if is_swap and outlasts_its_place(event, register, later) => :waiting
     else => :unmarked
   }
+}
+
+// Whether a register's value is still used after something else has been computed. That needn't be
+// its first use, since a swap uses an index twice.
+fn outlasts_a_result(register: Register, later: [Event]) -> Bool {
+  var has_waited = false
+  for next in later {
+    if has_waited and next.activity.has_read(register) { return true }
+    if next.activity.write is :register(written, _) and written == register { return false }
+    if next.computes { has_waited = true }
+  }
+
+  false
+}
+
+// Whether a value is kept for a swap's last instruction, while the place that it came from is
+// assigned. That place is a variable or an item in memory, or a register that the event read.
+fn outlasts_its_place(event: Event, register: Register, later: [Event]) -> Bool {
+  used = later.find_where(next => next.activity.has_read(register)) else return false
+  used == later.size - 1 and later[..used].any(next => match next.activity.write {
+    :memory(address, _) => address < first_temporary
+    :register(written, _) => event.activity.has_read(written)
+    :nothing => false
+  })
 }
 
 data Widths { assembly: Size, value: Size }

@@ -96,11 +96,60 @@ test "a loop's variable is counted under its own headings, and isn't a temporary
   expect marks(text, each(Machine.all)) == (0, 0)
 }
 
+test "a swap has one heading, and each machine marks the value that it holds" {
+  expect traced(Plan(parser.parse("given a = 1, b = 2\nswap a,  b # why")), 8).lines() == [
+    "* a temporary value is stored in memory",
+    "+ a temporary value waits in a register, or on the stack, while another is computed or moved",
+    "",
+    "  accumulator      | stack       | memory-memory      | load-store",
+    "line 2: swap a, b",
+    "  load a       1   | push a  1 + | move %t1, a    1 * | load r0, a   1 +",
+    "  store %t1    1 * | push b  2   | move a, b      2   | load r1, b   2",
+    "  load b       2   | pop a   2   | move b, %t1    1   | store a, r1  2",
+    "  store a      2   | pop b   1   |                    | store b, r0  1",
+    "  load %t1     1   |             |                    |",
+    "  store b      1   |             |                    |",
+    "finish",
+    "  halt             | halt        | halt               | halt",
+    "",
+  ]
+}
+
+test "a swap's value is marked if its variable has a register, or its load is left out" {
+  looped = traced(Plan(parser.parse("given a = 1, b = 2; repeat 1 \{ swap a, b \}")), 8)
+  expect column(looped, :load_store)[3..6] == ["move r0, r6 1 +", "move r6, r7 2", "move r7, r0 1"]
+
+  stored = traced(Plan(parser.parse("given a = 1, b = 2; a = 5; swap a, b")), 2)
+  expect column(stored, :load_store)[1..5]
+    == ["store a, r0 5", "load r1, b 2", "store a, r1 2", "store b, r0 5 +"]
+}
+
+test "a swap's index is marked only if it's computed" {
+  text = traced(Plan(parser.parse("given v = [5, 6, 7], i = 0, j = 1; swap v[i], v[j + 1]")), 8)
+  expect column(text, :load_store) == [
+    "load r0, j 1",
+    "add r0, r0, #1 2 +",
+    "load r1, i 0",
+    "load r2, v[r0] (v[2]) 7 +",
+    "load r3, v[r1] (v[0]) 5",
+    "store v[r0], r3 (v[2]) 5",
+    "store v[r1], r2 (v[0]) 7",
+    "halt",
+  ]
+  expect Machine.all.map(machine => marks(text, machine)) == [(2, 0), (1, 1), (2, 0), (0, 2)]
+}
+
+test "only a calculation with a swap has moves in its legend" {
+  expect traced(Plan(parser.parse("swap = 1")), 8).lines()[1].ends_with("another is computed")
+}
+
 test "a trace has every instruction and temporary that the figures count" (
   seed: u32,
   registers: RegisterCount,
 ) {
-  source = parser.parse(any_calculation(seed, has_lists: each(false, true)).text)
+  source = parser.parse(
+    any_calculation(seed, has_lists: each(false, true), has_swaps: each(false, true)).text
+  )
   job = Plan(source)
   text = traced(job, registers)
   for machine in Machine.all {
