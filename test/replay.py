@@ -22,6 +22,10 @@ def arithmetic(operation, x, y):
     return (exact + 2**31) % 2**32 - 2**31
 
 
+def is_swap(heading):
+    return ": swap " in heading
+
+
 @dataclass
 class Cell:
     """What the trace should show for one executed instruction."""
@@ -33,7 +37,8 @@ class Cell:
 
 @dataclass
 class Value:
-    """A number, and if arithmetic or a look-up made it, where that was and where it was then stored."""
+    """A number, where it was computed or read, and where it was then stored as a temporary. It has a
+    statement and a step only if arithmetic or a look-up made it."""
     number: int
     statement: int = 0
     step: int = 0
@@ -47,7 +52,7 @@ class Emulator:
         self.code, self.names, self.pc = code, names, 0
         self.memory = {address: Value(number) for address, number in enumerate(given)}
         self.registers, self.stack = [Value(0)] * register_count, []
-        self.sections, self.cell = [], None
+        self.sections, self.cell, self.shown = [], None, None
         self.steps = self.fetched = self.read = self.written = self.temporaries = 0
 
     def take(self, size, signed=False):
@@ -66,7 +71,8 @@ class Emulator:
         if mode == 1:
             address, name = self.address()
             self.read += 4
-            return self.memory.get(address, Value(0)), name
+            value = self.memory.get(address, Value(0))
+            return value if address >= 0x8000 else self.copied(value), name
         value = self.take({2: 1, 3: 4}[mode], signed=True)
         return Value(value), f"#{value}"
 
@@ -96,7 +102,7 @@ class Emulator:
         return self.item(start, index), f"{name}[{shown}]"
 
     def show(self, value):
-        self.cell.value = str(value.number)
+        self.cell.value, self.shown = str(value.number), value
         return value
 
     # The marks come from the flow of values, and not from addresses or register numbers. An operand
@@ -111,6 +117,20 @@ class Emulator:
             elif any(self.steps > other.step > value.step for other in partial):
                 value.computed_at.mark = "+"
 
+    # A swap has to keep the value that it assigns last, and each index that it computes. That gets
+    # a * where it was stored, or else a + where this statement first handled it.
+    def keep(self, value):
+        if self.is_recent(value.stored_at):
+            value.stored_at.mark = "*"
+        else:
+            (value.computed_at if self.is_recent(value.computed_at) else self.cell).mark = "+"
+
+    def is_recent(self, cell):
+        return any(cell is other for other in self.sections[-1][1])
+
+    def copied(self, value):
+        return Value(value.number, computed_at=self.cell)
+
     def computed(self, number):
         return Value(number, len(self.sections), self.steps, self.cell)
 
@@ -120,9 +140,10 @@ class Emulator:
 
     def store(self, place, value):
         self.written += 4
-        self.temporaries += place[0] >= 0x8000
         self.memory[place[0]] = self.show(value)
-        value.stored_at = self.cell
+        if place[0] >= 0x8000:
+            self.temporaries += 1
+            value.stored_at = self.cell
         return place[1]
 
     def jump(self, operation, value):
@@ -194,10 +215,14 @@ class Emulator:
                 registers[r] = self.show(self.look_up(start, registers[s]))
                 return f"load r{r}, {name}[r{s}]"
             self.use(registers[s], registers[r])
+            if is_swap(self.sections[-1][0]) and registers[s].statement == len(self.sections):
+                self.keep(registers[s])
             self.store((self.item(start, registers[s]), name), registers[r])
             return f"store {name}[r{s}], r{r}"
         if operation == 1:
             registers[r], name = self.operand(mode) if mode else (registers[s], f"r{s}")
+            if not self.is_recent(registers[r].computed_at):
+                registers[r] = self.copied(registers[r])
             self.show(registers[r])
             return f"{'load' if mode else 'move'} r{r}, {name}"
         if operation == 2:
@@ -223,6 +248,8 @@ class Emulator:
             assert text == listed, (text, listed)
             if not opcode:
                 break
+            if is_swap(self.sections[-1][0]) and assembly[self.pc][1]:
+                self.keep(self.shown)
         traffic = [self.fetched, self.read, self.written]
         answers = [self.memory.get(address, Value(0)).number for address in range(len(self.names))]
         return [len(self.code), self.steps, *traffic, sum(traffic), self.temporaries], answers
@@ -286,8 +313,8 @@ def locate(term, values, reached):
 
 
 class Calculation:
-    def __init__(self, most_names, has_lists):
-        self.most_names, self.lines = most_names, []
+    def __init__(self, most_names, has_lists, has_swaps):
+        self.most_names, self.has_swaps, self.lines = most_names, has_swaps, []
         self.first = {}  # each name's words at the start
         self.variables, self.lists, self.loop_variables = [], [], []
         if has_lists:
@@ -303,8 +330,11 @@ class Calculation:
         self.first[name] = words
         self.lines.append(f"given {name} = {words if len(words) > 1 else words[0]}")
 
+    def free_variables(self):
+        return [name for name in self.variables if name not in self.loop_variables]
+
     def variable_to_assign(self):
-        free = [name for name in self.variables if name not in self.loop_variables]
+        free = self.free_variables()
         if free and not (len(self.first) < self.most_names and random.random() < 0.3):
             return random.choice(free)
         name = f"v{len(self.first)}"
@@ -325,17 +355,62 @@ class Calculation:
             self.loop_variables = outer
             self.lines.append("}")
             return heading, count, names[0] if names else None, body
+        if self.has_swaps and (self.lists or self.free_variables()) and random.random() < 0.6:
+            is_by_index = self.lists and random.random() < 0.2
+            return self.swap_by_index() if is_by_index else self.swap(self.place(), self.place())
         term = expression(random.randrange(6), self)
         is_item = self.lists and random.random() < 0.5
         target = item(random.randrange(4), self) if is_item else self.variable_to_assign()
-        self.lines.append(f"{written(target)} = {written(term)}")
-        return f"line {len(self.lines)}: {self.lines[-1]}", term, target, None
+        return self.assignment(target, term)
+
+    def line(self, text):
+        self.lines.append(text)
+        return f"line {len(self.lines)}: {text}"
+
+    def assignment(self, target, term):
+        return self.line(f"{written(target)} = {written(term)}"), term, target, None
+
+    def place(self):
+        if self.free_variables() and (not self.lists or random.random() < 0.5):
+            return random.choice(self.free_variables())
+        return item(random.randrange(4), self)
+
+    # A swap has one place as its expression, and the other as what's assigned.
+    def swap(self, *places):
+        a, b = random.sample(places, 2)
+        return self.line(f"swap {written(a)}, {written(b)}"), a, b, None
+
+    # Sets a variable, and swaps the item that it's the index of, often with that same variable.
+    def swap_by_index(self):
+        heading, index = self.line("repeat 1 {").removesuffix(" {"), self.variable_to_assign()
+        body = [self.assignment(index, random.randrange(4))]
+        other = random.choice([index, self.place()])
+        body.append(self.swap(("[", random.choice(self.lists), index), other))
+        self.lines.append("}")
+        return heading, 1, None, body
+
+
+def exchange(places, values):
+    """Returns the items that a swap reaches: its own twice, and those in their indexes once."""
+    reached, found = [], []
+    for place in places:
+        if isinstance(place, tuple):
+            found.append((values[place[1]], locate(place, values, reached)))
+            reached.append(reached[-1])
+        else:
+            found.append((values[place], 0))
+    (a, i), (b, j) = found
+    a[i], b[j] = b[j], a[i]
+    return sorted(reached)
 
 
 def follow(statements, values):
     """Yields the heading of each statement that's executed, the value that it ends with, and the
     items that it reaches."""
     for heading, term, target, body in statements:
+        if is_swap(heading):
+            yield heading, None, exchange([term, target], values)
+            continue
         reached = []
         value = evaluate(term, values, reached)
         if isinstance(target, tuple):
@@ -375,8 +450,11 @@ def traced_sections(pages, machine):
     return [(heading, cells) for heading, cells in sections if cells]
 
 
-# Once a loop's variable is set to 0, its counter may be loaded for the test on the way in.
+# Once a loop's variable is set to 0, its counter may be loaded for the test on the way in. A swap
+# may end with either of its values.
 def assigned_value(heading, cells):
+    if is_swap(heading):
+        return None
     values = [cell.value for cell in cells if cell.value not in ("", "taken")]
     return int(values[0 if heading.endswith("(start at 0)") else -1])
 
@@ -424,6 +502,7 @@ def check(calculation, register_count):
 
 
 random.seed(1)
-for trial in range(600):
+for trial in range(1000):
     register_count = random.choice([2, 2, 3, 4, 5, 8, 16, random.randint(2, 16)])
-    check(Calculation(random.choice([4, 4, 10, 24]), has_lists=trial >= 300), register_count)
+    has_lists, has_swaps = 300 <= trial < 900, trial >= 600
+    check(Calculation(random.choice([4, 4, 10, 24]), has_lists, has_swaps), register_count)
