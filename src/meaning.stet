@@ -183,6 +183,22 @@ pub proof fn changes_one_item(statement: Statement, lists: Lists, values: [Word]
   }
 }
 
+// A swap gives each of its places the other's old value, and changes nothing else. Both places are
+// found before anything changes, and one that's an item is inside its list.
+pub proof fn exchanges_two_places(statement: Statement, lists: Lists, values: [Word]) {
+  claim if statement.action is :swap(first, second)
+      and after_statement(statement, lists, values) is some(end) {
+    (a, b) = (place_of(first, values), place_of(second, values))
+    end[a] == values[b]
+      and end[b] == values[a]
+      and (every variable, word in end {
+        variable == a or variable == b or word == values[variable]
+      })
+      and (if first is :item(list, _) { lists.owners[a] == list })
+      and (if second is :item(list, _) { lists.owners[b] == list })
+  }
+}
+
 pub spec fn after_passes(
   body: [Statement],
   loop_variable: Variable?,

@@ -8,7 +8,7 @@ import ./execution { Steps, is_met }
 import ./lists { Lists }
 import ./meaning {
   after_block, after_passes, after_statement, assignment, before_passes, between_passes, can_do,
-  first_values, is_defined, value_of, values_after,
+  first_values, is_defined, place_of, value_of, values_after,
 }
 import ./word { Word }
 

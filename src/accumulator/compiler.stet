@@ -2,7 +2,7 @@
 // right side goes first, and waits in memory. So does the index of an item that's assigned.
 import ../calculation { Expression, Place }
 import ../cpu { Source, Target, Temporary, first_temporary }
-import ../meaning { State, after_all, is_defined, value_of }
+import ../meaning { State, after_all, exchanged, is_defined, value_of }
 import ../plan { Work }
 import ../translation { Translator, runs_on }
 import ../word { Word }
@@ -28,12 +28,7 @@ pub Compiler is Translator {
       :swap(first, second) => {
         (a, next) = target_for(first, first_temporary, edit code)
         (b, spare) = target_for(second, next, edit code)
-        load(a.source(), edit code)
-        code.push(:store(:address(spare)))
-        code.push(:load(b.source()))
-        code.push(:store(a))
-        code.push(:load(:operand(:memory(spare))))
-        code.push(:store(b))
+        exchange(a, b, spare, edit code)
       }
       :branch(condition, counter, _) => {
         load(:operand(:memory(counter)), edit code)
@@ -62,6 +57,31 @@ fn target_for(place: Place, spare: Temporary, edit code: List<Instruction>) -> (
       (:item(list, :memory(spare)), spare + 1)
     }
   }
+}
+
+// The first value waits in `spare` while the second is copied over it.
+fn exchange(a: Target, b: Target, spare: Temporary, edit code: List<Instruction>) {
+  claim runs_on(old code, code)
+  claim every start: State {
+    if after_all(old code, start) is some(before)
+        and before.registers.size > 0
+        and before.address_of(a) is some(first)
+        and before.address_of(b) is some(second)
+        and max(first, second) < first_temporary
+        and (a is not :item(_, :memory(index)) or index != spare)
+        and (b is not :item(_, :memory(index)) or (index != spare and index != first)) {
+      after_all(code, start) is some(end)
+        and end.registers.size > 0
+        and end.variables == exchanged(before.variables, first, second)
+    }
+  }
+
+  load(a.source(), edit code)
+  code.push(:store(:address(spare)))
+  code.push(:load(b.source()))
+  code.push(:store(a))
+  code.push(:load(:operand(:memory(spare))))
+  code.push(:store(b))
 }
 
 // Leaves the expression's value in the accumulator. Temporaries below `spare` are in use.

@@ -5,7 +5,7 @@ part swap
 import ../calculation { Expression, Place, Variable, max_variables }
 import ../cpu { Operand, Register, RegisterCount, Temporary, first_temporary, max_registers }
 import ../lists { Lists }
-import ../meaning { State, after_all, is_defined, value_of }
+import ../meaning { State, after_all, exchanged, is_defined, is_place, place_of, value_of }
 import ../plan { Work }
 import ../translation { Translator, runs_on }
 import ../word { Word }

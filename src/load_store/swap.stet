@@ -12,6 +12,19 @@ type Location =
   | far_item(list: Variable, index: Operand)
 
 fn Compiler.swap(self, first: Place, second: Place, edit code: List<Instruction>) {
+  claim runs_on(old code, code)
+  claim every start: State, values: List<Word> {
+    if after_all(old code, start) is some(before)
+        and @holds(before, values)
+        and is_place(first, before.lists, values)
+        and is_place(second, before.lists, values)
+        and not first.is_index_of(second) {
+      after_all(code, start) is some(end)
+        and @holds(end, exchanged(values, place_of(first, values), place_of(second, values)))
+        and @leaves_residents(before, end)
+    }
+  }
+
   if @can_hold(first, second) {
     (a, next) = @locate(first, all_spare, edit code)
     (b, spare) = @locate(second, next, edit code)
@@ -52,6 +65,29 @@ fn Compiler.locate(
   spare: Spare,
   edit code: List<Instruction>,
 ) -> (Location, Spare) {
+  proved require spare.register >= 0 and if place is :item(_, index) { @has_room(index, spare) }
+  claim result.0 is not :far_item(_, _) and @is_clear_of(result.0, result.1)
+  spec taken = Int(place is :item(_, index) and @home(index) is none)
+  claim result.1 == Spare { ..spare, register: spare.register + taken }
+  claim if result.0 is :item(_, register) and register >= @scratch_count {
+    place is :item(_, index) and @home(index) == register
+  }
+
+  claim (result.0 is :item(_, _)) == (place is :item(_, _))
+  claim runs_on(old code, code)
+  claim every start: State, values: List<Word> {
+    if after_all(old code, start) is some(before)
+        and @holds(before, values)
+        and is_place(place, before.lists, values) {
+      after_all(code, start) is some(end)
+        and @variable_at(result.0, end) == place_of(place, values)
+        and @holds(end, values)
+        and end.keeps_registers(before, spare.register)
+        and end.variables == before.variables
+        and end.keeps_temporaries(before, spare.temporary)
+    }
+  }
+
   match place {
     :variable(variable) if @home(:variable(variable)) is some(home) => (:register(home), spare)
     :variable(variable) => (:memory(variable), spare)
@@ -81,26 +117,72 @@ fn Compiler.locate_from_memory(
 }
 
 fn Compiler.exchange(self, a: Location, b: Location, spare: Spare, edit code: List<Instruction>) {
+  proved require 0 <= spare.register < @scratch_count and a is not :far_item(_, _)
+  proved require @is_clear_of(a, spare) and @is_clear_of(b, spare)
+  claim runs_on(old code, code)
+  claim every start: State, values: List<Word> {
+    if after_all(old code, start) is some(before)
+        and @holds(before, values)
+        and @variable_at(a, before) is some(first)
+        and @variable_at(b, before) is some(second)
+        and not @is_indexed_by(b, first) {
+      after_all(code, start) is some(end)
+        and @holds(end, exchanged(values, first, second))
+        and @leaves_residents(before, end)
+    }
+  }
+
   held = u8(spare.register)
   read(a, held, edit code)
+  @overwrite(a, b, spare, edit code)
+  @write(b, held, edit code)
+}
+
+// Copies b's value over a's, and keeps the value that's held in the first spare register.
+fn Compiler.overwrite(self, a: Location, b: Location, spare: Spare, edit code: List<Instruction>) {
+  proved require 0 <= spare.register < @scratch_count and a is not :far_item(_, _)
+  proved require @is_clear_of(a, spare) and @is_clear_of(b, spare)
+  claim runs_on(old code, code)
+  claim every start: State, values: List<Word> {
+    if after_all(old code, start) is some(before)
+        and @holds(before, values)
+        and @variable_at(a, before) is some(first)
+        and @variable_at(b, before) is some(second)
+        and not @is_indexed_by(b, first) {
+      after_all(code, start) is some(end)
+        and @holds(end, values.with_item_at(first, values[second]))
+        and @leaves_residents(before, end)
+        and end.registers[spare.register] == before.registers[spare.register]
+        and @variable_at(b, end) == second
+    }
+  }
+
+  held = u8(spare.register)
   if a is :register(home) {
     read(b, home, edit code)
   } else if b is :register(home) {
-    write(a, home, edit code)
+    @write(a, home, edit code)
   } else if held + 1 < @scratch_count {
     read(b, held + 1, edit code)
-    write(a, held + 1, edit code)
+    @write(a, held + 1, edit code)
   } else {
     code.push(:store(spare.temporary, held))
     read(b, held, edit code)
-    write(a, held, edit code)
+    @write(a, held, edit code)
     code.push(:load(held, :memory(spare.temporary)))
   }
-
-  write(b, held, edit code)
 }
 
 fn read(location: Location, target: Register, edit code: List<Instruction>) {
+  claim runs_on(old code, code)
+  claim every start: State {
+    if after_all(old code, start) is some(before)
+        and word_at(location, before) is some(value)
+        and target < before.registers.size {
+      after_all(code, start) == before.with_register(target, value)
+    }
+  }
+
   match location {
     :register(home) => code.push(:move(target, home))
     :memory(variable) => load(target, variable, edit code)
@@ -113,7 +195,20 @@ fn read(location: Location, target: Register, edit code: List<Instruction>) {
 }
 
 // A far item is assigned last, when every register but `source` is free to take its index.
-fn write(location: Location, source: Register, edit code: List<Instruction>) {
+fn Compiler.write(self, location: Location, source: Register, edit code: List<Instruction>) {
+  claim runs_on(old code, code)
+  claim every start: State, values: List<Word> {
+    if after_all(old code, start) is some(before)
+        and @holds(before, values)
+        and @variable_at(location, before) is some(variable)
+        and before.registers.get(source) is some(value) {
+      after_all(code, start) is some(end)
+        and @holds(end, values.with_item_at(variable, value))
+        and @leaves_residents(before, end)
+        and if location is :memory(_) | :item(_, _) { end == before.stored(variable, value) }
+    }
+  }
+
   match location {
     :register(home) => code.push(:move(home, source))
     :memory(variable) => code.push(:store(variable, source))
@@ -123,5 +218,51 @@ fn write(location: Location, source: Register, edit code: List<Instruction>) {
       code.push(:load(free, index))
       code.push(:store_item(list, free, source))
     }
+  }
+}
+
+spec fn word_at(location: Location, state: State) -> Word? {
+  match location {
+    :register(home) => state.registers.get(home)
+    :memory(variable) => state.variables[variable]
+    :item(list, index) => state.item(list, try state.registers.get(index))
+    :far_item(list, index) => state.item(list, state.fetch(index))
+  }
+}
+
+// The variable or item that's kept at a location, if there is one.
+spec fn Compiler.variable_at(self, location: Location, state: State) -> Variable? {
+  match location {
+    :register(home) => {
+      variable = (try @residents.get(home - @scratch_count)).variable
+      if @home(:variable(variable)) == home { variable } else { none }
+    }
+    :memory(variable) => if @home(:variable(variable)) is none { variable } else { none }
+    :item(list, index) => state.lists.item(list, try state.registers.get(index))
+    :far_item(list, index) => state.lists.item(list, state.fetch(index))
+  }
+}
+
+// Whether a location's index is safe from code that overwrites only what's spare.
+spec fn Compiler.is_clear_of(self, location: Location, spare: Spare) -> Bool {
+  match location {
+    :item(_, index) => index < spare.register or index >= @scratch_count
+    :far_item(_, :memory(address)) => address < spare.temporary
+    else => true
+  }
+}
+
+spec fn Compiler.is_indexed_by(self, location: Location, variable: Variable) -> Bool {
+  match location {
+    :item(_, index) => @home(:variable(variable)) == index
+    :far_item(_, index) => index == :memory(variable)
+    :register(_) | :memory(_) => false
+  }
+}
+
+// Whether the residents' words of memory are as they were.
+spec fn Compiler.leaves_residents(self, before: State, end: State) -> Bool {
+  every resident in @residents {
+    end.variables[resident.variable] == before.variables[resident.variable]
   }
 }

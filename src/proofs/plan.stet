@@ -193,12 +193,20 @@ proof fn statement_leads(
   claim leads_from(steps, lists, at, values + counters, answers)
 
   live = values + counters
-  if statement.action is not :repeat(_, _, _)
+  if statement.action is :assign(_, _) | :assign_item(_, _, _)
       and after_statement(statement, lists, values) is some(later) {
     does_the_same(steps[at].work, lists, values, live)
 
     // An assignment, to a variable or an item, is a single step.
     assignment_leads(steps, lists, at, live, later + counters, answers)
+  }
+
+  // So is a swap.
+  if statement.action is :swap(_, _) and after_statement(statement, lists, values) is some(later) {
+    prove values_after(steps[at].work, values) == later
+    does_the_same(steps[at].work, lists, values, live)
+    prove values_after(steps[at].work, live) == later + counters
+    swap_leads(steps, lists, at, live, answers)
   }
 
   if statement.action is :repeat(count, loop_variable, body)
@@ -322,6 +330,22 @@ proof fn assignment_leads(
   }
 }
 
+proof fn swap_leads(steps: [Step], lists: Lists, at: Int, live: [Word], answers: [Word]) {
+  require work_at(steps, at) is some(:swap(_, _)) and can_do(steps[at].work, lists, live)
+  require leads_from(steps, lists, at + 1, values_after(steps[at].work, live), answers)
+  claim leads_from(steps, lists, at, live, answers)
+
+  prove every values: List<Word> {
+    if values.size == max_variables and live.is_prefix_of(values) {
+      leads_to(steps, lists, at, values, answers)
+    }
+  } by {
+    does_the_same(steps[at].work, lists, live, values)
+    prove values_after(steps[at].work, live).is_prefix_of(values_after(steps[at].work, values))
+    step_leads(steps, lists, at, values, answers)
+  }
+}
+
 proof fn branch_leads(steps: [Step], lists: Lists, at: Int, live: [Word], answers: [Word]) {
   require work_at(steps, at) is some(:branch(_, counter, _)) and counter < live.size
   require leads_from(steps, lists, position_after(steps[at].work, at, live), live, answers)
@@ -337,7 +361,7 @@ proof fn branch_leads(steps: [Step], lists: Lists, at: Int, live: [Word], answer
 }
 
 proof fn step_leads(steps: [Step], lists: Lists, at: Int, values: [Word], answers: [Word]) {
-  require work_at(steps, at) is some(:assign(_, _) | :assign_item(_, _, _) | :branch(_, _, _))
+  require work_at(steps, at) is some(work) and work is not (:start | :finish)
 
   spec next = position_after(steps[at].work, at, values)
   spec later = values_after(steps[at].work, values)
@@ -371,12 +395,19 @@ proof fn leads_within(
 proof fn does_the_same(work: Work, lists: Lists, values: [Word], more: [Word]) {
   require can_do(work, lists, values), values.is_prefix_of(more)
   claim can_do(work, lists, more) and assignment(work, more) == assignment(work, values)
+  claim if work is :swap(first, second) {
+    place_of(first, more) == place_of(first, values)
+      and place_of(second, more) == place_of(second, values)
+  }
 
   if work is :assign(_, value) { reads_the_same(value, lists, values, more) }
   if work is :assign_item(list, index, value) {
     reads_the_same(index, lists, values, more)
     reads_the_same(value, lists, values, more)
   }
+
+  if work is :swap(:item(_, index), _) { reads_the_same(index, lists, values, more) }
+  if work is :swap(_, :item(_, index)) { reads_the_same(index, lists, values, more) }
 }
 
 proof fn reads_the_same(expression: Expression, lists: Lists, values: [Word], more: [Word]) {

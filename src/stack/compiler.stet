@@ -2,7 +2,7 @@
 // overflow the stack. Then as few parts of it as will do are computed first, and wait in memory.
 import ../calculation { Expression, Place, Variable }
 import ../cpu { Operand, RegisterCount, Target, Temporary, first_temporary }
-import ../meaning { State, after_all, is_defined, value_of }
+import ../meaning { State, after_all, is_defined, is_place, place_of, value_of }
 import ../plan { Work }
 import ../translation { Translator, runs_on }
 import ../word { Operator, Word }
@@ -66,6 +66,26 @@ fn target_for(
   spare: Temporary,
   edit code: List<Instruction>,
 ) -> (Target, Temporary) {
+  claim result == match place {
+    :variable(variable) => (:address(variable), spare)
+    :item(list, index) if index.operand() is some(operand) => (:item(list, operand), spare)
+    :item(list, _) => (:item(list, :memory(spare)), spare + 1)
+  }
+
+  claim runs_on(old code, code)
+  claim every start: State {
+    if after_all(old code, start) is some(before)
+        and has_room(before, room)
+        and is_place(place, before.lists, before.variables) {
+      after_all(code, start) is some(end)
+        and end.address_of(result.0) == place_of(place, before.variables)
+        and end.depth == before.depth
+        and end.registers.size == before.registers.size
+        and end.variables == before.variables
+        and end.keeps_temporaries(before, spare)
+    }
+  }
+
   match place {
     :variable(variable) => (:address(variable), spare)
     :item(list, index) if index.operand() is some(operand) => (:item(list, operand), spare)
@@ -79,6 +99,16 @@ fn target_for(
 }
 
 fn push_from(target: Target, edit code: List<Instruction>) {
+  claim runs_on(old code, code)
+  claim every start: State {
+    if after_all(old code, start) is some(before)
+        and has_room(before, 1)
+        and before.address_of(target) is some(address) {
+      after_all(code, start) is some(end)
+        and has_pushed(before, end, before.fetch(:memory(address)))
+    }
+  }
+
   match target {
     :address(address) => code.push(:push(:memory(address)))
     :item(list, index) => {
@@ -89,6 +119,20 @@ fn push_from(target: Target, edit code: List<Instruction>) {
 }
 
 fn pop_into(target: Target, edit code: List<Instruction>) {
+  claim runs_on(old code, code)
+  claim every start: State {
+    if after_all(old code, start) is some(before)
+        and has_room(before, Int(target is :item(_, _)))
+        and before.registers.get(before.depth - 1) is some(value)
+        and before.address_of(target) is some(address) {
+      after_all(code, start) is some(end)
+        and end.depth == before.depth - 1
+        and end.keeps_registers(before, end.depth)
+        and end.variables == before.stored(address, value).variables
+        and end.temporaries == before.stored(address, value).temporaries
+    }
+  }
+
   match target {
     :address(address) => code.push(:pop(address))
     :item(list, index) => {
