@@ -229,7 +229,6 @@ proof fn finishes<T: Translator>(
 
   unfold has_step(compiler, layout, at)
   unfold is_right(compiler, :finish, piece)
-  unfold bytes_of(piece)
   prove does_step(compiler, :finish, piece.earlier, piece.code, start, values)
   body = piece.code[..piece.code.size - 1]
   halt = piece.code[piece.code.size - 1]

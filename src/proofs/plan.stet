@@ -341,7 +341,6 @@ proof fn swap_leads(steps: [Step], lists: Lists, at: Int, live: [Word], answers:
     }
   } by {
     does_the_same(steps[at].work, lists, live, values)
-    prove values_after(steps[at].work, live).is_prefix_of(values_after(steps[at].work, values))
     step_leads(steps, lists, at, values, answers)
   }
 }
