@@ -57,6 +57,18 @@ refuses 'code is over'
 { printf 'given v[1]; x = '; copies 'v[' 4095; printf 0; copies ']' 4095; copies ' - 0' 5000; } > in
 answers 0
 
+# The most swaps, at 18 bytes each on the accumulator machine, and the deepest and longest places.
+{ echo 'given a = 1, b = 2'; copies 'swap a, b;' 3639; echo 'swap b, b'; } > in; answers 1
+{ echo 'given a = 1, b = 2'; copies 'swap a, b;' 3641; } > in; refuses 'code is over'
+{ printf 'given v = [1, 0]; swap v[0], '; copies 'v[' 4096; printf 0; copies ']' 4096; } > in
+answers 1
+{ printf 'given v = [3, 4]; swap v[0], v[1'; copies ' - 0' 10000; printf ']'; } > in; answers 3
+{ printf 'given v[1]; swap v[0], '; copies 'v[' 1000000; } > in; refuses 'nested too deeply'
+{ cat full; echo 'swap v[0], v[32767]'; } > in
+"$PROGRAM" --answers --code --trace in | tail -n 1 | grep -q '^v = \[9, .*, 7, 7\]$'
+echo 'given v[32765]; repeat 32765 as i { v[i] = i }
+  repeat 16382 as i { swap v[i], v[32764 - i] }; x = v[0] - v[32763]' > in; answers 32763
+
 # A long run, in which the sum wraps many times.
 echo 'given i = 0, sum = 0; repeat 10000000 { i = i + 1; sum = sum + i }' | "$PROGRAM" > out
 tail -n 1 out | grep -Eq '=( +-2004260032){4}$'
