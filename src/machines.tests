@@ -224,6 +224,9 @@ test "a swap stores its first value and its computed indexes, unless they can wa
   expect stored_by_swap("v[i + 1]", "v[j + 1]", 2) == [3, 3, 3, 2]
   expect stored_by_swap("v[i + 1]", "v[j + 1]", 3) == [3, 2, 3, 1]
   expect stored_by_swap("v[i + 1]", "v[j + 1]", 4) == [3, 2, 3, 0]
+
+  // An index that takes every register has to be computed before the other.
+  expect stored_by_swap("v[i + 1]", "v[(i * j - j * i) - (i * j - j * i)]", 4)[3] == 0
 }
 
 test "both of a swap's indexes are worked out before anything changes" {
