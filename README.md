@@ -45,7 +45,7 @@ line 3: x = (a + b) * (c - d)
                     | pop x   12   |                       | store x, r0     12
 ```
 
-`%t1` is a temporary in memory, `%n1` is a loop's counter, and `#5` is a constant. An instruction that reads or writes items is followed by which ones, as in `load v[i] (v[2])`. Reading an item counts as computing it, so an item or an index that has to wait is marked too.
+`%t1` is a temporary in memory, `%n1` is a loop's counter, and `#5` is a constant. An instruction that reads or writes items is followed by which ones, as in `load v[i] (v[2])`. Reading an item counts as computing it, so an item or an index that has to wait is marked too. So is the value that a swap holds while it moves the other one.
 
 The exit code is 1 if the calculation is refused, and 2 for a bad option, a file that can't be read or output that can't be written.
 
@@ -67,6 +67,14 @@ repeat 3 as i {                # i starts at 0 and goes up after each pass, so i
 }
 ```
 An index outside its list is refused when it's reached, as dividing by zero is. Nothing inside a loop may assign its `as` variable. The table shows a list's first 10 items, and `--answers` shows them all. [examples/dot.txt](examples/dot.txt) is a dot product.
+
+```
+given v = [1, 2, 3, 4, 5], n = 5
+repeat n / 2 as i {
+  swap v[i], v[n - 1 - i]      # reverses v
+}
+```
+`swap` exchanges two places, each an item or a variable that already has a value. Both indexes are worked out before anything changes, so `swap i, v[i]` uses the old i. A place may be swapped with itself, and `swap` can still be a name.
 
 ## The machines
 | Machine | Working values are in | `a = b + c` | Bytes |
@@ -99,10 +107,23 @@ load-store      11 00 04 00 | 14 00 02 00 | 11 10 04 00 | 24 01 00 00
 
 With a register to spare for i, the load-store machine loads it once, and then needs only `load r0, w[r7]` and `store v[r7], r0`, which take 8 bytes. Items always stay in memory, and cost 4 bytes each time that they're read or assigned. So does an index that's read from memory, or stored there.
 
+### Swapping two values
+| Machine | The first value waits in | `swap a, b` | Bytes |
+|-|-|-|-|
+| accumulator | memory | `load a`, `store %t1`, `load b`, `store a`, `load %t1`, `store b` | 18 |
+| stack | the stack | `push a`, `push b`, `pop a`, `pop b` | 12 |
+| memory-memory | memory | `move %t1, a`, `move a, b`, `move b, %t1` | 15 |
+| load-store | a register | `load r0, a`, `load r1, b`, `store a, r1`, `store b, r0` | 16 |
+
+If a and b have registers of their own, the load-store machine needs just three moves, which take 6 bytes.
+
+A swap uses each index twice, to read the item and to assign it. One that has to be computed is computed once, and waits in memory, unless the load-store machine has a register for it. The stack machine has no instruction that could copy it. With `-r 2`, the stack and load-store machines also store the first value if they're swapping two items, or an item and its own index.
+
 ## What's proved, and what's tested
 **Proved,** for every calculation once it has been read, on all four machines, with 2 to 16 registers:
 - **The answers.** The bytes compiled for a calculation run to a halt, and leave in memory the answers that its statements and loops give, every item included. So no value is overwritten while it's needed, the stack never overflows, and no instruction that's run names a register that the machine doesn't have. That takes in what each branch tests, where each jump goes, each load that's left out, and the load-store machine's first loads and last stores. The claim is `gives_the_answers`, in [machines.stet](src/machines.stet), and it doesn't rely on the check below.
 - **Lists.** Assigning an item means changing that item and nothing else (`changes_one_item`, in [meaning.stet](src/meaning.stet)), and that's the meaning that the answers above have. No index that a machine uses is outside its list (`stays_inside_lists`, in machines.stet), and an index is inside just if it's from 0 to below the list's size.
+- **Swaps.** A swap means giving each of its places the other's old value, and changing nothing else (`exchanges_two_places`, in meaning.stet). All that's proved here covers calculations with swaps.
 - **The figures.** Instructions run, bytes fetched, read and written, and temporaries stored are the sums over the instructions that those bytes execute, and code bytes is their size. No instruction changes a word of memory, or depends on one, that it isn't charged for.
 - **Single steps.** Stepping a machine follows the same rules as running it, and the write that a step records is the only value that it changed. Putting those steps together as a trace is only tested.
 - Every instruction's bytes decode to that instruction.
@@ -110,11 +131,11 @@ With a register to spare for i, the load-store machine loads it once, and then n
 
 **Where the proofs stop.** They start from the tree that the parser makes and its record of where the lists are, and end at the numbers that are handed to the report. They say nothing of a run that's refused or crashes, or of whether a refusal was called for, or that the code is short. They take a calculation's meaning from [meaning.stet](src/meaning.stet), and a machine's from [execution.stet](src/execution.stet) and its own decoder and `spec` functions.
 
-**Checked on every run:** each machine's final answers are compared with a direct evaluation of the calculation. If they differed, the command would stop with a panic, and print no listing, trace or figures. A test corrupts each machine's code to see that happen. The command also checks that each list is one unbroken run of memory, and, at no charge to the machines, that each item that they reach is in its list.
+**Checked on every run:** each machine's final answers are compared with a direct evaluation of the calculation. If they differed, the command would stop with a panic, and print no listing, trace or figures. A test corrupts each machine's code to see that happen. The command also checks that each list is one unbroken run of memory, that a variable that's a swap's index is no part of a list, and, at no charge to the machines, that each item that they reach is in its list.
 
 **Only tested:**
-- Reading a calculation, laying out its lists, and refusing one that divides by zero, has an index outside a list or assigns a loop's variable. Made-up calculations are checked against a model that doesn't use the parser. They have up to about 24 variables and lists, some first assigned in a skipped loop, and they rely on precedence and leading minus signs. They're also read with each kind of line break.
+- Reading a calculation, laying out its lists, and refusing one that divides by zero, has an index outside a list or assigns or swaps a loop's variable. Made-up calculations are checked against a model that doesn't use the parser. They have up to about 24 variables and lists, some first assigned in a skipped loop, and they rely on precedence and leading minus signs. They're also read with each kind of line break.
 - That the encodings are the ones that each machine's file describes, and all that's printed: the listing, the table with its total traffic, the lines of `--answers`, and the trace. test/replay.py executes the listed bytes on emulators of its own. It compares every figure and answer, and every cell of the trace with its items, its value and its mark. It also checks that each item that a statement names is reached, and charged, every time.
-- That the stack and load-store machines store no more temporaries than they have to. Made-up expressions and assignments to items are checked against a model that tries every order of work.
+- That the stack and load-store machines store no more temporaries than they have to. Made-up expressions and assignments to items are checked against a model that tries every order of work. A swap's temporaries are only checked on examples, which include that these machines store none to swap two variables.
 - Which variables get registers, which loads and stores are left out, and that a longer list doesn't make longer code, on examples worked by hand.
 - The messages for mistakes, and that the largest inputs are accepted or refused without a crash.
