@@ -120,22 +120,22 @@ If a and b have registers of their own, the load-store machine needs just three 
 A swap uses each index twice, to read the item and to assign it. One that has to be computed is computed once, and waits in memory, unless the load-store machine has a register for it. The stack machine has no instruction that could copy it. With `-r 2`, the stack and load-store machines also store the first value if they're swapping two items, or an item and its own index.
 
 ## What's proved, and what's tested
-**Proved,** for every calculation once it has been read, on all four machines, with 2 to 16 registers:
-- **The answers.** The bytes compiled for a calculation run to a halt, and leave in memory the answers that its statements and loops give, every item included. So no value is overwritten while it's needed, the stack never overflows, and no instruction that's run names a register that the machine doesn't have. That takes in what each branch tests, where each jump goes, each load that's left out, and the load-store machine's first loads and last stores. The claim is `gives_the_answers`, in [machines.stet](src/machines.stet), and it doesn't rely on the check below.
-- **Lists.** Assigning an item means changing that item and nothing else (`changes_one_item`, in [meaning.stet](src/meaning.stet)), and that's the meaning that the answers above have. No index that a machine uses is outside its list (`stays_inside_lists`, in machines.stet), and an index is inside just if it's from 0 to below the list's size.
-- **Swaps.** A swap means giving each of its places the other's old value, and changing nothing else (`exchanges_two_places`, in meaning.stet). All that's proved here covers calculations with swaps.
-- **The figures.** Instructions run, bytes fetched, read and written, and temporaries stored are the sums over the instructions that those bytes execute, and code bytes is their size. No instruction changes a word of memory, or depends on one, that it isn't charged for.
-- **Single steps.** Stepping a machine follows the same rules as running it, and the write that a step records is the only value that it changed. Putting those steps together as a trace is only tested.
-- Every instruction's bytes decode to that instruction.
-- Each operator gives the exact result, wrapped to 32 bits.
+**Proved,** for every calculation that's accepted, on all four machines, with 2 to 16 registers:
+- **The answers.** Each machine's code runs to a halt, and leaves the calculation's answers in memory, every item included. So no value is overwritten while it's needed, the stack never overflows, and no machine uses a register that it doesn't have (`gives_the_answers`, in [machines.stet](src/machines.stet)).
+- **Lists.** Assigning an item changes that item and nothing else (`changes_one_item`, in [meaning.stet](src/meaning.stet)). Every index that a machine uses is at least 0, and below its list's size (`stays_inside_lists`, in machines.stet).
+- **Swaps.** A swap gives each of its places the other's old value, and changes nothing else (`exchanges_two_places`, in meaning.stet).
+- **Arithmetic.** Each operator gives the exact result, wrapped to 32 bits.
+- **The figures.** Instructions run, bytes fetched, read and written, and temporaries stored are totals over the instructions that were executed, and code bytes is the code's size. An instruction is charged for each word of memory that it changes or depends on. That it's charged for no others is only tested.
+- **The bytes.** Every instruction's bytes decode to that instruction.
+- **The trace's steps.** A machine does the same one instruction at a time as it does in a full run, and the value that's recorded for an instruction is the only one that it changed. Making a trace out of those records is only tested.
 
-**Where the proofs stop.** They start from the tree that the parser makes and its record of where the lists are, and end at the numbers that are handed to the report. They say nothing of a run that's refused or crashes, or of whether a refusal was called for, or that the code is short. They take a calculation's meaning from [meaning.stet](src/meaning.stet), and a machine's from [execution.stet](src/execution.stet) and its own decoder and `spec` functions.
+**Where the proofs stop.** They begin once the calculation's text has been read, and end before anything is printed. They don't say that the right calculations are refused, that the command can't crash, or that the code is short. They take on trust what a calculation means ([meaning.stet](src/meaning.stet)), and what each instruction does and costs ([execution.stet](src/execution.stet), and each machine's decoder and `spec` functions).
 
-**Checked on every run:** each machine's final answers are compared with a direct evaluation of the calculation. If they differed, the command would stop with a panic, and print no listing, trace or figures. A test corrupts each machine's code to see that happen. The command also checks that each list is one unbroken run of memory, that a variable that's a swap's index is no part of a list, and, at no charge to the machines, that each item that they reach is in its list.
+**Checked on every run:** each machine's final answers are compared with a direct evaluation of the calculation, though the proofs don't rely on that. If they differed, the command would stop with a panic, and print no listing, trace or figures. A test corrupts each machine's code to see that happen. The command also checks, at no charge to the machines, that each item that they reach is in its list. And it checks two things that the proofs assume of a calculation that has been read: each list's items are side by side in memory, and in a swap of `v[i]`, the variable i isn't also one of a list's items.
 
 **Only tested:**
 - Reading a calculation, laying out its lists, and refusing one that divides by zero, has an index outside a list or assigns or swaps a loop's variable. Made-up calculations are checked against a model that doesn't use the parser. They have up to about 24 variables and lists, some first assigned in a skipped loop, and they rely on precedence and leading minus signs. They're also read with each kind of line break.
 - That the encodings are the ones that each machine's file describes, and all that's printed: the listing, the table with its total traffic, the lines of `--answers`, and the trace. test/replay.py executes the listed bytes on emulators of its own. It compares every figure and answer, and every cell of the trace with its items, its value and its mark. It also checks that each item that a statement names is reached, and charged, every time.
-- That the stack and load-store machines store no more temporaries than they have to. Made-up expressions and assignments to items are checked against a model that tries every order of work. A swap's temporaries are only checked on examples, which include that these machines store none to swap two variables.
+- That the stack and load-store machines store no more temporaries than they have to. Made-up expressions and assignments to items are checked against a model that tries every order of work. A swap may store more than it has to. Its temporaries are checked on examples, which show that these machines store none to swap two variables.
 - Which variables get registers, which loads and stores are left out, and that a longer list doesn't make longer code, on examples worked by hand.
 - The messages for mistakes, and that the largest inputs are accepted or refused without a crash.
