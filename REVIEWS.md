@@ -17,3 +17,22 @@ None of these gives a wrong answer, or a figure that the bytes didn't cost.
 2. **A swap can store a temporary that the machine could do without.** With `-r 2`, `given v = [1, 0], i = 1; swap i, v[i]` takes the load-store machine seven instructions, and the trace shows a `*`. Four would do, with nothing stored: `load r0, i`, `load r1, v[r0]`, `store v[r0], r0`, `store i, r1`. README.md describes this store, but a student may take it for a limit of the machine.
 
 The guess of ten passes for every loop, and the lack of a limit on a run's length, still behave as NOTES.md says. They were put to the owner before, and are settled.
+
+## 2027-01-09, of 39439ec (a second review of the same code)
+**No bug was found.** This review looked where the one above didn't.
+
+### What was tried
+- That an older calculation prints exactly what it did. Builds from before swaps (6a4bb4a) and before lists (6ef44dd) were each given 4,000 calculations with `--code --trace`. Every byte matched today's.
+- 20,000 short calculations that keep reusing a few names, such as `a = a`, a swap straight after a store, `swap i, z[z[i]]` and empty loops. Every figure, answer, item and mark matched test/replay.py's emulators, so none of them was overcharged. Writing a swap's places the other way round never changed the temporaries stored.
+- 4,000 more, each with seven numbers of registers. More registers never stored more temporaries, and the trace's columns lined up. The accumulator and load-store machines never loaded a variable straight after its store, except where a jump lands.
+- Twelve classroom programs, such as a matrix product, a transpose and a histogram, with 2 to 16 registers.
+- The longest loop, `repeat 2147483647 as i {}`. Its figures pass 2^32 without wrapping, and i ends as 2147483647. It ran 49 billion instructions in 144 s.
+- Habits from other languages (`1_000`, `0x10`, `+=`, `//`, `given v[3] = [1, 2, 3]`), indexes that would land in the next list, and columns after tabs, accents and mixed line breaks.
+- A terminal as input, slow and non-blocking pipes, Ctrl-C, closed output, a 128 KB stack, odd file names, and 20 ways of writing the options.
+- Lines of up to 50 MB, and three million comments. Each was answered or refused within a second.
+
+### For the owner to decide
+Each is about the load-store machine's traffic. None gives a wrong answer, or a figure that the bytes didn't cost.
+1. **A swap can cost more than the `t` that it replaces, even when it's the loop's whole work.** Take `given m[100], n = 10; repeat n as i { repeat i as j { swap m[i*n+j], m[j*n+i] } }`. With `-r 4` it costs 6,880 bytes, against 6,388 when it's written with `t`. The swap is dearer with 4 to 7 registers, and cheaper with 2, 3, or 8 and more. This belongs with the first question above.
+2. **The order of a swap's places can change the figures.** With `-r 3`, after `given v = [5, 6], i = 0`, `swap v[1], v[i]` costs 52 bytes and `swap v[i], v[1]` costs 47. Should they cost the same?
+3. **One more register can cost a little more.** `given a = 1; a = a` costs 17 bytes with `-r 2`, and 19 with any more. In 1,500 made-up calculations whose loops ran ten times, the largest rise was 12%.
