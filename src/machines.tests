@@ -206,6 +206,40 @@ test "the figures for swapping two items, worked by hand" {
   expect figures(:load_store, source, registers: 2) == [37, 10, 37, 24, 12, 1]
 }
 
+const busy_loop = "given v = [1, 2], x = 7, s = 0; repeat 1000 \{ s = s + 1 \}"
+
+test "a swap leaves a busy loop the registers that it can do without" {
+  // This swap takes two registers, so s and the counter have the other two.
+  expect figures(:load_store, "{busy_loop}; swap x, v[0]", 4) == [47, 3010, 10_037, 12, 12, 0]
+
+  // This one takes three, and a fourth only if no variable wants it.
+  items = "{busy_loop}; swap v[0], v[1]"
+  expect figures(:load_store, items, 4) == [50, 5009, 18_032, 4008, 4008, 0]
+  expect figures(:load_store, items, 5) == [50, 3011, 10_040, 12, 12, 0]
+  expect figures(:load_store, items, 8) == [47, 3010, 10_037, 12, 12, 0]
+}
+
+test "a swap with two computed indexes keeps four registers, even from its own loops" {
+  transpose = """
+    given m = [1, 2, 3, 4], n = 2
+    repeat n as i \{ repeat i as j \{ swap m[i * n + j], m[j * n + i] \} \}
+    """
+  expect figures(:load_store, transpose, 4) == [151, 54, 200, 80, 56, 0]
+}
+
+test "swaps of several kinds share four registers with a loop's variables" {
+  source = """
+    given v = [2, 0, 1], k = 1, x = 0, s = 0
+    repeat 4 as i \{
+      s = s * 10 + v[0]
+      swap v[0], v[k]
+      swap k, v[k]
+      swap v[2], x
+    \}
+    """
+  _ = run_on(each(Machine.all), source, [0, 1, 1, 0, 2, 2000, 4], registers: 4)
+}
+
 // The temporaries that each machine stores for a swap, which are the same whichever place is first.
 fn stored_by_swap(first: Str, second: Str, registers: RegisterCount) -> List<Int> {
   places = each("{first}, {second}", "{second}, {first}")
