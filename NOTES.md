@@ -28,7 +28,7 @@ None.
 - A swap is refused with its line and column, even in a skipped loop, unless it has just two places with a comma between them. A place is an item, or a variable that already has a value and isn't the `as` variable of a loop that the swap is in. It can't be in parentheses.
 - A swap reads each of its places once and assigns it once, even if they're the same place. To swap two variables, the stack and load-store machines store no temporary.
 - The value that a swap holds while its place is overwritten is a temporary, and so is an index that it computes. The trace marks them. If the value was in a register already, so that its load is left out, the `+` goes on its store. Only the trace of a calculation with a swap has "or moved" at the end of its legend.
-- A swap's places needn't be assigned in the order that they're written. A variable goes before an item, unless it's that item's index, and the load-store machine starts with the item whose index takes more to compute.
+- A swap's places needn't be assigned in the order that they're written. A variable goes before an item, unless it's that item's index, and the load-store machine starts with the item whose index takes more to compute, or else whose index it won't load twice.
 - `repeat n as i` works out n, then sets i to 0, even if the loop is skipped, and adds 1 after each pass. The loop still has its counter, and the listing and the trace show the addition under a heading of its own.
 - Items stay in memory. Each one that a statement reads or assigns is charged 4 bytes, every time, and so is an index that's read from memory or stored there. Lengthening a list doesn't lengthen the code.
 - A computed index that has to wait is a temporary. Reading an item counts as computing it, so in `a[i] * b[i]` the trace marks `a[i]` where it waits in a register or on the stack.
@@ -39,4 +39,5 @@ None.
 - Parentheses, indexes and minus signs may be nested 4,095 deep. Loops may be nested until their code doesn't fit, which is before 3,000 deep. Each depth of loop takes one variable's room for its counter.
 - If any machine's code doesn't fit, nothing is reported for the others either.
 - A trace starts once all four machines have finished and been checked, and repeats its column titles every 200 statements.
+- A swap keeps from the load-store machine's variables only the registers that it takes to store no temporary, even if it must then load an index twice. It still uses any that no variable wants.
 - The load-store machine always keeps two registers for partial results, so with `--registers 2` all of its variables stay in memory.

@@ -28,8 +28,9 @@ fn Place.written(self) -> Text {
 }
 
 // Returns a swap that follows some work on the busy variables, of which the first is the busiest.
+// They're three uses apart, since the swap may add two.
 fn swap_after(busy: [Text], a: Place, b: Place) -> Text {
-  work = List.filled_by(busy.size, rank => "{busy[rank]} = 0; ".repeat(30 - rank)).join("")
+  work = List.filled_by(busy.size, rank => "{busy[rank]} = 0; ".repeat(60 - 3 * rank)).join("")
   "given v[201], x = 0, y = 0, i = 0, j = 0; {work}swap {a.written()}, {b.written()}"
 }
 

@@ -1,5 +1,5 @@
 // Chooses which variables live in the load-store machine's registers for the whole run. The busiest
-// ones get the registers that no expression needs for its partial results.
+// ones get the registers that no expression or swap needs for its partial results.
 import ../calculation { Expression, Place, Variable }
 import ../cpu { RegisterCount }
 import ../plan { Plan }

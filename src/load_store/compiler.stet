@@ -134,8 +134,8 @@ pub fn Compiler.fits_in_registers(self, work: Work) -> Bool {
   match work {
     :assign(_, value) => @need(value) <= @scratch_count
     :assign_item(_, index, value) => @need_for_both(index, value) <= @scratch_count
-    :swap(first, second) if @is_better_first(second, first) => @can_hold(second, first)
-    :swap(first, second) => @can_hold(first, second)
+    :swap(first, second) if @is_better_first(second, first) => @can_swap_in_registers(second, first)
+    :swap(first, second) => @can_swap_in_registers(first, second)
     :start | :branch(_, _, _) | :finish => true
   }
 }

@@ -1,7 +1,7 @@
 // Compiles a swap for the load-store machine. The first place's value is held in a register while
 // the second's is copied over it. Two items take four registers, for their indexes and values. With
-// fewer, the second index is loaded each time that it's used, and with just two, the first value
-// waits in memory.
+// fewer, the second index is loaded each time that it's used. With just two, the first value waits
+// in memory, unless its index lives in a register.
 part of compiler
 
 // Where a place's value is.
@@ -36,18 +36,35 @@ fn Compiler.swap(self, first: Place, second: Place, edit code: List<Instruction>
   }
 }
 
-// Two items can go in either order, so the index that takes more to compute goes first.
+// Two items can go in either order. The index that takes more to compute goes first. So does one
+// that lives in a register, if that lets the other be loaded twice to make room.
 fn Compiler.is_better_first(self, place: Place, other: Place) -> Bool {
   (:item(_, index), :item(_, other_index)) = (place, other) else return false
-  index.operand() is none
-    and (other_index.operand() is not none or @need(index) > @need(other_index))
+  match (index.operand(), other_index.operand()) {
+    (none, none) => @need(index) > @need(other_index)
+    (none, some(_)) => true
+    (some(_), none) => false
+    (some(_), some(_)) => not @can_hold(place, other) and @home(index) is not none
+  }
 }
 
 // Whether there are registers for both of a swap's indexes and both of its values.
 fn Compiler.can_hold(self, first: Place, second: Place) -> Bool {
-  (a, b) = (@index_need(first), @index_need(second))
+  @swap_need(first, second, @index_need(second)) <= @scratch_count
+}
+
+// Whether a swap stores no temporary. Unless it's computed, the second index needs no register of
+// its own, since it can be loaded twice.
+fn Compiler.can_swap_in_registers(self, first: Place, second: Place) -> Bool {
+  can_reload = second is :item(_, index) and index.operand() is not none
+  @swap_need(first, second, if can_reload { 0 } else { @index_need(second) }) <= @scratch_count
+}
+
+// How many scratch registers a swap takes, given how many its second index does.
+fn Compiler.swap_need(self, first: Place, second: Place, second_need: Int) -> Int {
+  first_need = @index_need(first)
   values = if @is_resident(first) or @is_resident(second) { 1 } else { 2 }
-  max(a, min(a, 1) + max(b, min(b, 1) + values)) <= @scratch_count
+  max(first_need, min(first_need, 1) + max(second_need, min(second_need, 1) + values))
 }
 
 fn Compiler.index_need(self, place: Place) -> Int {
