@@ -206,6 +206,16 @@ test "the figures for swapping two items, worked by hand" {
   expect figures(:load_store, source, registers: 2) == [37, 10, 37, 24, 12, 1]
 }
 
+test "a swap loads a small number twice, and not a variable or a large number" {
+  // With three registers, the 1 is loaded twice and i once.
+  by_variable = "given v = [5, 6], i = 0; swap {each("v[1], v[i]", "v[i], v[1]")}"
+  expect figures(:load_store, by_variable, 3) == [27, 8, 27, 12, 8, 0]
+
+  // With two, the 0 is loaded twice and the 200 once, and v[200] is stored.
+  by_number = "given v[201]; swap {each("v[0], v[200]", "v[200], v[0]")}"
+  expect figures(:load_store, by_number, 2) == [37, 10, 37, 12, 12, 1]
+}
+
 const busy_loop = "given v = [1, 2], x = 7, s = 0; repeat 1000 \{ s = s + 1 \}"
 
 test "a swap leaves a busy loop the registers that it can do without" {
