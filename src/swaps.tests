@@ -117,3 +117,27 @@ test "a swap keeps from variables just the registers that it takes to store no t
     expect (counts_for(text, registers).temporaries_stored == 0) == (most is not none)
   }
 }
+
+test "a swap costs the same whichever place is written first" {
+  busy = each("", "i", "x", "j i", "x i y j").words().map(name => copy name) + ["busy"]
+  (a, b) = (each(places()), each(places()))
+  for registers in 2..=8 {
+    expect counts_for(swap_after(busy, a, b), registers)
+      == counts_for(swap_after(busy, b, a), registers)
+  }
+}
+
+// Indexes, and the traffic of loading each: the instruction's bytes, and any word that it reads.
+const load_costs: List<(Text, Int)> = [("0", 3), ("127", 3), ("128", 6), ("i", 8), ("j", 8)]
+
+test "a swap that's short of registers pays for one more load of its cheaper index" {
+  ((a, a_cost), (b, b_cost)) = (each(load_costs), each(load_costs))
+  if a == b { return }  // A variable that's used twice would get a register.
+
+  text = swap_after([], :simple(a), :simple(b))
+  with_four = counts_for(text, 4).traffic()
+  expect counts_for(text, 3).traffic() == with_four + min(a_cost, b_cost)
+
+  // With two, a value is also stored and loaded again, which takes 8 bytes each way.
+  expect counts_for(text, 2).traffic() == with_four + min(a_cost, b_cost) + 16
+}
