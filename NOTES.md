@@ -40,4 +40,5 @@ None.
 - If any machine's code doesn't fit, nothing is reported for the others either.
 - A trace starts once all four machines have finished and been checked, and repeats its column titles every 200 statements.
 - A swap keeps from the load-store machine's variables only the registers that it takes to store no temporary, even if it must then load an index twice. It still uses any that no variable wants.
+- Where the load-store machine has to load one of a swap's two indexes twice, it's the one whose load costs less traffic, unless that would store a temporary. A number from -128 to 127 costs 3 bytes, any other number 6 and a variable 8. In a tie, it's the one that's written second.
 - The load-store machine always keeps two registers for partial results, so with `--registers 2` all of its variables stay in memory.

@@ -8,7 +8,7 @@ import ../lists { Lists }
 import ../meaning { State, after_all, exchanged, is_defined, is_place, place_of, value_of }
 import ../plan { Work }
 import ../translation { Translator, runs_on }
-import ../word { Word }
+import ../word { Word, word_bytes }
 import ./machine { Instruction }
 
 // What code may overwrite: the registers from `register` on, and temporaries from `temporary` on.

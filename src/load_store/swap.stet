@@ -36,16 +36,22 @@ fn Compiler.swap(self, first: Place, second: Place, edit code: List<Instruction>
   }
 }
 
-// Two items can go in either order. The index that takes more to compute goes first. So does one
-// that lives in a register, if that lets the other be loaded twice to make room.
+// Two items can go in either order. The index that takes more to compute goes first. If neither is
+// computed and one has to be loaded twice, it's the cheaper, and never one that has a register.
 fn Compiler.is_better_first(self, place: Place, other: Place) -> Bool {
   (:item(_, index), :item(_, other_index)) = (place, other) else return false
   match (index.operand(), other_index.operand()) {
     (none, none) => @need(index) > @need(other_index)
     (none, some(_)) => true
     (some(_), none) => false
-    (some(_), some(_)) => not @can_hold(place, other) and @home(index) is not none
+    _ if @can_hold(place, other) or @home(other_index) is not none => false
+    (some(a), some(b)) => @home(index) is not none or load_traffic(a) > load_traffic(b)
   }
+}
+
+// The bytes that a load fetches and reads.
+fn load_traffic(operand: Operand) -> Int {
+  Instruction.load(0, operand).encode().size + if operand is :memory(_) { word_bytes } else { 0 }
 }
 
 // Whether there are registers for both of a swap's indexes and both of its values.
