@@ -1,7 +1,8 @@
 # Notes
 
 ## Open questions
-None.
+1. Should a swap start with a variable that has just been stored? With `-r 2`, after `given v[2], i = 0; j = 1`, `swap v[i], v[j]` costs the load-store machine 84 bytes and `swap v[j], v[i]` costs 76, since j's load is left out only if it comes first. Two variables cost the same to load, so for now they stay in the order that they're written, as in `swap a, b`.
+2. Should a swap give up its savings when the code wouldn't fit? Loading an index twice can lengthen the code. So with `-r 4`, `s = s + 1` and 2,800 of `swap v[0], v[1]` are refused, though they'd fit if s had no register. For now the rules for swaps hold at any size.
 
 ## Rules that must always hold
 1. All four machines give the answers that my calculation has, every item included, even when the arithmetic wraps.

@@ -86,7 +86,7 @@ repeat n / 2 as i {
 
 Each link has that machine's encoding. On all four, an opcode takes 1 byte, an address 2, a constant 1 or 4, and a value in memory 4. A register's number takes half a byte. A list is named by its address, and the memory-memory machine has a 1-byte prefix that says which operands are items. The figures include a final 1-byte `halt`.
 
-The compilers are plain, so that the code can be followed. They order operands to store as few temporaries as they can, but don't fold constants, regroup operators or share repeated subexpressions. The accumulator and load-store machines skip a load that would come straight after the store of the same variable, and read it from memory any other time. The load-store machine keeps variables in the registers that no expression needs. It picks those that look busiest, guessing that every loop runs ten times, whatever its count.
+The compilers are plain, so that the code can be followed. They order operands to store as few temporaries as they can, but don't fold constants, regroup operators or share repeated subexpressions. The accumulator and load-store machines skip a load that would come straight after the store of the same variable, and read it from memory any other time. The load-store machine keeps variables in the registers that no expression or swap needs. It picks those that look busiest, guessing that every loop runs ten times, whatever its count.
 
 ### Reaching an item
 | Machine | An index is in | `v[i] = w[i]` | Bytes |
@@ -119,6 +119,14 @@ If a and b have registers of their own, the load-store machine needs just three 
 
 A swap uses each index twice, to read the item and to assign it. One that has to be computed is computed once, and waits in memory, unless the load-store machine has a register for it. The stack machine has no instruction that could copy it. With `-r 2`, the stack and load-store machines also store the first value if they're swapping two items, or an item and its own index.
 
+A swap keeps from the load-store machine's variables only as many registers as it takes to store no temporary, and two are always kept. `swap x, v[0]` takes two, and `swap v[0], v[1]` takes three, though each must then load an index twice. A swap still uses any register that no variable wants. If one of two indexes has to be loaded twice, it's the one whose load costs less traffic, whichever was written first. Storing no temporary comes before that.
+
+### Limits of the load-store machine's figures
+- Registers are shared out once, for the whole run. So a deep expression, or a swap with two computed indexes, can take them from a busy loop, and such a swap can cost more than three assignments would.
+- Choosing variables for registers is a guess. So one more register can cost a little more, and between equally busy variables the order of writing can decide.
+- With `-r 2`, `swap i, v[i]` still stores a temporary, since i is loaded once as an index and once as a value.
+- Only a swap's first load can come straight after a store, and be left out. So after `b = 1`, `swap b, a` can cost less than `swap a, b`, and `swap v[b], v[a]` less than `swap v[a], v[b]`.
+
 ## What's proved, and what's tested
 **Proved,** for every calculation that's accepted, on all four machines, with 2 to 16 registers:
 - **The answers.** Each machine's code runs to a halt, and leaves the calculation's answers in memory, every item included. So no value is overwritten while it's needed, the stack never overflows, and no machine uses a register that it doesn't have (`gives_the_answers`, in [machines.stet](src/machines.stet)).
@@ -137,5 +145,6 @@ A swap uses each index twice, to read the item and to assign it. One that has to
 - Reading a calculation, laying out its lists, and refusing one that divides by zero, has an index outside a list or assigns or swaps a loop's variable. Made-up calculations are checked against a model that doesn't use the parser. They have up to about 24 variables and lists, some first assigned in a skipped loop, and they rely on precedence and leading minus signs. They're also read with each kind of line break.
 - That the encodings are the ones that each machine's file describes, and all that's printed: the listing, the table with its total traffic, the lines of `--answers`, and the trace. test/replay.py executes the listed bytes on emulators of its own. It compares every figure and answer, and every cell of the trace with its items, its value and its mark. It also checks that each item that a statement names is reached, and charged, every time.
 - That the stack and load-store machines store no more temporaries than they have to. Made-up expressions and assignments to items are checked against a model that tries every order of work. A swap may store more than it has to. Its temporaries are checked on examples, which show that these machines store none to swap two variables.
+- How many registers a swap keeps from variables, and which index it loads twice. Every pair of kinds of place is checked against a model that tries every order of work, and has to cost the same written either way round.
 - Which variables get registers, which loads and stores are left out, and that a longer list doesn't make longer code, on examples worked by hand.
 - The messages for mistakes, and that the largest inputs are accepted or refused without a crash.

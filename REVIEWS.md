@@ -36,3 +36,5 @@ Each is about the load-store machine's traffic. None gives a wrong answer, or a 
 1. **A swap can cost more than the `t` that it replaces, even when it's the loop's whole work.** Take `given m[100], n = 10; repeat n as i { repeat i as j { swap m[i*n+j], m[j*n+i] } }`. With `-r 4` it costs 6,880 bytes, against 6,388 when it's written with `t`. The swap is dearer with 4 to 7 registers, and cheaper with 2, 3, or 8 and more. This belongs with the first question above.
 2. **The order of a swap's places can change the figures.** With `-r 3`, after `given v = [5, 6], i = 0`, `swap v[1], v[i]` costs 52 bytes and `swap v[i], v[1]` costs 47. Should they cost the same?
 3. **One more register can cost a little more.** `given a = 1; a = a` costs 17 bytes with `-r 2`, and 19 with any more. In 1,500 made-up calculations whose loops ran ten times, the largest rise was 12%.
+
+The owner has since settled these questions, and the first review's. README.md gives the rules for a swap's registers and indexes, and the limits that stay.
