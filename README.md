@@ -119,13 +119,14 @@ If a and b have registers of their own, the load-store machine needs just three 
 
 A swap uses each index twice, to read the item and to assign it. One that has to be computed is computed once, and waits in memory, unless the load-store machine has a register for it. The stack machine has no instruction that could copy it. With `-r 2`, the stack and load-store machines also store the first value if they're swapping two items, or an item and its own index.
 
-A swap keeps from the load-store machine's variables only as many registers as it takes to store no temporary, and two are always kept. `swap x, v[0]` takes two, and `swap v[0], v[1]` takes three, though each must then load an index twice. A swap still uses any register that no variable wants. If one of two indexes has to be loaded twice, it's the one whose load costs less traffic, whichever was written first. Storing no temporary comes before that.
+A swap keeps from the load-store machine's variables only as many registers as it takes to store no temporary, and two are always kept, so with `-r 2` every variable stays in memory. `swap x, v[0]` takes two, and `swap v[0], v[1]` takes three, though each must then load an index twice. A swap still uses any register that no variable wants. If one of two indexes has to be loaded twice, it's the one whose load costs less traffic, whichever was written first. Storing no temporary comes before that.
 
 ### Limits of the load-store machine's figures
 - Registers are shared out once, for the whole run. So a deep expression, or a swap with two computed indexes, can take them from a busy loop, and such a swap can cost more than three assignments would.
 - Choosing variables for registers is a guess. So one more register can cost a little more, and between equally busy variables the order of writing can decide.
 - With `-r 2`, `swap i, v[i]` still stores a temporary, since i is loaded once as an index and once as a value.
 - Only a swap's first load can come straight after a store, and be left out. So after `b = 1`, `swap b, a` can cost less than `swap a, b`, and `swap v[b], v[a]` less than `swap v[a], v[b]`.
+- The rules for swaps hold at any size, so loading an index twice can make the code too long for a machine's 65,536 bytes, and then the calculation is refused.
 
 ## What's proved, and what's tested
 **Proved,** for every calculation that's accepted, on all four machines, with 2 to 16 registers:
