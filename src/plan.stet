@@ -16,7 +16,7 @@ pub type Work =
   | start
   | assign(Variable, Expression)
   | assign_item(list: Variable, index: Expression, Expression)
-  | swap(first: Place, second: Place)          // They're assigned in this order.
+  | swap(first: Place, second: Place)          // `swap_in_order` says which is first.
   | branch(Condition, Variable, target: Size)  // The target is a step's position.
   | finish
 
@@ -170,8 +170,9 @@ fn Plan.add_statement(edit self, statement: Statement, loop_depth: Size) {
   }
 }
 
-// A variable is assigned before an item, which takes the least room on a stack. But if it's that
-// item's index, it has to be assigned last.
+// Puts a swap's places in an order in which it's safe to assign them. A variable goes before an
+// item, which takes the least room on a stack. But if it's that item's index, it has to go last.
+// Two items are safe in either order, so a compiler may turn them round.
 fn swap_in_order(a: Place, b: Place) -> Work {
   is_reversed = match (a, b) {
     (:variable(_), :item(_, _)) => a.is_index_of(b)

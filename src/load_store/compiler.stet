@@ -50,13 +50,7 @@ pub Compiler is Translator {
           code.push(:store_item(list, position, source))
         }
       }
-      :swap(first, second) => {
-        if @is_better_first(second, first) {
-          @swap(second, first, edit code)
-        } else {
-          @swap(first, second, edit code)
-        }
-      }
+      :swap(first, second) => @swap(first, second, edit code)
       :branch(condition, counter, _) => {
         tested = @fetch(:variable(counter), all_spare, edit code)
         code.push(:jump(condition, tested, 0))
@@ -134,8 +128,7 @@ pub fn Compiler.fits_in_registers(self, work: Work) -> Bool {
   match work {
     :assign(_, value) => @need(value) <= @scratch_count
     :assign_item(_, index, value) => @need_for_both(index, value) <= @scratch_count
-    :swap(first, second) if @is_better_first(second, first) => @can_swap_in_registers(second, first)
-    :swap(first, second) => @can_swap_in_registers(first, second)
+    :swap(first, second) => @choose_swap(first, second).method is not :store_temporary
     :start | :branch(_, _, _) | :finish => true
   }
 }

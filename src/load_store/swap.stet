@@ -1,15 +1,86 @@
 // Compiles a swap for the load-store machine. The first place's value is held in a register while
-// the second's is copied over it. Two items take four registers, for their indexes and values. With
-// fewer, the second index is loaded each time that it's used. With just two, the first value waits
-// in memory, unless its index lives in a register.
+// the second's is copied over it. `choose_swap` decides which place is first and how the registers
+// are used, both for the code and for sharing out registers among the variables.
 part of compiler
 
-// Where a place's value is.
+// How a swap is done. `first` is assigned before `second`.
+data Swap { first: read Place, second: read Place, method: Method }
+
+// The ways to do a swap, from the one that takes the most registers to the one that takes least.
+type Method =
+  | hold_indexes     // Each index stays in a register until its item has been assigned.
+  | reload_index     // The second index is a number or a variable, and is loaded for each use.
+  | store_temporary  // The first value, a computed index or a part of one has to wait in memory.
+
+// One of a swap's places, and how many scratch registers it takes to compute or load its index.
+// That's 0 if it has no index, or its index lives in a register.
+data Side { place: read Place, index_need: Int }
+
+fn Compiler.choose_swap(self, a: Place, b: Place) -> Swap {
+  (one, other) = (@side(a), @side(b))
+  (first, second) = if @is_better_first(other, one) { (other, one) } else { (one, other) }
+  Swap { first: first.place, second: second.place, method: @method_for(first, second) }
+}
+
+fn Compiler.side(self, place: Place) -> Side {
+  Side { place, index_need: if place is :item(_, index) { @need(index) } else { 0 } }
+}
+
+// Two items can go in either order. The index that takes more to compute goes first. If neither is
+// computed and one has to be loaded twice, it's the cheaper, and never one that has a register.
+fn Compiler.is_better_first(self, side: Side, other: Side) -> Bool {
+  (:item(_, index), :item(_, other_index)) = (side.place, other.place) else return false
+  match (index.operand(), other_index.operand()) {
+    (none, none) => side.index_need > other.index_need
+    (none, some(_)) => true
+    (some(_), none) => false
+    _ if other.index_need == 0 or @method_for(side, other) is :hold_indexes => false
+    (some(a), some(b)) => side.index_need == 0 or load_traffic(a) > load_traffic(b)
+  }
+}
+
+// The bytes that a load fetches and reads.
+fn load_traffic(operand: Operand) -> Int {
+  Instruction.load(0, operand).encode().size + if operand is :memory(_) { word_bytes } else { 0 }
+}
+
+// Returns the best method that there are scratch registers for.
+fn Compiler.method_for(self, first: Side, second: Side) -> Method {
+  // The value that's copied needs no scratch register if it comes from a variable's, or goes there.
+  values = if @is_resident(first.place) or @is_resident(second.place) { 1 } else { 2 }
+  if peak_registers(first.index_need, second.index_need, values) <= @scratch_count {
+    return :hold_indexes
+  }
+
+  // An index that's loaded for each use borrows a register that's free then, so it needs none.
+  can_reload = second.place is :item(_, index) and index.operand() is not none
+  if can_reload and peak_registers(first.index_need, 0, values) <= @scratch_count {
+    return :reload_index
+  }
+
+  :store_temporary
+}
+
+// The most scratch registers that a swap has in use at once, given how many it takes to compute
+// each index and to hold the values. Once it's computed, an index that took any keeps just one.
+fn peak_registers(first_need: Int, second_need: Int, values: Int) -> Int {
+  (first_kept, second_kept) = (min(first_need, 1), min(second_need, 1))
+  while_indexing = max(first_need, first_kept + second_need)
+  while_exchanging = first_kept + second_kept + values
+  max(while_indexing, while_exchanging)
+}
+
+fn Compiler.is_resident(self, place: Place) -> Bool {
+  place is :variable(variable) and @home(:variable(variable)) is not none
+}
+
+// Where a place's value is. An `item` has its index in a register. A `reloaded_item` doesn't, so
+// its index is loaded once to read the item, and again to assign it.
 type Location =
   | register(Register)
   | memory(Variable)
   | item(list: Variable, index: Register)
-  | far_item(list: Variable, index: Operand)
+  | reloaded_item(list: Variable, index: Operand)
 
 fn Compiler.swap(self, first: Place, second: Place, edit code: List<Instruction>) {
   claim runs_on(old code, code)
@@ -25,60 +96,19 @@ fn Compiler.swap(self, first: Place, second: Place, edit code: List<Instruction>
     }
   }
 
-  if @can_hold(first, second) {
-    (a, next) = @locate(first, all_spare, edit code)
-    (b, spare) = @locate(second, next, edit code)
-    @exchange(a, b, spare, edit code)
-  } else {
-    (b, next) = @locate_from_memory(second, edit code)
-    (a, spare) = @locate(first, next, edit code)
-    @exchange(a, b, spare, edit code)
+  chosen = @choose_swap(first, second)
+  match chosen.method {
+    :hold_indexes => {
+      (a, next) = @locate(chosen.first, all_spare, edit code)
+      (b, spare) = @locate(chosen.second, next, edit code)
+      @exchange(a, b, spare, edit code)
+    }
+    :reload_index | :store_temporary => {
+      (b, next) = @locate_for_reloading(chosen.second, edit code)
+      (a, spare) = @locate(chosen.first, next, edit code)
+      @exchange(a, b, spare, edit code)
+    }
   }
-}
-
-// Two items can go in either order. The index that takes more to compute goes first. If neither is
-// computed and one has to be loaded twice, it's the cheaper, and never one that has a register.
-fn Compiler.is_better_first(self, place: Place, other: Place) -> Bool {
-  (:item(_, index), :item(_, other_index)) = (place, other) else return false
-  match (index.operand(), other_index.operand()) {
-    (none, none) => @need(index) > @need(other_index)
-    (none, some(_)) => true
-    (some(_), none) => false
-    _ if @can_hold(place, other) or @home(other_index) is not none => false
-    (some(a), some(b)) => @home(index) is not none or load_traffic(a) > load_traffic(b)
-  }
-}
-
-// The bytes that a load fetches and reads.
-fn load_traffic(operand: Operand) -> Int {
-  Instruction.load(0, operand).encode().size + if operand is :memory(_) { word_bytes } else { 0 }
-}
-
-// Whether there are registers for both of a swap's indexes and both of its values.
-fn Compiler.can_hold(self, first: Place, second: Place) -> Bool {
-  @swap_need(first, second, @index_need(second)) <= @scratch_count
-}
-
-// Whether a swap stores no temporary. Unless it's computed, the second index needs no register of
-// its own, since it can be loaded twice.
-fn Compiler.can_swap_in_registers(self, first: Place, second: Place) -> Bool {
-  can_reload = second is :item(_, index) and index.operand() is not none
-  @swap_need(first, second, if can_reload { 0 } else { @index_need(second) }) <= @scratch_count
-}
-
-// How many scratch registers a swap takes, given how many its second index does.
-fn Compiler.swap_need(self, first: Place, second: Place, second_need: Int) -> Int {
-  first_need = @index_need(first)
-  values = if @is_resident(first) or @is_resident(second) { 1 } else { 2 }
-  max(first_need, min(first_need, 1) + max(second_need, min(second_need, 1) + values))
-}
-
-fn Compiler.index_need(self, place: Place) -> Int {
-  if place is :item(_, index) { @need(index) } else { 0 }
-}
-
-fn Compiler.is_resident(self, place: Place) -> Bool {
-  place is :variable(variable) and @home(:variable(variable)) is not none
 }
 
 // Returns where a place is, with any index in a register, and what's still spare.
@@ -89,7 +119,7 @@ fn Compiler.locate(
   edit code: List<Instruction>,
 ) -> (Location, Spare) {
   proved require spare.register >= 0 and if place is :item(_, index) { @has_room(index, spare) }
-  claim result.0 is not :far_item(_, _) and @is_clear_of(result.0, result.1)
+  claim result.0 is not :reloaded_item(_, _) and @is_clear_of(result.0, result.1)
   spec taken = Int(place is :item(_, index) and @home(index) is none)
   claim result.1 == Spare { ..spare, register: spare.register + taken }
   claim if result.0 is :item(_, register) and register >= @scratch_count {
@@ -123,24 +153,24 @@ fn Compiler.locate(
 }
 
 // The same, but it leaves every scratch register spare. A computed index waits in memory.
-fn Compiler.locate_from_memory(
+fn Compiler.locate_for_reloading(
   self,
   place: Place,
   edit code: List<Instruction>,
 ) -> (Location, Spare) {
   if place is :item(list, index) and @home(index) is none {
-    if index.operand() is some(operand) { return (:far_item(list, operand), all_spare) }
+    if index.operand() is some(operand) { return (:reloaded_item(list, operand), all_spare) }
     source = @fetch(index, all_spare, edit code)
     code.push(:store(first_temporary, source))
     spare = Spare { ..all_spare, temporary: first_temporary + 1 }
-    return (:far_item(list, :memory(first_temporary)), spare)
+    return (:reloaded_item(list, :memory(first_temporary)), spare)
   }
 
   @locate(place, all_spare, edit code)
 }
 
 fn Compiler.exchange(self, a: Location, b: Location, spare: Spare, edit code: List<Instruction>) {
-  proved require 0 <= spare.register < @scratch_count and a is not :far_item(_, _)
+  proved require 0 <= spare.register < @scratch_count and a is not :reloaded_item(_, _)
   proved require @is_clear_of(a, spare) and @is_clear_of(b, spare)
   claim runs_on(old code, code)
   claim every start: State, values: List<Word> {
@@ -163,7 +193,7 @@ fn Compiler.exchange(self, a: Location, b: Location, spare: Spare, edit code: Li
 
 // Copies b's value over a's, and keeps the value that's held in the first spare register.
 fn Compiler.overwrite(self, a: Location, b: Location, spare: Spare, edit code: List<Instruction>) {
-  proved require 0 <= spare.register < @scratch_count and a is not :far_item(_, _)
+  proved require 0 <= spare.register < @scratch_count and a is not :reloaded_item(_, _)
   proved require @is_clear_of(a, spare) and @is_clear_of(b, spare)
   claim runs_on(old code, code)
   claim every start: State, values: List<Word> {
@@ -210,14 +240,14 @@ fn read(location: Location, target: Register, edit code: List<Instruction>) {
     :register(home) => code.push(:move(target, home))
     :memory(variable) => load(target, variable, edit code)
     :item(list, index) => code.push(:load_item(target, list, index))
-    :far_item(list, index) => {
+    :reloaded_item(list, index) => {
       code.push(:load(target, index))
       code.push(:load_item(target, list, target))
     }
   }
 }
 
-// A far item is assigned last, when every register but `source` is free to take its index.
+// A reloaded item is assigned last, when every register but `source` is free to take its index.
 fn Compiler.write(self, location: Location, source: Register, edit code: List<Instruction>) {
   claim runs_on(old code, code)
   claim every start: State, values: List<Word> {
@@ -236,7 +266,7 @@ fn Compiler.write(self, location: Location, source: Register, edit code: List<In
     :register(home) => code.push(:move(home, source))
     :memory(variable) => code.push(:store(variable, source))
     :item(list, index) => code.push(:store_item(list, index, source))
-    :far_item(list, index) => {
+    :reloaded_item(list, index) => {
       free: Register = if source == 0 { 1 } else { 0 }
       code.push(:load(free, index))
       code.push(:store_item(list, free, source))
@@ -249,7 +279,7 @@ spec fn word_at(location: Location, state: State) -> Word? {
     :register(home) => state.registers.get(home)
     :memory(variable) => state.variables[variable]
     :item(list, index) => state.item(list, try state.registers.get(index))
-    :far_item(list, index) => state.item(list, state.fetch(index))
+    :reloaded_item(list, index) => state.item(list, state.fetch(index))
   }
 }
 
@@ -262,7 +292,7 @@ spec fn Compiler.variable_at(self, location: Location, state: State) -> Variable
     }
     :memory(variable) => if @home(:variable(variable)) is none { variable } else { none }
     :item(list, index) => state.lists.item(list, try state.registers.get(index))
-    :far_item(list, index) => state.lists.item(list, state.fetch(index))
+    :reloaded_item(list, index) => state.lists.item(list, state.fetch(index))
   }
 }
 
@@ -270,7 +300,7 @@ spec fn Compiler.variable_at(self, location: Location, state: State) -> Variable
 spec fn Compiler.is_clear_of(self, location: Location, spare: Spare) -> Bool {
   match location {
     :item(_, index) => index < spare.register or index >= @scratch_count
-    :far_item(_, :memory(address)) => address < spare.temporary
+    :reloaded_item(_, :memory(address)) => address < spare.temporary
     else => true
   }
 }
@@ -278,7 +308,7 @@ spec fn Compiler.is_clear_of(self, location: Location, spare: Spare) -> Bool {
 spec fn Compiler.is_indexed_by(self, location: Location, variable: Variable) -> Bool {
   match location {
     :item(_, index) => @home(:variable(variable)) == index
-    :far_item(_, index) => index == :memory(variable)
+    :reloaded_item(_, index) => index == :memory(variable)
     :register(_) | :memory(_) => false
   }
 }
