@@ -92,6 +92,8 @@ pub fn Activity.has_read(self, register: Register) -> Bool {
   (@registers_read >> register) & 1 == 1
 }
 
+pub fn Activity.has_read_an_item(self) -> Bool { @items_read.any(item => item is not none) }
+
 // Memory is private, so instructions can only reach it by `fetch` and `store`, which count the
 // bytes. `lists` is no part of the hardware: it's there to stop a machine that would stray.
 pub type Cpu {

@@ -3,12 +3,7 @@
 import ./cpu { Activity, Address, Cpu, Register, first_temporary }
 import ./encoding { read_opcode }
 import ./machines { Program }
-import ./plan { Plan }
-
-const legend = """
-  * a temporary value is stored in memory
-  + a temporary value waits in a register, or on the stack, while another is computed
-  """
+import ./plan { Plan, Step }
 
 // A long trace is printed in pages, so that it starts at once and takes little memory.
 const statements_per_page = 200
@@ -28,37 +23,68 @@ data Cell { assembly: Text, value: Text, mark: Mark }
 data Section { heading: Text, columns: List<List<Cell>> }
 
 pub fn write_trace<E>(job: Plan, programs: [Program], add: fn([u8]) fails E) {
-  var processors = programs.map(program => Cpu.new(program.registers, job.given, job.lists))
-  var page = List<Section>(), first = 0
-  has_swaps = job.steps.any(step => step.work is :swap(_, _))
-  add(if has_swaps { "{legend} or moved\n\n" } else { "{legend}\n\n" })
-  while first < job.steps.size {
-    var end = first + 1
-    while end < job.steps.size and job.steps[end].heading is none { end += 1 }
-
-    var events = List<List<Event>>()
-    for index, program in programs {
-      events.push(watch(program, program.binary.starts[end], job, edit processors[index]))
-    }
-
-    if events.any(column => not column.is_empty()) {
-      heading = job.steps[first].heading else panic("a statement starts with a heading")
-      is_swap = job.steps[first].work is :swap(_, _)
-      page.push(Section { heading, columns: events.map(column => cells(column, is_swap)) })
-    }
-
-    has_jumped = events[0].last()?.has_jumped else false
-    first = if has_jumped and job.steps[end - 1].work is :branch(_, _, target) {
-      target
-    } else {
-      end
-    }
-
-    if page.size == statements_per_page or first == job.steps.size {
+  add("{legend(job)}\n\n")
+  var tracer = Tracer(job, programs), page = List<Section>()
+  while not tracer.is_finished() {
+    if tracer.run_statement() is some(section) { page.push(section) }
+    if page.size == statements_per_page or tracer.is_finished() {
       add(page_text(programs, page))
       page.clear()
     }
   }
+}
+
+fn legend(job: Plan) -> Text {
+  has_swaps = job.steps.any(step => step.work is :swap(_, _))
+  handled: Str = if has_swaps { "computed or moved" } else { "computed" }
+  """
+    * a temporary value is stored in memory
+    + a temporary value waits in a register, or on the stack, while another is {handled}
+    """
+}
+
+// The machines, between two statements.
+type Tracer {
+  job: read Plan,
+  programs: [Program],
+  processors: List<Cpu>,
+  position: Size = 0,  // of the next statement's first step
+}
+
+fn Tracer.new(job: Plan, programs: [Program]) -> Tracer {
+  processors = programs.map(program => Cpu.new(program.registers, job.given, job.lists))
+  Tracer { job, programs, processors }
+}
+
+fn Tracer.is_finished(self) -> Bool { @position == @job.steps.size }
+
+// Runs the next statement on every machine. Returns none if no machine has any code for it.
+fn Tracer.run_statement(edit self) -> Section? {
+  first = @job.steps[@position]
+  end = end_of_statement(@job.steps, @position)
+  var events = List<List<Event>>()
+  for index, program in @programs {
+    events.push(watch(program, program.binary.starts[end], @job, edit @processors[index]))
+  }
+
+  @position = next_position(@job.steps, end, events[0])
+  if events.all(column => column.is_empty()) { return none }
+  heading = first.heading else panic("a statement starts with a heading")
+  Section { heading, columns: events.map(column => cells(column, first.work is :swap(_, _))) }
+}
+
+// A statement's steps go on until the next one that has a heading.
+fn end_of_statement(steps: [Step], first: Size) -> Size {
+  var end = first + 1
+  while end < steps.size and steps[end].heading is none { end += 1 }
+  end
+}
+
+// Returns the step to go on from, after a statement whose steps stop short of `end`. The machines
+// all take the same branches, so the events may be any one's.
+fn next_position(steps: [Step], end: Size, events: [Event]) -> Size {
+  has_jumped = events.last()?.has_jumped else false
+  if has_jumped and steps[end - 1].work is :branch(_, _, target) { target } else { end }
 }
 
 // Runs one machine until it jumps or reaches the address `end`.
@@ -74,7 +100,7 @@ fn watch(program: Program, end: Size, job: Plan, edit processor: Cpu) -> List<Ev
     items = items_reached(activity, job)
     events.push(Event {
       assembly: if items.is_empty() { assembly } else { "{assembly} ({items.join(", ")})" },
-      computes: opcode.operation is :compute(_) or activity.items_read[1] is not none,
+      computes: opcode.operation is :compute(_) or activity.has_read_an_item(),
       activity,
       has_jumped,
     })
