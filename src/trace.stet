@@ -1,9 +1,9 @@
 // Runs the machines side by side, a statement at a time, and shows each instruction with the value
 // that it wrote. The marks on temporary values come from watching what the hardware does.
-import ./cpu { Activity, Address, Cpu, Register, first_temporary }
+import ./cpu { Activity, Address, Cpu, first_temporary }
 import ./encoding { read_opcode }
 import ./machines { Program }
-import ./plan { Plan, Step }
+import ./plan { Plan, Step, Work }
 
 // A long trace is printed in pages, so that it starts at once and takes little memory.
 const statements_per_page = 200
@@ -70,7 +70,7 @@ fn Tracer.run_statement(edit self) -> Section? {
   @position = next_position(@job.steps, end, events[0])
   if events.all(column => column.is_empty()) { return none }
   heading = first.heading else panic("a statement starts with a heading")
-  Section { heading, columns: events.map(column => cells(column, first.work is :swap(_, _))) }
+  Section { heading, columns: events.map(column => cells(column, first.work)) }
 }
 
 // A statement's steps go on until the next one that has a heading.
@@ -122,38 +122,39 @@ fn items_reached(activity: Activity, job: Plan) -> List<Text> {
   })
 }
 
-fn cells(events: [Event], is_swap: Bool) -> List<Cell> {
-  var column = List.filled_by(events.size, index => {
-    event = events[index]
-    value = match event.activity.write {
-      :memory(_, written) | :register(_, written) => "{written}"
-      :nothing => if event.has_jumped { "taken" } else { "" }
+fn cells(events: [Event], work: Work) -> List<Cell> {
+  held: Size? = if work is :swap(_, _) { held_value_position(events) } else { none }
+  List.filled_by(events.size, position => {
+    event = events[position]
+    mark: Mark = if event.stores_temporary() {
+      :stored
+    } else if position == held or result_waits(event, events[position + 1..]) {
+      :waiting
+    } else {
+      :unmarked
     }
 
-    Cell { assembly: event.assembly, value, mark: mark(event, events[index + 1..], is_swap) }
+    Cell { assembly: event.assembly, value: event.value_text(), mark }
   })
-
-  // Every swap holds a value. If that was in a register already, so that its load was left out, the
-  // mark goes on its store.
-  if is_swap and column.all(cell => cell.mark is :unmarked) {
-    column[column.size - 1].mark = :waiting
-  }
-
-  column
 }
 
-fn mark(event: Event, later: [Event], is_swap: Bool) -> Mark {
-  match event.activity.write {
-    :memory(address, _) if address >= first_temporary => :stored
-    :register(register, _) if event.computes and outlasts_a_result(register, later) => :waiting
-    :register(register, _) if is_swap and outlasts_its_place(event, register, later) => :waiting
-    else => :unmarked
+fn Event.value_text(self) -> Text {
+  match @activity.write {
+    :memory(_, written) | :register(_, written) => "{written}"
+    :nothing => if @has_jumped { "taken" } else { "" }
   }
 }
 
-// Whether a register's value is still used after something else has been computed. That needn't be
-// its first use, since a swap uses an index twice.
-fn outlasts_a_result(register: Register, later: [Event]) -> Bool {
+fn Event.stores_temporary(self) -> Bool {
+  @activity.write is :memory(address, _) and address >= first_temporary
+}
+
+// Whether an event computes a value into a register that's still used after something else has been
+// computed. That needn't be its first use, since a swap uses an index twice.
+fn result_waits(event: Event, later: [Event]) -> Bool {
+  :register(register, _) = event.activity.write else return false
+  if not event.computes { return false }
+
   var has_waited = false
   for next in later {
     if has_waited and next.activity.has_read(register) { return true }
@@ -164,9 +165,24 @@ fn outlasts_a_result(register: Register, later: [Event]) -> Bool {
   false
 }
 
-// Whether a value is kept for a swap's last instruction, while the place that it came from is
-// assigned. That place is a variable or an item in memory, or a register that the event read.
-fn outlasts_its_place(event: Event, register: Register, later: [Event]) -> Bool {
+// Every swap holds a value while its place is overwritten. Returns the position of the event that
+// shows it waiting in a register, or none if it's stored as a temporary instead.
+fn held_value_position(events: [Event]) -> Size? {
+  for position, event in events {
+    if outlasts_its_place(event, events[position + 1..]) { return position }
+  }
+
+  if events.any(event => event.stores_temporary()) { return none }
+
+  // It was in a register already, so its load was left out, and only its store shows it.
+  events.size - 1
+}
+
+// Whether an event puts a value in a register that's kept for a swap's last instruction, while the
+// place that it came from is assigned. That place is a variable or an item in memory, or a register
+// that the event read.
+fn outlasts_its_place(event: Event, later: [Event]) -> Bool {
+  :register(register, _) = event.activity.write else return false
   used = later.find_where(next => next.activity.has_read(register)) else return false
   used == later.size - 1 and later[..used].any(next => match next.activity.write {
     :memory(address, _) => address < first_temporary
