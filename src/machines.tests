@@ -69,6 +69,13 @@ test "the load-store machine keeps busy variables in the registers that are left
   expect figures(:load_store, "{product}; y = x; z = x", registers: 3)[5] == 0
 }
 
+test "of two equally busy variables, the one that an assignment reads first gets the register" {
+  // There's one register to spare. An item's index is read before its new value.
+  (work, expected) = each(("a = b; a = b", "b"), ("v[a] = b; v[a] = b", "a"))
+  job = Plan(parser.parse("given v[1], a = 0, b = 0; {work}"))
+  expect allocate(job, 3).residents.map(resident => job.names[resident.variable]) == [expected]
+}
+
 test "the load-store machine loads only what's given, and stores only answers that change" {
   // All three variables and the counter have registers. Only a is loaded, and only x and y stored.
   source = "given a = 3; repeat a \{ x = a * a; y = x + x \}; y = y + 1"
