@@ -31,7 +31,7 @@ pub fn Expression.source(self) -> Source? {
   :operand(try @operand())
 }
 
-// One side of a swap.
+// What a statement assigns or swaps.
 pub type Place = variable(Variable) | item(list: Variable, index: Expression)
 
 // Whether this is a variable, and the other place's index is just that variable.
@@ -40,8 +40,7 @@ pub fn Place.is_index_of(self, other: Place) -> Bool {
 }
 
 pub type Action =
-  | assign(Variable, Expression)
-  | assign_item(list: Variable, index: Expression, Expression)
+  | assign(Place, Expression)
   | swap(Place, Place)
   | repeat(Expression, loop_variable: Variable?, List<Statement>)
 
@@ -85,16 +84,13 @@ fn Calculation.perform(self, statements: [Statement], edit values: [Word]) {
 
   for statement in statements {
     match statement.action {
-      :assign(variable, expression) => {
+      :assign(place, expression) => {
+        variable = @locate(place, values, statement.line)
         values[variable] = @evaluate(expression, values, statement.line)
       }
-      :assign_item(list, index, expression) => {
-        item = @locate(list, @evaluate(index, values, statement.line), statement.line)
-        values[item] = @evaluate(expression, values, statement.line)
-      }
       :swap(first, second) => {
-        a = @locate_place(first, values, statement.line)
-        b = @locate_place(second, values, statement.line)
+        a = @locate_for_swap(first, values, statement.line)
+        b = @locate_for_swap(second, values, statement.line)
         values.swap(a, b)
       }
       :repeat(count, loop_variable, body) => {
@@ -119,7 +115,7 @@ fn Calculation.evaluate(self, expression: Expression, values: [Word], line: Int)
   match expression {
     :constant(value) => value
     :variable(variable) => values[variable]
-    :item(list, index) => values[@locate(list, @evaluate(index, values, line), line)]
+    :item(list, index) => values[@item_at(list, @evaluate(index, values, line), line)]
     :binary(operator, left, right) => {
       left_value = @evaluate(left, values, line)
       right_value = @evaluate(right, values, line)
@@ -129,17 +125,22 @@ fn Calculation.evaluate(self, expression: Expression, values: [Word], line: Int)
   }
 }
 
-fn Calculation.locate_place(self, place: Place, values: [Word], line: Int) -> Variable {
-  // The parser never names an item as a variable, so assigning an item can't change such an index.
-  require place is not :item(_, :variable(index)) or @lists.owner(index) is none
-
+// Returns the variable or item that a place stands for.
+fn Calculation.locate(self, place: Place, values: [Word], line: Int) -> Variable {
   match place {
     :variable(variable) => variable
-    :item(list, index) => @locate(list, @evaluate(index, values, line), line)
+    :item(list, index) => @item_at(list, @evaluate(index, values, line), line)
   }
 }
 
-fn Calculation.locate(self, list: Variable, index: Word, line: Int) -> Variable {
+fn Calculation.locate_for_swap(self, place: Place, values: [Word], line: Int) -> Variable {
+  // The parser never names an item as a variable, so assigning an item can't change such an index.
+  require place is not :item(_, :variable(index)) or @lists.owner(index) is none
+
+  @locate(place, values, line)
+}
+
+fn Calculation.item_at(self, list: Variable, index: Word, line: Int) -> Variable {
   @lists.item(list, index)
     else fail OutsideList { line, index, name: @names[list], size: @lists.size_of(list) }
 }

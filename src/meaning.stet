@@ -123,13 +123,18 @@ pub spec fn place_of(place: Place, values: [Word]) -> Int {
   }
 }
 
-// Whether a place exists, and doesn't pass an item off as the variable that's its index.
+// Whether a place is a variable that exists, or an item that's inside its list.
 pub spec fn is_place(place: Place, lists: Lists, values: [Word]) -> Bool {
   match place {
     :variable(variable) => variable < values.size
     :item(list, index) => is_defined(:item(list, index), lists, values)
-      and if index is :variable(variable) { lists.owner(variable) is none }
   }
+}
+
+// Whether a place exists, and doesn't pass an item off as the variable that's its index.
+pub spec fn is_swappable(place: Place, lists: Lists, values: [Word]) -> Bool {
+  is_place(place, lists, values)
+    and if place is :item(_, :variable(index)) { lists.owner(index) is none }
 }
 
 // The variables' values once some statements are done. It's none if one that's reached names a
@@ -146,16 +151,15 @@ pub spec fn after_statement(statement: Statement, lists: Lists, values: [Word]) 
   claim if result is some(end) { end.size == values.size }
 
   match statement.action {
-    :assign(variable, value) => {
-      if variable >= values.size or not is_defined(value, lists, values) { return none }
-      values.with_item_at(variable, value_of(value, values))
-    }
-    :assign_item(list, index, value) => {
-      if not can_do(:assign_item(list, index, value), lists, values) { return none }
-      values.with_item_at(list + value_of(index, values), value_of(value, values))
+    :assign(place, value) => {
+      if not is_place(place, lists, values) or not is_defined(value, lists, values) { return none }
+      values.with_item_at(place_of(place, values), value_of(value, values))
     }
     :swap(first, second) => {
-      if not is_place(first, lists, values) or not is_place(second, lists, values) { return none }
+      if not (is_swappable(first, lists, values) and is_swappable(second, lists, values)) {
+        return none
+      }
+
       exchanged(values, place_of(first, values), place_of(second, values))
     }
     :repeat(count, loop_variable, body) => {
@@ -173,7 +177,7 @@ pub spec fn exchanged(values: [Word], first: Int, second: Int) -> [Word] {
 
 // Assigning an item changes that item, which is inside its list, and nothing else.
 pub proof fn changes_one_item(statement: Statement, lists: Lists, values: [Word]) {
-  claim if statement.action is :assign_item(list, index, value)
+  claim if statement.action is :assign(:item(list, index), value)
       and after_statement(statement, lists, values) is some(end) {
     lists.item(list, value_of(index, values)) is some(item)
       and lists.owner(item) == list
@@ -225,36 +229,27 @@ pub spec fn between_passes(loop_variable: Variable?, values: [Word]) -> [Word]? 
 }
 
 // Whether a step reaches only items that are inside their lists, and a swap's places are in order.
+// A variable that's assigned needn't be among the values yet, since it may be a loop's counter.
 pub spec fn can_do(work: Work, lists: Lists, values: [Word]) -> Bool {
   match work {
-    :assign(_, value) => is_defined(value, lists, values)
-    :assign_item(list, index, value) =>
-      is_defined(:item(list, index), lists, values) and is_defined(value, lists, values)
-    :swap(first, second) => is_place(first, lists, values)
-      and is_place(second, lists, values)
+    :assign(place, value) =>
+      is_defined(value, lists, values) and (place is :variable(_) or is_place(place, lists, values))
+    :swap(first, second) => is_swappable(first, lists, values)
+      and is_swappable(second, lists, values)
       and not first.is_index_of(second)
     :start | :branch(_, _, _) | :finish => true
   }
 }
 
-// The variable that a step assigns, and the value that it's given.
-pub spec fn assignment(work: Work, values: [Word]) -> (Int, Word)? {
-  match work {
-    :assign(variable, value) => (Int(variable), value_of(value, values))
-    :assign_item(list, index, value) => (list + value_of(index, values), value_of(value, values))
-    :start | :swap(_, _) | :branch(_, _, _) | :finish => none
-  }
-}
-
 // The variables' values once a step is done.
 pub spec fn values_after(work: Work, values: [Word]) -> [Word] {
-  if work is :swap(first, second) {
-    return exchanged(values, place_of(first, values), place_of(second, values))
-  }
-
-  if assignment(work, values) is some((variable, value)) and 0 <= variable < values.size {
-    values.with_item_at(variable, value)
-  } else {
-    values
+  match work {
+    :assign(place, value) => {
+      variable = place_of(place, values)
+      if not (0 <= variable < values.size) { return values }
+      values.with_item_at(variable, value_of(value, values))
+    }
+    :swap(first, second) => exchanged(values, place_of(first, values), place_of(second, values))
+    :start | :branch(_, _, _) | :finish => values
   }
 }

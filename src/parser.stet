@@ -106,12 +106,12 @@ fn Parser.assignment(edit self, name: Str, offset: Size) -> Action {
   if @peek() == '[' {
     (list, index) = @item(name, offset)
     @require_symbol("=")
-    return :assign_item(list, index, @sum())
+    return :assign(:item(list, index), @sum())
   }
 
   @require_symbol("=")
   value = @sum()
-  :assign(@assignable(name, offset), value)
+  :assign(:variable(@assignable(name, offset)), value)
 }
 
 // Reads the rest of a swap, after its first word.

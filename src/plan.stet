@@ -7,15 +7,14 @@ import ./cpu { Condition }
 import ./execution { Steps, is_met }
 import ./lists { Lists }
 import ./meaning {
-  after_block, after_passes, after_statement, assignment, before_passes, between_passes, can_do,
-  first_values, is_defined, place_of, value_of, values_after,
+  after_block, after_passes, after_statement, before_passes, between_passes, can_do, first_values,
+  is_defined, place_of, value_of, values_after,
 }
 import ./word { Word }
 
 pub type Work =
   | start
-  | assign(Variable, Expression)
-  | assign_item(list: Variable, index: Expression, Expression)
+  | assign(Place, Expression)
   | swap(first: Place, second: Place)          // `swap_in_order` says which is first.
   | branch(Condition, Variable, target: Size)  // The target is a step's position.
   | finish
@@ -23,9 +22,9 @@ pub type Work =
 // Whether a step gives a value to a variable that it names.
 pub spec fn Work.assigns(self, variable: Variable) -> Bool {
   match self {
-    :assign(assigned, _) => assigned == variable
+    :assign(place, _) => place == :variable(variable)
     :swap(first, second) => first == :variable(variable) or second == :variable(variable)
-    :start | :assign_item(_, _, _) | :branch(_, _, _) | :finish => false
+    :start | :branch(_, _, _) | :finish => false
   }
 }
 
@@ -136,14 +135,13 @@ fn Plan.add_statement(edit self, statement: Statement, loop_depth: Size) {
 
   heading = "line {statement.line}: {statement.text}"
   match statement.action {
-    :assign(variable, value) => @add(:assign(variable, value), loop_depth, heading)
-    :assign_item(list, index, value) => @add(:assign_item(list, index, value), loop_depth, heading)
+    :assign(place, value) => @add(:assign(place, value), loop_depth, heading)
     :swap(first, second) => @add(swap_in_order(first, second), loop_depth, heading)
     :repeat(count, loop_variable, body) => {
       counter = @counter(loop_depth) else fail NoRoomForCounter { line: statement.line }
-      @add(:assign(counter, count), loop_depth, heading)
+      @add(:assign(:variable(counter), count), loop_depth, heading)
       if loop_variable is some(variable) {
-        @add(:assign(variable, :constant(0)), loop_depth, "{heading} (start at 0)")
+        @add(:assign(:variable(variable), :constant(0)), loop_depth, "{heading} (start at 0)")
       }
 
       // The test on the way in is left out if the loop is sure to run.
@@ -155,11 +153,11 @@ fn Plan.add_statement(edit self, statement: Statement, loop_depth: Size) {
       spec with_body = @steps
       if loop_variable is some(variable) {
         one_more = Expression.binary(:add, :variable(variable), :constant(1))
-        @add(:assign(variable, one_more), loop_depth + 1, "{heading} (count up)")
+        @add(:assign(:variable(variable), one_more), loop_depth + 1, "{heading} (count up)")
       }
 
       one_less = Expression.binary(:subtract, :variable(counter), :constant(1))
-      @add(:assign(counter, one_less), loop_depth + 1, "{heading} (count down)")
+      @add(:assign(:variable(counter), one_less), loop_depth + 1, "{heading} (count down)")
       @add(:branch(:positive, counter, top), loop_depth + 1, none)
       if may_be_skipped {
         @steps[top - 1].work = :branch(:not_positive, counter, @steps.size)

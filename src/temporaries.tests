@@ -100,7 +100,7 @@ test "the same goes for items, and for an item's index and its new value" {
     )
 
     // The store needs them both, in order, as a subtraction would.
-    :assign_item(_, index, value) = source.statements[0].action else panic("no assignment")
+    :assign(:item(_, index), value) = source.statements[0].action else panic("no assignment")
     job = Plan(source)
     stored = machine.compile(job, registers).run(job, source.answers()).counts.temporaries_stored
     expect fewest_stores(:binary(:subtract, value, index), machine, registers)[registers] == stored

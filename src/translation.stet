@@ -70,8 +70,7 @@ pub spec fn does_step<T: Translator>(
   if not can_do(work, before.lists, values) { return true }
   end = after_all(code, start) else return false
   match work {
-    :start | :assign(_, _) | :assign_item(_, _, _) | :swap(_, _) =>
-      compiler.represents(end, values_after(work, values))
+    :start | :assign(_, _) | :swap(_, _) => compiler.represents(end, values_after(work, values))
     :branch(_, counter, _) =>
       compiler.represents(end, values) and last_tested(code, start) == values.get(counter)
     :finish => every variable in 0..max_variables {

@@ -43,13 +43,12 @@ fn busy_variables(job: Plan) -> List<Resident> {
     weight = F64(10).powi(step.loop_depth)  // This guesses that a loop runs ten times.
     match step.work {
       :start | :finish => {}
-      :assign(variable, value) => {
+      // The order matters, since of two equally busy variables the first to be counted wins.
+      :assign(place, value) => if place is :variable(_) {
         count_uses(value, weight, edit counts)
-        counts.get_or_insert(variable, 0.0) += weight
-        _ = assigned.add(variable)
-      }
-      :assign_item(_, index, value) => {
-        count_uses(index, weight, edit counts)
+        count_place(place, weight, edit counts, edit assigned)
+      } else {
+        count_place(place, weight, edit counts, edit assigned)
         count_uses(value, weight, edit counts)
       }
       :swap(first, second) => {
@@ -70,7 +69,8 @@ fn busy_variables(job: Plan) -> List<Resident> {
   })
 }
 
-// A swapped variable counts as one use, since a register saves nothing on a single swap.
+// Counts a place that's assigned or swapped. A swapped variable is read too, but counts as one use,
+// since a register saves nothing on a single swap.
 fn count_place(
   place: Place,
   weight: F64,

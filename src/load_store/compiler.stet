@@ -5,7 +5,9 @@ part swap
 import ../calculation { Expression, Place, Variable, max_variables }
 import ../cpu { Operand, Register, RegisterCount, Temporary, first_temporary, max_registers }
 import ../lists { Lists }
-import ../meaning { State, after_all, exchanged, is_defined, is_place, place_of, value_of }
+import ../meaning {
+  State, after_all, exchanged, is_defined, is_place, is_swappable, place_of, value_of,
+}
 import ../plan { Work }
 import ../translation { Translator, runs_on }
 import ../word { Word, word_bytes }
@@ -33,7 +35,7 @@ pub Compiler is Translator {
   fn compile(self, work: Work, edit code: List<Instruction>) {
     match work {
       :start => @load_residents(edit code)
-      :assign(variable, value) => {
+      :assign(:variable(variable), value) => {
         if @home(:variable(variable)) is some(home) {
           @compute(value, home, all_spare, edit code)
         } else {
@@ -41,7 +43,7 @@ pub Compiler is Translator {
           code.push(:store(variable, source))
         }
       }
-      :assign_item(list, index, value) => {
+      :assign(:item(list, index), value) => {
         if @need(index) > @need(value) {
           (position, source) = @fetch_both(index, value, all_spare, edit code)
           code.push(:store_item(list, position, source))
@@ -126,8 +128,8 @@ fn Compiler.store_residents(self, edit code: List<Instruction>) {
 // Whether a step can be compiled with no value waiting in memory.
 pub fn Compiler.fits_in_registers(self, work: Work) -> Bool {
   match work {
-    :assign(_, value) => @need(value) <= @scratch_count
-    :assign_item(_, index, value) => @need_for_both(index, value) <= @scratch_count
+    :assign(:variable(_), value) => @need(value) <= @scratch_count
+    :assign(:item(_, index), value) => @need_for_both(index, value) <= @scratch_count
     :swap(first, second) => @choose_swap(first, second).method is not :store_temporary
     :start | :branch(_, _, _) | :finish => true
   }

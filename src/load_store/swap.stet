@@ -87,8 +87,8 @@ fn Compiler.swap(self, first: Place, second: Place, edit code: List<Instruction>
   claim every start: State, values: List<Word> {
     if after_all(old code, start) is some(before)
         and @holds(before, values)
-        and is_place(first, before.lists, values)
-        and is_place(second, before.lists, values)
+        and is_swappable(first, before.lists, values)
+        and is_swappable(second, before.lists, values)
         and not first.is_index_of(second) {
       after_all(code, start) is some(end)
         and @holds(end, exchanged(values, place_of(first, values), place_of(second, values)))

@@ -16,9 +16,8 @@ pub Compiler is Translator {
   fn compile(self, work: Work, edit code: List<Instruction>) {
     match work {
       :start => {}
-      :assign(variable, value) => compute(value, :address(variable), first_temporary, edit code)
-      :assign_item(list, index, value) => {
-        (target, spare) = target_for(:item(list, index), first_temporary, edit code)
+      :assign(place, value) => {
+        (target, spare) = target_for(place, first_temporary, edit code)
         compute(value, target, spare, edit code)
       }
       :swap(first, second) => {

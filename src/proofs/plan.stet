@@ -17,12 +17,8 @@ spec fn statement_end(steps: [Step], statement: Statement, counter: Int, at: Int
   claim if result is some(end) { at < end }
 
   match statement.action {
-    :assign(variable, value) => {
-      if work_at(steps, at) != :assign(variable, value) { return none }
-      at + 1
-    }
-    :assign_item(list, index, value) => {
-      if work_at(steps, at) != :assign_item(list, index, value) { return none }
+    :assign(place, value) => {
+      if work_at(steps, at) != :assign(place, value) { return none }
       at + 1
     }
     :swap(first, second) => {
@@ -63,9 +59,9 @@ spec fn starts_loop(
 ) -> Bool {
   if not (0 <= counter < max_variables) { return false }
   top = loop_top(count, loop_variable, at)
-  work_at(steps, at) == :assign(u16(counter), count)
+  work_at(steps, at) == :assign(:variable(u16(counter)), count)
     and (if loop_variable is some(variable) {
-      work_at(steps, at + 1) == :assign(variable, :constant(0))
+      work_at(steps, at + 1) == :assign(:variable(variable), :constant(0))
     })
     and (is_sure_to_run(count) or is_branch(steps, top - 1, :not_positive, counter, end))
 }
@@ -81,10 +77,11 @@ spec fn ends_pass(
   if not (0 <= counter < max_variables) { return false }
   end = loop_end(loop_variable, bottom)
   (if loop_variable is some(variable) {
-    work_at(steps, bottom) == :assign(variable, :binary(:add, :variable(variable), :constant(1)))
+    work_at(steps, bottom)
+      == :assign(:variable(variable), :binary(:add, :variable(variable), :constant(1)))
   })
     and work_at(steps, end - 2)
-      == :assign(u16(counter), :binary(:subtract, :variable(u16(counter)), :constant(1)))
+      == :assign(:variable(u16(counter)), :binary(:subtract, :variable(u16(counter)), :constant(1)))
     and is_branch(steps, end - 1, :positive, counter, top)
 }
 
@@ -193,20 +190,13 @@ proof fn statement_leads(
   claim leads_from(steps, lists, at, values + counters, answers)
 
   live = values + counters
-  if statement.action is :assign(_, _) | :assign_item(_, _, _)
+  if statement.action is :assign(_, _) | :swap(_, _)
       and after_statement(statement, lists, values) is some(later) {
-    does_the_same(steps[at].work, lists, values, live)
-
-    // An assignment, to a variable or an item, is a single step.
-    assignment_leads(steps, lists, at, live, later + counters, answers)
-  }
-
-  // So is a swap.
-  if statement.action is :swap(_, _) and after_statement(statement, lists, values) is some(later) {
+    // An assignment or a swap is a single step.
     prove values_after(steps[at].work, values) == later
     does_the_same(steps[at].work, lists, values, live)
     prove values_after(steps[at].work, live) == later + counters
-    swap_leads(steps, lists, at, live, answers)
+    change_leads(steps, lists, at, live, later + counters, answers)
   }
 
   if statement.action is :repeat(count, loop_variable, body)
@@ -223,11 +213,11 @@ proof fn statement_leads(
     }
 
     if loop_variable is not none {
-      assignment_leads(steps, lists, at + 1, live + [passes], first + counters + [passes], answers)
+      change_leads(steps, lists, at + 1, live + [passes], first + counters + [passes], answers)
     }
 
     reads_the_same(count, lists, values, live)
-    assignment_leads(steps, lists, at, live, live + [passes], answers)
+    change_leads(steps, lists, at, live, live + [passes], answers)
   }
 }
 
@@ -271,16 +261,9 @@ proof fn passes_lead(
     branch_leads(steps, lists, end - 1, later + counters + [i32(left)], answers)
 
     // Before that branch comes the count down, before that any count up, and before that the body.
-    assignment_leads(
-      steps,
-      lists,
-      end - 2,
-      later + counting,
-      later + counters + [i32(left)],
-      answers,
-    )
+    change_leads(steps, lists, end - 2, later + counting, later + counters + [i32(left)], answers)
     if loop_variable is not none {
-      assignment_leads(steps, lists, bottom, passed + counting, later + counting, answers)
+      change_leads(steps, lists, bottom, passed + counting, later + counting, answers)
     }
 
     block_leads(steps, lists, body, top, before, counting, answers)
@@ -301,8 +284,9 @@ proof fn passes_lead(
   }
 }
 
-// `later` is the live values after the assignment, which may add a counter to them.
-proof fn assignment_leads(
+// `later` is the live values after an assignment or a swap. Setting a loop's counter adds it to
+// them.
+proof fn change_leads(
   steps: [Step],
   lists: Lists,
   at: Int,
@@ -310,29 +294,15 @@ proof fn assignment_leads(
   later: [Word],
   answers: [Word],
 ) {
-  require work_at(steps, at) is some(work)
-    and can_do(work, lists, live)
-    and assignment(work, live) is some((variable, value))
-    and every index, word in later {
-      if index == variable { word == value } else { live.get(index) == word }
-    }
+  require work_at(steps, at) is some(:assign(_, _) | :swap(_, _))
+    and can_do(steps[at].work, lists, live)
+  require if steps[at].work is :assign(:variable(counter), count) and counter == live.size {
+    later == live + [value_of(count, live)]
+  } else {
+    later == values_after(steps[at].work, live)
+  }
 
   require leads_from(steps, lists, at + 1, later, answers)
-  claim leads_from(steps, lists, at, live, answers)
-
-  prove every values: List<Word> {
-    if values.size == max_variables and live.is_prefix_of(values) {
-      leads_to(steps, lists, at, values, answers)
-    }
-  } by {
-    does_the_same(steps[at].work, lists, live, values)
-    step_leads(steps, lists, at, values, answers)
-  }
-}
-
-proof fn swap_leads(steps: [Step], lists: Lists, at: Int, live: [Word], answers: [Word]) {
-  require work_at(steps, at) is some(:swap(_, _)) and can_do(steps[at].work, lists, live)
-  require leads_from(steps, lists, at + 1, values_after(steps[at].work, live), answers)
   claim leads_from(steps, lists, at, live, answers)
 
   prove every values: List<Word> {
@@ -393,18 +363,19 @@ proof fn leads_within(
 
 proof fn does_the_same(work: Work, lists: Lists, values: [Word], more: [Word]) {
   require can_do(work, lists, values), values.is_prefix_of(more)
-  claim can_do(work, lists, more) and assignment(work, more) == assignment(work, values)
+  claim can_do(work, lists, more)
+  claim if work is :assign(place, value) {
+    place_of(place, more) == place_of(place, values)
+      and value_of(value, more) == value_of(value, values)
+  }
+
   claim if work is :swap(first, second) {
     place_of(first, more) == place_of(first, values)
       and place_of(second, more) == place_of(second, values)
   }
 
   if work is :assign(_, value) { reads_the_same(value, lists, values, more) }
-  if work is :assign_item(list, index, value) {
-    reads_the_same(index, lists, values, more)
-    reads_the_same(value, lists, values, more)
-  }
-
+  if work is :assign(:item(_, index), _) { reads_the_same(index, lists, values, more) }
   if work is :swap(:item(_, index), _) { reads_the_same(index, lists, values, more) }
   if work is :swap(_, :item(_, index)) { reads_the_same(index, lists, values, more) }
 }

@@ -16,12 +16,12 @@ pub Compiler is Translator {
   fn compile(self, work: Work, edit code: List<Instruction>) {
     match work {
       :start => {}
-      :assign(variable, value) => {
+      :assign(:variable(variable), value) => {
         (rest, _) = make_fit(value, @registers, first_temporary, edit code)
         compute(rest, @registers, edit code)
         code.push(:pop(variable))
       }
-      :assign_item(list, index, value) => {
+      :assign(:item(list, index), value) => {
         (lower, upper, _) =
           make_both_fit(value, index, false, @registers, first_temporary, edit code)
         compute(lower, @registers, edit code)
