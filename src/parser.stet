@@ -69,36 +69,52 @@ fn Parser.block(edit self, is_in_loop: Bool) -> List<Statement> {
     while @eat("\n") or @eat(";") {}
     if @peek() is none | some('}') { return statements }
 
-    start = @input.offset()
-    line = @lines.line_at(start)
-    name = @name("expected an assignment, a repeat or a given")
-    if name == "given" {
-      if is_in_loop {
-        fail @input.error_at(start, "a given can't be inside a loop")
-      }
-
-      @givens()
-    } else if name == "repeat" {
-      count = @sum()
-      loop_variable = @loop_variable()
-      text = @text_since(start)
-      @require_symbol("\{")
-      if loop_variable is some(variable) { _ = @loop_variables.add(variable) }
-      body = @block(is_in_loop: true)
-      if loop_variable is some(variable) { _ = @loop_variables.swap_remove(variable) }
-      if not @eat("\}") { fail @input.error_at(start, "this loop has no closing \}") }
-      statements.push(Statement { line, text, action: :repeat(count, loop_variable, body) })
-    } else {
-      // A variable or a list may be named swap too.
-      is_swap = name == "swap" and @peek() is not some('=' | '[')
-      action = if is_swap { @swap() } else { @assignment(name, start) }
-      statements.push(Statement { line, text: @text_since(start), action })
-    }
-
+    if @statement(is_in_loop) is some(statement) { statements.push(statement) }
     if @peek() is not (none | some('\n' | ';' | '}')) {
       fail @input.error("expected the end of the statement")
     }
   }
+}
+
+// Reads the statement that starts here. Returns none for a given, which leaves nothing to be run.
+fn Parser.statement(edit self, is_in_loop: Bool) -> Statement? {
+  start = @input.offset()
+  line = @lines.line_at(start)
+  name = @name("expected an assignment, a repeat or a given")
+  if name == "given" {
+    if is_in_loop {
+      fail @input.error_at(start, "a given can't be inside a loop")
+    }
+
+    @givens()
+    return none
+  }
+
+  if name == "repeat" { return @repeat(start, line) }
+
+  // A variable or a list may be named swap too.
+  is_swap = name == "swap" and @peek() is not some('=' | '[')
+  action = if is_swap { @swap() } else { @assignment(name, start) }
+  Statement { line, text: @text_since(start), action }
+}
+
+// Reads the rest of a loop, after its first word.
+fn Parser.repeat(edit self, start: Size, line: Int) -> Statement {
+  count = @sum()
+  loop_variable = @loop_variable()
+  heading = @text_since(start)
+  @require_symbol("\{")
+  body = @loop_body(loop_variable)
+  if not @eat("\}") { fail @input.error_at(start, "this loop has no closing \}") }
+  Statement { line, text: heading, action: :repeat(count, loop_variable, body) }
+}
+
+// Reads a loop's statements, none of which may assign its variable.
+fn Parser.loop_body(edit self, loop_variable: Variable?) -> List<Statement> {
+  if loop_variable is some(variable) { _ = @loop_variables.add(variable) }
+  body = @block(is_in_loop: true)
+  if loop_variable is some(variable) { _ = @loop_variables.swap_remove(variable) }
+  body
 }
 
 // Reads the rest of an assignment, after the name that it starts with.
@@ -129,8 +145,9 @@ fn Parser.place(edit self) -> Place {
     return :item(list, index)
   }
 
-  _ = @readable(name, start)
-  :variable(@assignable(name, start))
+  variable = @readable(name, start)
+  @refuse_loop_variable(variable, start)
+  :variable(variable)
 }
 
 // Reads "as NAME", if it's there.
@@ -264,8 +281,7 @@ fn Parser.signed_number(edit self) -> Word {
 }
 
 fn Parser.number(edit self, is_negative: Bool) -> Word {
-  _ = @peek()
-  start = @input.offset()
+  start = @next_offset()
   written = @input.eat_while(digits)
   if written.is_empty() { fail @input.error("expected a number") }
   if written.to_int() is some(size)
@@ -283,14 +299,13 @@ fn Parser.name(edit self, complaint: Str) -> Text {
 
 // Reads a name that's to be given a value, and returns it with its offset.
 fn Parser.variable_name(edit self) -> (Text, Size) {
-  _ = @peek()
-  start = @input.offset()
+  start = @next_offset()
   name = @name("expected a name")
   if name is "given" | "repeat" { fail @input.error_at(start, "{name} can't be a name") }
   (name, start)
 }
 
-// Returns the variable that a statement is to read.
+// Returns the variable that a statement is to read, and refuses a name that has no value yet.
 fn Parser.readable(self, name: Str, offset: Size) -> Variable {
   variable = @variables.get(name) else fail @input.error_at(offset, "{name} has no value yet")
   @refuse_list(variable, offset)
@@ -301,11 +316,15 @@ fn Parser.readable(self, name: Str, offset: Size) -> Variable {
 fn Parser.assignable(edit self, name: Str, offset: Size) -> Variable {
   variable = @variables.get(name) else return @define(name, offset)
   @refuse_list(variable, offset)
+  @refuse_loop_variable(variable, offset)
+  variable
+}
+
+fn Parser.refuse_loop_variable(self, variable: Variable, offset: Size) {
   if @loop_variables.has(variable) {
+    name = @names[variable]
     fail @input.error_at(offset, "{name} can't be assigned inside the loop that it counts")
   }
-
-  variable
 }
 
 fn Parser.refuse_list(self, variable: Variable, offset: Size) {
@@ -351,15 +370,26 @@ fn Parser.text_since(self, start: Size) -> Text {
   @input.text_since(start).cut('#').0.words().list().join(" ")
 }
 
-// Skips blanks and a comment, but not a line break, and returns the next byte.
-fn Parser.peek(edit self) -> u8? {
+// Skips blanks and a comment, but not a line break.
+fn Parser.skip_blanks(edit self) {
   @input.skip_while(blanks)
   if @input.eat("#") { _ = @input.eat_until('\n') }
+}
+
+// Returns the next byte after any blanks.
+fn Parser.peek(edit self) -> u8? {
+  @skip_blanks()
   @input.peek_byte()
 }
 
+// Returns where the next thing to be read starts, after any blanks.
+fn Parser.next_offset(edit self) -> Size {
+  @skip_blanks()
+  @input.offset()
+}
+
 fn Parser.eat(edit self, symbol: Str) -> Bool {
-  _ = @peek()
+  @skip_blanks()
   @input.eat(symbol)
 }
 
