@@ -1,13 +1,25 @@
 import ./calculation { Variable }
-import ./cpu { Cpu, InstructionSet }
+import ./cpu { Cpu, InstructionSet, RegisterCount }
 import ./lists { Lists }
+import ./machines { Machine, Run }
+import ./parser
+import ./plan { Plan }
 import ./word { Word }
+
+pub fn plan_of(source: Str) -> Plan { Plan(parser.parse(source)) }
+
+// Runs a calculation on one machine, which has to agree with the direct evaluation.
+pub fn run_on(machine: Machine, source: Str, registers: RegisterCount = 8) -> Run {
+  parsed = parser.parse(source)
+  job = Plan(parsed)
+  machine.compile(job, registers).run(job, parsed.answers())
+}
 
 // Runs bytes on a machine whose memory starts with these words.
 pub fn run_bytes<I: InstructionSet + Plain>(
   code: [u8],
   words: [Word],
-  registers: cpu.RegisterCount,
+  registers: RegisterCount,
   lists: Lists = Lists {},
 ) -> Cpu {
   var given = Map<Variable, Word>()

@@ -1,8 +1,8 @@
+import ./helpers { plan_of }
 import ./machines { Machine }
-import ./parser
 
 fn listed(machine: Machine) -> List<Text> {
-  job = Plan(parser.parse("given a = 2\nrepeat 2 \{ a = 1000 - a * a \}"))
+  job = plan_of("given a = 2\nrepeat 2 \{ a = 1000 - a * a \}")
   listing(job, machine.compile(job, 3)).lines().map(line => line.words().list().join(" "))
 }
 

@@ -1,13 +1,8 @@
-import ./parser
-
-fn run_on(machine: Machine, source: Str, expected: [Word], registers: RegisterCount = 8) -> Run {
-  job = Plan(parser.parse(source))
-  machine.compile(job, registers).run(job, expected)
-}
+import ./helpers { plan_of, run_on }
 
 // Code bytes, instructions run, bytes fetched, read and written, and temporaries stored.
 fn figures(machine: Machine, source: Str, registers: RegisterCount = 8) -> [Int; 6] {
-  run = run_on(machine, source, parser.parse(source).answers(), registers)
+  run = run_on(machine, source, registers)
   counts = run.counts
   [
     run.code_bytes,
@@ -72,7 +67,7 @@ test "the load-store machine keeps busy variables in the registers that are left
 test "of two equally busy variables, the one that an assignment reads first gets the register" {
   // There's one register to spare. An item's index is read before its new value.
   (work, expected) = each(("a = b; a = b", "b"), ("v[a] = b; v[a] = b", "a"))
-  job = Plan(parser.parse("given v[1], a = 0, b = 0; {work}"))
+  job = plan_of("given v[1], a = 0, b = 0; {work}")
   expect allocate(job, 3).residents.map(resident => job.names[resident.variable]) == [expected]
 }
 
@@ -130,22 +125,23 @@ test "lengthening a list doesn't lengthen the code" {
 test "items are read on every machine, however their indexes nest" {
   source =
     "given v = [2, 0, 1], i = 1; x = v[v[i]] - v[v[i - 1] - v[i + 1]] - (v[0] - v[i * 2] * 9)"
-  _ = run_on(each(Machine.all), source, [2, 0, 1, 1, 9], registers: each(2..=5))
+  expect run_on(each(Machine.all), source, registers: each(2..=5)).answers == [2, 0, 1, 1, 9]
 }
 
 test "a variable isn't overwritten while its own assignment still reads it" {
   source = "given a = 5, b = 3; a = (a - b) * (b - a) - a; b = a - (b - a * b); a = a"
-  _ = run_on(each(Machine.all), source, [-9, -39], registers: each(2..=6))
+  expect run_on(each(Machine.all), source, registers: each(2..=6)).answers == [-9, -39]
 }
 
 test "loops that are skipped, nested, empty or change their own count" {
   machine = each(Machine.all)
-  _ = run_on(machine, "given n = -2147483648; repeat n \{ n = 1 \}", [-2_147_483_648])
-  _ = run_on(machine, "repeat 0 \{ a = 1 \}; repeat 1 - 1 \{ b = 1 \}; repeat 3 \{\}", [0, 0])
-  _ = run_on(machine, "n = 3; repeat n \{ n = n + 1 \}; m = n", [6, 6])
-  _ = run_on(machine, "given i = 0, s = 0; repeat 4 \{ repeat i \{ s = s + i \}; i = i + 1 \}", [
-    4, 14,
-  ])
+  expect run_on(machine, "given n = -2147483648; repeat n \{ n = 1 \}").answers == [-2_147_483_648]
+  expect run_on(machine, "repeat 0 \{ a = 1 \}; repeat 1 - 1 \{ b = 1 \}; repeat 3 \{\}").answers
+    == [0, 0]
+  expect run_on(machine, "n = 3; repeat n \{ n = n + 1 \}; m = n").answers == [6, 6]
+
+  nested = "given i = 0, s = 0; repeat 4 \{ repeat i \{ s = s + i \}; i = i + 1 \}"
+  expect run_on(machine, nested).answers == [4, 14]
 }
 
 test "loops with a variable, which is 0 if the loop is skipped" {
@@ -155,14 +151,14 @@ test "loops with a variable, which is 0 if the loop is skipped" {
     repeat -5 as k \{\}
     repeat 2 as i \{\}
     """
-  _ = run_on(each(Machine.all), source, [4, 0, 112_123, 3, 2], registers: each(2, 3, 16))
+  expect run_on(each(Machine.all), source, registers: each(2, 3, 16)).answers
+    == [4, 0, 112_123, 3, 2]
 }
 
 test "arithmetic wraps on every machine" {
   source = "given top = 2147483647; a = top + 1; b = a / -1; c = top * top; d = a % -1; e = -a - 1"
-  _ = run_on(each(Machine.all), source, [
-    2_147_483_647, -2_147_483_648, -2_147_483_648, 1, 0, 2_147_483_647,
-  ])
+  expect run_on(each(Machine.all), source).answers
+    == [2_147_483_647, -2_147_483_648, -2_147_483_648, 1, 0, 2_147_483_647]
 }
 
 test "the figures for swapping two variables, worked by hand" {
@@ -184,7 +180,8 @@ test "the figures for swapping two variables, worked by hand" {
 
 test "two variables are swapped with no temporary in memory, whichever have registers" {
   source = "given a = 1, b = 2, c = 3; repeat 4 \{ swap a, b; swap c, a; swap b, b \}"
-  run = run_on(each(Machine.stack, Machine.load_store), source, [3, 1, 2], registers: each(2..=16))
+  run = run_on(each(Machine.stack, Machine.load_store), source, registers: each(2..=16))
+  expect run.answers == [3, 1, 2]
   expect run.counts.temporaries_stored == 0
 }
 
@@ -254,7 +251,7 @@ test "swaps of several kinds share four registers with a loop's variables" {
       swap v[2], x
     \}
     """
-  _ = run_on(each(Machine.all), source, [0, 1, 1, 0, 2, 2000, 4], registers: 4)
+  expect run_on(each(Machine.all), source, registers: 4).answers == [0, 1, 1, 0, 2, 2000, 4]
 }
 
 // The temporaries that each machine stores for a swap, which are the same whichever place is first.
@@ -295,14 +292,12 @@ test "both of a swap's indexes are worked out before anything changes" {
   source = "given v = [1, 2, 0], i = 1; {swap}"
   for registers in 2..=5 {
     for machine in Machine.all {
-      expect run_on(machine, source, expected, registers).answers == expected
+      expect run_on(machine, source, registers).answers == expected
     }
   }
 }
 
 test "a calculation that doesn't fit is refused" {
   machine = each(Machine.all)
-  expect machine.compile(Plan(parser.parse("a = 1000\n".repeat(11_000))), 8) fails TooMuchCode {
-    ..,
-  }
+  expect machine.compile(plan_of("a = 1000\n".repeat(11_000)), 8) fails TooMuchCode { .. }
 }

@@ -3,6 +3,7 @@ import runtime
 import sim
 import tasks
 import server/scenarios { CommandResult, run_command }
+import ./helpers { plan_of }
 
 fn with_tool(scene: fn()) {
   scenarios.run(main, autostart: false, files: [("sum", "given b = 2, c = 3\na = b + c\n")], scene)
@@ -500,7 +501,7 @@ test "too many registers are refused, with the range" with scenarios {
 // Compares the machines on a = b + c, after turning one machine's addition into a subtraction.
 fn main_with_wrong_code(faulty: Machine, answers: Bool) -> u8 {
   tasks.isolated(() => {
-    job = Plan(parser.parse("given b = 2, c = 3; a = b + c"))
+    job = plan_of("given b = 2, c = 3; a = b + c")
     var programs = Machine.all.map(machine => machine.compile(job, 8))
     edit code = programs[Int(faulty)].binary.code
     code[code.find_where(byte => byte / 16 == 5) else panic("no addition")] += 16

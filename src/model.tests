@@ -3,10 +3,10 @@
 import random
 import ./calculation { DivisionByZero, OutsideList }
 import ./cpu { RegisterCount }
+import ./helpers { plan_of, run_on }
 import ./load_store/allocation { allocate }
 import ./machines { Machine }
 import ./parser
-import ./plan { Plan }
 
 const numbers = [1, -1, 2, 3, 7, 127, 128, -128, -129, 65_537, 2_147_483_647, -2_147_483_648]
 
@@ -357,12 +357,9 @@ fn check_calculation(
   has_swaps: Bool = false,
 ) {
   Sample { text, expected, .. } = any_calculation(seed, has_lists, has_swaps)
-  source = parser.parse(text)
-  expect source.answers() == expected
-  job = Plan(source)
   for machine in Machine.all {
-    program = machine.compile(job, registers) catch _ { panic("too large:\n{text}") }
-    expect program.run(job, expected).answers == expected
+    run = run_on(machine, text, registers) catch _ { panic("refused:\n{text}") }
+    expect run.answers == expected
   }
 }
 
@@ -381,7 +378,7 @@ test "every machine agrees with the model when variables fill the registers, or 
   for seed in 0..200 {
     check_calculation(seed, registers)
     sample = any_calculation(seed)
-    compiler = allocate(Plan(parser.parse(sample.text)), registers)
+    compiler = allocate(plan_of(sample.text), registers)
     filled += Int(compiler.scratch_count <= 4)
     unset += Int(sample.has_unset_name)
   }

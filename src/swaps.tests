@@ -1,9 +1,6 @@
 // Checks what a swap costs the load-store machine, for every pair of kinds of place.
-import ./cpu { Counts, RegisterCount }
+import ./helpers { plan_of, run_on }
 import ./load_store/allocation { allocate }
-import ./machines { Machine }
-import ./parser
-import ./plan { Plan }
 
 // A simple index is a number or a variable. Any other is computed, in this many registers.
 type Place = variable(Text) | simple(index: Text) | computed(index: Text, registers: Int)
@@ -32,12 +29,6 @@ fn Place.written(self) -> Text {
 fn swap_after(busy: [Text], a: Place, b: Place) -> Text {
   work = List.filled_by(busy.size, rank => "{busy[rank]} = 0; ".repeat(60 - 3 * rank)).join("")
   "given v[201], x = 0, y = 0, i = 0, j = 0; {work}swap {a.written()}, {b.written()}"
-}
-
-fn counts_for(text: Str, registers: RegisterCount) -> Counts {
-  source = parser.parse(text)
-  job = Plan(source)
-  Machine.load_store.compile(job, registers).run(job, source.answers()).counts
 }
 
 // A part of a swap takes some free registers while it runs, and leaves more or fewer in use.
@@ -105,7 +96,7 @@ test "a swap keeps from variables just the registers that it takes to store no t
   busy = busiest + List.filled_by(14, number => "busy{number}")
   (a, b) = (each(places()), each(places()))
   text = swap_after(busy, a, b)
-  job = Plan(parser.parse(text))
+  job = plan_of(text)
   for registers in [2, 3, 4, 5, 6, 7, 16] {
     var most: Int? = none
     for count in 0..=registers - 2 {
@@ -114,7 +105,8 @@ test "a swap keeps from variables just the registers that it takes to store no t
 
     residents = allocate(job, registers).residents.map(resident => job.names[resident.variable])
     expect residents == busy[..(most else 0)]
-    expect (counts_for(text, registers).temporaries_stored == 0) == (most is not none)
+    expect (run_on(:load_store, text, registers).counts.temporaries_stored == 0)
+      == (most is not none)
   }
 }
 
@@ -122,8 +114,8 @@ test "a swap costs the same whichever place is written first" {
   busy = each("", "i", "x", "j i", "x i y j").words().map(name => copy name) + ["busy"]
   (a, b) = (each(places()), each(places()))
   for registers in 2..=8 {
-    expect counts_for(swap_after(busy, a, b), registers)
-      == counts_for(swap_after(busy, b, a), registers)
+    expect run_on(:load_store, swap_after(busy, a, b), registers).counts
+      == run_on(:load_store, swap_after(busy, b, a), registers).counts
   }
 }
 
@@ -135,9 +127,9 @@ test "a swap that's short of registers pays for one more load of its cheaper ind
   if a == b { return }  // A variable that's used twice would get a register.
 
   text = swap_after([], :simple(a), :simple(b))
-  with_four = counts_for(text, 4).traffic()
-  expect counts_for(text, 3).traffic() == with_four + min(a_cost, b_cost)
+  with_four = run_on(:load_store, text, 4).counts.traffic()
+  expect run_on(:load_store, text, 3).counts.traffic() == with_four + min(a_cost, b_cost)
 
   // With two, a value is also stored and loaded again, which takes 8 bytes each way.
-  expect counts_for(text, 2).traffic() == with_four + min(a_cost, b_cost) + 16
+  expect run_on(:load_store, text, 2).counts.traffic() == with_four + min(a_cost, b_cost) + 16
 }

@@ -3,9 +3,9 @@
 import random
 import ./calculation { Expression }
 import ./cpu { RegisterCount }
+import ./helpers { run_on }
 import ./machines { Machine }
 import ./parser
-import ./plan { Plan }
 
 // Makes up an expression in which each of these variables is used once, so none gets a register of
 // its own. Many lean to the right, since it takes a long chain to fill a large stack.
@@ -65,47 +65,56 @@ fn lesser(a: Int?, b: Int?) -> Int? {
   if a is some(x) and b is some(y) { min(x, y) } else { a else b }
 }
 
-test "a machine with registers stores as few temporaries as any order of work would" {
+// Returns an expression that takes as many registers as a calculation's one assignment does.
+fn expression_for(source: Str) -> Expression {
+  match parser.parse(source).statements[0].action {
+    :assign(:variable(_), value) => value
+
+    // The store needs the value and the index, in order, as a subtraction would.
+    :assign(:item(_, index), value) => :binary(:subtract, value, index)
+    else => panic("no assignment")
+  }
+}
+
+fn any_lean(edit rng: random.Rng) -> Int { [1, 3, 20][rng.below(3)] }
+
+fn any_variable_assignment(edit rng: random.Rng) -> Text {
+  count = 1 + rng.below(80)
+  lean = any_lean(edit rng)
+  givens = List.filled_by(count, index => "v{index} = {index + 2}").join(", ")
+  "given {givens}; x = {any_expression(0, count, lean, false, edit rng)}"
+}
+
+fn any_item_assignment(edit rng: random.Rng) -> Text {
+  (in_index, in_value) = (1 + rng.below(20), 1 + rng.below(20))
+  lean = any_lean(edit rng)
+
+  // With nothing but zeros, every index is inside the list.
+  givens = List.filled_by(in_index + in_value, index => "v{index} = 0").join(", ")
+  index = any_expression(0, in_index, lean, true, edit rng)
+  value = any_expression(in_index, in_value, lean, true, edit rng)
+  "given w[1], {givens}; w[{index}] = {value}"
+}
+
+// Compares the machines with the model on made-up assignments, with 2 to `most_registers` in turn.
+fn check_fewest_stores(any_assignment: fn(edit random.Rng) -> Text, most_registers: RegisterCount) {
   machine = each(Machine.stack, Machine.load_store)
   var rng = random.new(1), spilled = 0
   for trial in 0..300 {
-    registers = RegisterCount(2 + trial % 15)
-    count = 1 + rng.below(80)
-    lean = [1, 3, 20][rng.below(3)]
-    givens = List.filled_by(count, index => "v{index} = {index + 2}").join(", ")
-    source = parser.parse("given {givens}; x = {any_expression(0, count, lean, false, edit rng)}")
-    :assign(_, value) = source.statements[0].action else panic("no assignment")
-    job = Plan(source)
-    stored = machine.compile(job, registers).run(job, source.answers()).counts.temporaries_stored
-    expect fewest_stores(value, machine, registers)[registers] == stored
+    registers = RegisterCount(2 + trial % (most_registers - 1))
+    source = any_assignment(edit rng)
+    stored = run_on(machine, source, registers).counts.temporaries_stored
+    expect fewest_stores(expression_for(source), machine, registers)[registers] == stored
     spilled += Int(stored > 0)
   }
 
   expect spilled >= 15
 }
 
+test "a machine with registers stores as few temporaries as any order of work would" {
+  check_fewest_stores(any_variable_assignment, most_registers: 16)
+}
+
 test "the same goes for items, and for an item's index and its new value" {
-  machine = each(Machine.stack, Machine.load_store)
-  var rng = random.new(1), spilled = 0
-  for trial in 0..300 {
-    registers = RegisterCount(2 + trial % 4)
-    (in_index, in_value) = (1 + rng.below(20), 1 + rng.below(20))
-    lean = [1, 3, 20][rng.below(3)]
-
-    // With nothing but zeros, every index is inside the list.
-    givens = List.filled_by(in_index + in_value, index => "v{index} = 0").join(", ")
-    target = "w[{any_expression(0, in_index, lean, true, edit rng)}]"
-    source = parser.parse(
-      "given w[1], {givens}; {target} = {any_expression(in_index, in_value, lean, true, edit rng)}"
-    )
-
-    // The store needs them both, in order, as a subtraction would.
-    :assign(:item(_, index), value) = source.statements[0].action else panic("no assignment")
-    job = Plan(source)
-    stored = machine.compile(job, registers).run(job, source.answers()).counts.temporaries_stored
-    expect fewest_stores(:binary(:subtract, value, index), machine, registers)[registers] == stored
-    spilled += Int(stored > 0)
-  }
-
-  expect spilled >= 15
+  check_fewest_stores(any_item_assignment, most_registers: 5)
 }

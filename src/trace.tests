@@ -1,5 +1,6 @@
 import ./calculation { Expression }
 import ./cpu { RegisterCount }
+import ./helpers { plan_of, run_on }
 import ./machines { Machine }
 import ./model { any_calculation }
 import ./parser
@@ -21,7 +22,7 @@ fn column(text: Str, machine: Machine) -> List<Text> {
 }
 
 test "a trace marks where each machine keeps a partial result" {
-  job = Plan(parser.parse("given a = 1, b = 2, c = 7, d = 3\nx = (a + b) * (c - d)"))
+  job = plan_of("given a = 1, b = 2, c = 7, d = 3\nx = (a + b) * (c - d)")
   expect traced(job, 8).lines()[3..] == [
     "  accumulator       | stack        | memory-memory         | load-store",
     "line 2: x = (a + b) * (c - d)",
@@ -40,7 +41,7 @@ test "a trace marks where each machine keeps a partial result" {
 }
 
 test "a trace shows which items an instruction reaches" {
-  text = traced(Plan(parser.parse("given v[3], w = [5, 2], i = 1\nv[w[i]] = w[0] - w[i]")), 8)
+  text = traced(plan_of("given v[3], w = [5, 2], i = 1\nv[w[i]] = w[0] - w[i]"), 8)
   expect column(text, :accumulator) == [
     "load w[i] (w[1]) 2",
     "store %t1 2 *",
@@ -75,29 +76,29 @@ test "a trace shows which items an instruction reaches" {
 }
 
 test "an index that's used at once, or needn't be computed, isn't a temporary" {
-  source = parser.parse("given v[3], w[3], i = 1; v[i] = w[i]; v[0] = w[i] + 1; x = v[i]")
-  expect marks(traced(Plan(source), each(2, 8)), each(Machine.all)) == (0, 0)
+  job = plan_of("given v[3], w[3], i = 1; v[i] = w[i]; v[0] = w[i] + 1; x = v[i]")
+  expect marks(traced(job, each(2, 8)), each(Machine.all)) == (0, 0)
 
-  text = traced(Plan(parser.parse("given v[3], i = 1; x = v[i + 1]")), 2)
+  text = traced(plan_of("given v[3], i = 1; x = v[i + 1]"), 2)
   expect Machine.all.map(machine => marks(text, machine)) == [(0, 0), (0, 0), (1, 0), (0, 0)]
 }
 
 test "a trace follows loops, across pages" {
-  text = traced(Plan(parser.parse("repeat 0 \{ a = 1 \}\nrepeat 250 \{\}")), 8)
+  text = traced(plan_of("repeat 0 \{ a = 1 \}\nrepeat 250 \{\}"), 8)
   expect text.count("line 1: a = 1") == 0 and text.count("line 2: repeat 250 (count down)") == 250
   expect text.count("accumulator") == 2
   expect column(text, each(Machine.all)).count(cell => cell.ends_with("taken")) == 250
 }
 
 test "a loop's variable is counted under its own headings, and isn't a temporary" {
-  text = traced(Plan(parser.parse("given n = 2\nrepeat n + 1 as i \{\}")), each(2, 8))
+  text = traced(plan_of("given n = 2\nrepeat n + 1 as i \{\}"), each(2, 8))
   expect text.count("line 2: repeat n + 1 as i (start at 0)") == 1
   expect text.count("line 2: repeat n + 1 as i (count up)") == 3
   expect marks(text, each(Machine.all)) == (0, 0)
 }
 
 test "a swap has one heading, and each machine marks the value that it holds" {
-  expect traced(Plan(parser.parse("given a = 1, b = 2\nswap a,  b # why")), 8).lines() == [
+  expect traced(plan_of("given a = 1, b = 2\nswap a,  b # why"), 8).lines() == [
     "* a temporary value is stored in memory",
     "+ a temporary value waits in a register, or on the stack, while another is computed or moved",
     "",
@@ -116,16 +117,16 @@ test "a swap has one heading, and each machine marks the value that it holds" {
 }
 
 test "a swap's value is marked if its variable has a register, or its load is left out" {
-  looped = traced(Plan(parser.parse("given a = 1, b = 2; repeat 1 \{ swap a, b \}")), 8)
+  looped = traced(plan_of("given a = 1, b = 2; repeat 1 \{ swap a, b \}"), 8)
   expect column(looped, :load_store)[3..6] == ["move r0, r6 1 +", "move r6, r7 2", "move r7, r0 1"]
 
-  stored = traced(Plan(parser.parse("given a = 1, b = 2; a = 5; swap a, b")), 2)
+  stored = traced(plan_of("given a = 1, b = 2; a = 5; swap a, b"), 2)
   expect column(stored, :load_store)[1..5]
     == ["store a, r0 5", "load r1, b 2", "store a, r1 2", "store b, r0 5 +"]
 }
 
 test "a swap's index is marked only if it's computed" {
-  text = traced(Plan(parser.parse("given v = [5, 6, 7], i = 0, j = 1; swap v[i], v[j + 1]")), 8)
+  text = traced(plan_of("given v = [5, 6, 7], i = 0, j = 1; swap v[i], v[j + 1]"), 8)
   expect column(text, :load_store) == [
     "load r0, j 1",
     "add r0, r0, #1 2 +",
@@ -140,20 +141,17 @@ test "a swap's index is marked only if it's computed" {
 }
 
 test "only a calculation with a swap has moves in its legend" {
-  expect traced(Plan(parser.parse("swap = 1")), 8).lines()[1].ends_with("another is computed")
+  expect traced(plan_of("swap = 1"), 8).lines()[1].ends_with("another is computed")
 }
 
 test "a trace has every instruction and temporary that the figures count" (
   seed: u32,
   registers: RegisterCount,
 ) {
-  source = parser.parse(
-    any_calculation(seed, has_lists: each(false, true), has_swaps: each(false, true)).text
-  )
-  job = Plan(source)
-  text = traced(job, registers)
+  source = any_calculation(seed, has_lists: each(false, true), has_swaps: each(false, true)).text
+  text = traced(plan_of(source), registers)
   for machine in Machine.all {
-    counts = machine.compile(job, registers).run(job, source.answers()).counts
+    counts = run_on(machine, source, registers).counts
     shown = column(text, machine)
     expect shown.size == counts.instructions
     expect shown.count(cell => cell.ends_with("*")) == counts.temporaries_stored
