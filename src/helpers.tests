@@ -15,6 +15,29 @@ pub fn run_on(machine: Machine, source: Str, registers: RegisterCount = 8) -> Ru
   machine.compile(job, registers).run(job, parsed.answers())
 }
 
+// A run's figures. All but `instructions` and `temporaries` are in bytes. A test that leaves out
+// `temporaries` expects none to be stored.
+pub data Cost {
+  code: Int,
+  instructions: Int,
+  fetched: Int,
+  read: Int,
+  written: Int,
+  temporaries: Int = 0,
+}
+
+pub fn figures(machine: Machine, source: Str, registers: RegisterCount = 8) -> Cost {
+  Run { code_bytes, counts, .. } = run_on(machine, source, registers)
+  Cost {
+    code: code_bytes,
+    instructions: counts.instructions,
+    fetched: counts.bytes_fetched,
+    read: counts.bytes_read,
+    written: counts.bytes_written,
+    temporaries: counts.temporaries_stored,
+  }
+}
+
 // Runs bytes on a machine whose memory starts with these words.
 pub fn run_bytes<I: InstructionSet + Plain>(
   code: [u8],
