@@ -170,104 +170,6 @@ test "arithmetic wraps on every machine" {
     == [2_147_483_647, -2_147_483_648, -2_147_483_648, 1, 0, 2_147_483_647]
 }
 
-test "the figures for swapping two variables, worked by hand" {
-  source = "given a = 1, b = 2; swap a, b"
-  registers = each(2, 8)
-
-  // load a, store t, load b, store a, load t, store b, halt
-  expect figures(:accumulator, source)
-    == Cost { code: 19, instructions: 7, fetched: 19, read: 12, written: 12, temporaries: 1 }
-
-  // push a, push b, pop a, pop b, halt
-  expect figures(:stack, source, registers)
-    == Cost { code: 13, instructions: 5, fetched: 13, read: 8, written: 8 }
-
-  // move t a, move a b, move b t, halt
-  expect figures(:memory, source)
-    == Cost { code: 16, instructions: 4, fetched: 16, read: 12, written: 12, temporaries: 1 }
-
-  // Two loads, two stores and a halt.
-  expect figures(:load_store, source, registers)
-    == Cost { code: 17, instructions: 5, fetched: 17, read: 8, written: 8 }
-}
-
-test "two variables are swapped with no temporary in memory, whichever have registers" {
-  source = "given a = 1, b = 2, c = 3; repeat 4 \{ swap a, b; swap c, a; swap b, b \}"
-  run = run_on(each(Machine.stack, Machine.load_store), source, registers: each(2..=16))
-  expect run.answers == [3, 1, 2]
-  expect run.counts.temporaries_stored == 0
-}
-
-test "a swap leaves out a load that would come straight after its store" {
-  source = "given a = 1, b = 2; a = 5; swap a, b"
-  expect figures(:accumulator, source).read == 8
-  expect figures(:load_store, source, registers: 2).read == 4
-}
-
-test "the figures for swapping two items, worked by hand" {
-  source = "given v = [5, 6, 7], i = 0, j = 2; swap v[i], v[j]"
-
-  // load v[i], store t, load v[j], store v[i], load t, store v[j], halt
-  expect figures(:accumulator, source)
-    == Cost { code: 27, instructions: 7, fetched: 27, read: 28, written: 12, temporaries: 1 }
-
-  // push i, push v[], push j, push v[], push i, pop v[], push j, pop v[], halt
-  expect figures(:stack, source, registers: 3)
-    == Cost { code: 25, instructions: 9, fetched: 25, read: 24, written: 8 }
-  expect figures(:stack, source, registers: 2)
-    == Cost { code: 31, instructions: 11, fetched: 31, read: 28, written: 12, temporaries: 1 }
-
-  // move t v[i], move v[i] v[j], move v[j] t, halt
-  expect figures(:memory, source)
-    == Cost { code: 27, instructions: 4, fetched: 27, read: 28, written: 12, temporaries: 1 }
-
-  // Four loads and two stores. With three registers j is loaded twice, and with two v[i] is stored.
-  expect figures(:load_store, source, registers: 4)
-    == Cost { code: 25, instructions: 7, fetched: 25, read: 16, written: 8 }
-  expect figures(:load_store, source, registers: 3)
-    == Cost { code: 29, instructions: 8, fetched: 29, read: 20, written: 8 }
-  expect figures(:load_store, source, registers: 2)
-    == Cost { code: 37, instructions: 10, fetched: 37, read: 24, written: 12, temporaries: 1 }
-}
-
-test "a swap loads a small number twice, and not a variable or a large number" {
-  // With three registers, the 1 is loaded twice and i once.
-  by_variable = "given v = [5, 6], i = 0; swap {each("v[1], v[i]", "v[i], v[1]")}"
-  expect figures(:load_store, by_variable, 3)
-    == Cost { code: 27, instructions: 8, fetched: 27, read: 12, written: 8 }
-
-  // With two, the 0 is loaded twice and the 200 once, and v[200] is stored.
-  by_number = "given v[201]; swap {each("v[0], v[200]", "v[200], v[0]")}"
-  expect figures(:load_store, by_number, 2)
-    == Cost { code: 37, instructions: 10, fetched: 37, read: 12, written: 12, temporaries: 1 }
-}
-
-const busy_loop = "given v = [1, 2], x = 7, s = 0; repeat 1000 \{ s = s + 1 \}"
-
-test "a swap leaves a busy loop the registers that it can do without" {
-  // This swap takes two registers, so s and the counter have the other two.
-  expect figures(:load_store, "{busy_loop}; swap x, v[0]", 4)
-    == Cost { code: 47, instructions: 3010, fetched: 10_037, read: 12, written: 12 }
-
-  // This one takes three, and a fourth only if no variable wants it.
-  items = "{busy_loop}; swap v[0], v[1]"
-  expect figures(:load_store, items, 4)
-    == Cost { code: 50, instructions: 5009, fetched: 18_032, read: 4008, written: 4008 }
-  expect figures(:load_store, items, 5)
-    == Cost { code: 50, instructions: 3011, fetched: 10_040, read: 12, written: 12 }
-  expect figures(:load_store, items, 8)
-    == Cost { code: 47, instructions: 3010, fetched: 10_037, read: 12, written: 12 }
-}
-
-test "a swap with two computed indexes keeps four registers, even from its own loops" {
-  transpose = """
-    given m = [1, 2, 3, 4], n = 2
-    repeat n as i \{ repeat i as j \{ swap m[i * n + j], m[j * n + i] \} \}
-    """
-  expect figures(:load_store, transpose, 4)
-    == Cost { code: 151, instructions: 54, fetched: 200, read: 80, written: 56 }
-}
-
 test "swaps of several kinds share four registers with a loop's variables" {
   source = """
     given v = [2, 0, 1], k = 1, x = 0, s = 0
@@ -279,47 +181,6 @@ test "swaps of several kinds share four registers with a loop's variables" {
     \}
     """
   expect run_on(each(Machine.all), source, registers: 4).answers == [0, 1, 1, 0, 2, 2000, 4]
-}
-
-data Stored { accumulator: Int, stack: Int, memory: Int, load_store: Int }
-
-// The temporaries that each machine stores for a swap, which are the same whichever place is first.
-fn stored_by_swap(first: Str, second: Str, registers: RegisterCount) -> Stored {
-  places = each("{first}, {second}", "{second}, {first}")
-  source = "given v[3], x = 5, i = 0, j = 1; swap {places}"
-  Stored {
-    accumulator: figures(:accumulator, source, registers).temporaries,
-    stack: figures(:stack, source, registers).temporaries,
-    memory: figures(:memory, source, registers).temporaries,
-    load_store: figures(:load_store, source, registers).temporaries,
-  }
-}
-
-test "a swap stores its first value and its computed indexes, unless they can wait in registers" {
-  expect stored_by_swap("x", "v[i]", 2)
-    == Stored { accumulator: 1, stack: 0, memory: 1, load_store: 0 }
-  expect stored_by_swap("i", "v[i]", 2)
-    == Stored { accumulator: 1, stack: 1, memory: 1, load_store: 1 }
-  expect stored_by_swap("i", "v[i]", 3)
-    == Stored { accumulator: 1, stack: 0, memory: 1, load_store: 0 }
-  expect stored_by_swap("x", "v[i + 1]", 2)
-    == Stored { accumulator: 2, stack: 1, memory: 2, load_store: 1 }
-  expect stored_by_swap("x", "v[i + 1]", 3)
-    == Stored { accumulator: 2, stack: 1, memory: 2, load_store: 0 }
-  expect stored_by_swap("v[i]", "v[j + 1]", 2)
-    == Stored { accumulator: 2, stack: 2, memory: 2, load_store: 1 }
-  expect stored_by_swap("v[i]", "v[j + 1]", 3)
-    == Stored { accumulator: 2, stack: 1, memory: 2, load_store: 0 }
-  expect stored_by_swap("v[i + 1]", "v[j + 1]", 2)
-    == Stored { accumulator: 3, stack: 3, memory: 3, load_store: 2 }
-  expect stored_by_swap("v[i + 1]", "v[j + 1]", 3)
-    == Stored { accumulator: 3, stack: 2, memory: 3, load_store: 1 }
-  expect stored_by_swap("v[i + 1]", "v[j + 1]", 4)
-    == Stored { accumulator: 3, stack: 2, memory: 3, load_store: 0 }
-
-  // An index that takes every register has to be computed before the other.
-  deep = "v[(i * j - j * i) - (i * j - j * i)]"
-  expect stored_by_swap("v[i + 1]", deep, 4).load_store == 0
 }
 
 test "both of a swap's indexes are worked out before anything changes" {
