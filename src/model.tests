@@ -22,12 +22,19 @@ type Action =
 data Line { number: Int, action: Action }
 data Fault { line: Int }
 
+// What a made-up calculation may have, besides assignments to variables and plain loops.
+pub data Features { lists: Bool = false, loop_variables: Bool = false, swaps: Bool = false }
+
+// Has the test that calls it run with every combination.
+pub fn each_mix_of_features() -> Features {
+  Features { lists: each(false, true), loop_variables: each(false, true), swaps: each(false, true) }
+}
+
 // Makes up a calculation, and writes its text as it goes.
 type Maker {
   rng: random.Rng,
   most_names: Int,
-  has_lists: Bool,  // and loop variables
-  has_swaps: Bool,
+  features: Features,
   text: Text = "",
   first_values: List<List<Int>> = [],  // of each name so far. A plain variable has one.
   variables: List<Size> = [],
@@ -128,7 +135,7 @@ fn Maker.end_statement(edit self) {
 fn Maker.add_givens(edit self, count: Int) {
   for _ in 0..min(count, @most_names - @first_values.size) {
     @text.add("given v{@first_values.size}")
-    if @has_lists and (@lists.is_empty() or @one_in(4)) {
+    if @features.lists and (@lists.is_empty() or @one_in(4)) {
       @add_list()
     } else {
       value = @rng.below(1 << 32) - (1 << 31)
@@ -171,7 +178,7 @@ fn Maker.lines(edit self, loop_depth: Int) -> List<Line> {
     number = @text.count("\n") + 1
     action = if loop_depth < 3 and @one_in(4) {
       @any_loop(loop_depth)
-    } else if @has_swaps and @one_in(2) and @any_swap() is some(action) {
+    } else if @features.swaps and @one_in(2) and @any_swap() is some(action) {
       action
     } else {
       @assignment()
@@ -193,7 +200,7 @@ fn Maker.any_loop(edit self, loop_depth: Int) -> Action {
 
   @text.add("repeat ")
   @write(count, 1)
-  variable: Size? = if @has_lists and not @one_in(3) { @target() } else { none }
+  variable: Size? = if @features.loop_variables and not @one_in(3) { @target() } else { none }
   if variable is some(name) {
     @text.add(" as v{name}")
     @loop_variables.push(name)
@@ -328,9 +335,9 @@ pub data Sample {
   has_unset_name: Bool,  // It's only assigned in loops that are skipped.
 }
 
-fn any_sample(edit rng: random.Rng, has_lists: Bool = false, has_swaps: Bool = false) -> Sample {
+fn any_sample(edit rng: random.Rng, features: Features = Features {}) -> Sample {
   most_names = [2, 5, 5, 10, 24][rng.below(5)]
-  var maker = Maker { rng: random.new(rng.below(1 << 32)), most_names, has_lists, has_swaps }
+  var maker = Maker { rng: random.new(rng.below(1 << 32)), most_names, features }
   maker.add_givens(rng.below(most_names + 1))
   lines = maker.lines(0)
   var values = copy maker.first_values, assigned = Set<Size>(), fault_line: Int? = none
@@ -342,21 +349,16 @@ fn any_sample(edit rng: random.Rng, has_lists: Bool = false, has_swaps: Bool = f
 }
 
 // Returns a calculation that doesn't divide by zero, or reach outside a list.
-pub fn any_calculation(seed: Int, has_lists: Bool = false, has_swaps: Bool = false) -> Sample {
+pub fn any_calculation(seed: Int, features: Features = Features {}) -> Sample {
   var rng = random.new(seed)
   loop {
-    sample = any_sample(edit rng, has_lists, has_swaps)
+    sample = any_sample(edit rng, features)
     if sample.fault_line is none { return sample }
   }
 }
 
-fn check_calculation(
-  seed: Int,
-  registers: RegisterCount,
-  has_lists: Bool = false,
-  has_swaps: Bool = false,
-) {
-  Sample { text, expected, .. } = any_calculation(seed, has_lists, has_swaps)
+fn check_calculation(seed: Int, registers: RegisterCount, features: Features = Features {}) {
+  Sample { text, expected, .. } = any_calculation(seed, features)
   for machine in Machine.all {
     run = run_on(machine, text, registers) catch _ { panic("refused:\n{text}") }
     expect run.answers == expected
@@ -364,12 +366,12 @@ fn check_calculation(
 }
 
 test "every machine agrees with the model" (seed: u32, registers: RegisterCount) {
-  check_calculation(seed, registers, has_lists: each(false, true), has_swaps: each(false, true))
+  check_calculation(seed, registers, each_mix_of_features())
 }
 
 test "every machine agrees with the model when registers are scarce" {
-  (has_lists, has_swaps) = (each(false, true), each(false, true))
-  for seed in 0..200 { check_calculation(seed, 2 + seed % 4, has_lists, has_swaps) }
+  features = each_mix_of_features()
+  for seed in 0..200 { check_calculation(seed, 2 + seed % 4, features) }
 }
 
 test "every machine agrees with the model when variables fill the registers, or are never set" {
@@ -405,10 +407,10 @@ test "a division by zero is refused with the model's line" {
 }
 
 test "an index outside its list is refused with the model's line" {
-  has_swaps = each(false, true)
+  features = Features { lists: true, loop_variables: true, swaps: each(false, true) }
   var rng = random.new(1), outside = 0
   for _ in 0..1000 {
-    sample = any_sample(edit rng, has_lists: true, has_swaps: has_swaps)
+    sample = any_sample(edit rng, features)
     var line: Int? = none
     _ = parser.parse(sample.text).answers() catch failure {
       outside += Int(failure is OutsideList(_))

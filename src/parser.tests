@@ -1,5 +1,5 @@
 import ./calculation { OutsideList }
-import ./model { any_calculation }
+import ./model { any_calculation, each_mix_of_features }
 
 fn answers(source: Str) -> List<Word> { parse(source).answers() }
 
@@ -32,8 +32,7 @@ test "a comment ends at a carriage return" { expect answers("a = 1 # one\rb = 2\
 
 // These are the characters that Unicode says have to break a line (UAX #14), and CR LF.
 test "a calculation and its line numbers are the same however its lines end" (seed: u32) {
-  lines =
-    any_calculation(seed, has_lists: each(false, true), has_swaps: each(false, true)).text.lines()
+  lines = any_calculation(seed, each_mix_of_features()).text.lines()
   expected = parse(lines.join("\n"))
   for line_break in ["\r\n", "\r", "\u{b}", "\u{c}", "\u{85}", "\u{2028}", "\u{2029}"] {
     expect parse(lines.join(" # a comment{line_break}")) == expected

@@ -2,7 +2,7 @@ import ./calculation { Expression }
 import ./cpu { RegisterCount }
 import ./helpers { plan_of, run_on }
 import ./machines { Machine }
-import ./model { any_calculation }
+import ./model { any_calculation, each_mix_of_features }
 import ./parser
 
 fn traced(job: Plan, registers: RegisterCount) -> Text {
@@ -148,7 +148,7 @@ test "a trace has every instruction and temporary that the figures count" (
   seed: u32,
   registers: RegisterCount,
 ) {
-  source = any_calculation(seed, has_lists: each(false, true), has_swaps: each(false, true)).text
+  source = any_calculation(seed, each_mix_of_features()).text
   text = traced(plan_of(source), registers)
   for machine in Machine.all {
     counts = run_on(machine, source, registers).counts
