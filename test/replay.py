@@ -22,10 +22,6 @@ def arithmetic(operation, x, y):
     return (exact + 2**31) % 2**32 - 2**31
 
 
-def is_swap(heading):
-    return ": swap " in heading
-
-
 @dataclass
 class Cell:
     """What the trace should show for one executed instruction."""
@@ -47,9 +43,9 @@ class Value:
 
 
 class Emulator:
-    def __init__(self, code, names, given, register_count):
+    def __init__(self, code, names, given, register_count, swap_headings):
         """`names` has each word's name, which for an item is its list's."""
-        self.code, self.names, self.pc = code, names, 0
+        self.code, self.names, self.swap_headings, self.pc = code, names, swap_headings, 0
         self.memory = {address: Value(number) for address, number in enumerate(given)}
         self.registers, self.stack = [Value(0)] * register_count, []
         self.sections, self.cell, self.shown = [], None, None
@@ -215,7 +211,7 @@ class Emulator:
                 registers[r] = self.show(self.look_up(start, registers[s]))
                 return f"load r{r}, {name}[r{s}]"
             self.use(registers[s], registers[r])
-            if is_swap(self.sections[-1][0]) and registers[s].statement == len(self.sections):
+            if self.sections[-1][0] in self.swap_headings and registers[s].statement == len(self.sections):
                 self.keep(registers[s])
             self.store((self.item(start, registers[s]), name), registers[r])
             return f"store {name}[r{s}], r{r}"
@@ -248,7 +244,7 @@ class Emulator:
             assert text == listed, (text, listed)
             if not opcode:
                 break
-            if is_swap(self.sections[-1][0]) and assembly[self.pc][1]:
+            if self.sections[-1][0] in self.swap_headings and assembly[self.pc][1]:
                 self.keep(self.shown)
         traffic = [self.fetched, self.read, self.written]
         answers = [self.memory.get(address, Value(0)).number for address in range(len(self.names))]
@@ -312,11 +308,89 @@ def locate(term, values, reached):
     return index
 
 
+def find(place, values, reached):
+    """Returns the words of a variable or a list, and the place's position among them."""
+    if isinstance(place, str):
+        return values[place], 0
+    return values[place[1]], locate(place, values, reached)
+
+
+@dataclass
+class Outcome:
+    """What the trace should show under one heading: the items that are reached, and the value that's
+    assigned. That's the last of the values shown, unless `shown_at` says otherwise."""
+    heading: str
+    items: list
+    value: int | None
+    shown_at: int = -1
+
+
+# A place is a variable's name or an item. A statement's `follow` changes `values` as the statement
+# would, and yields an Outcome for each heading that it passes.
+@dataclass
+class Assignment:
+    heading: str
+    place: object
+    term: object
+
+    def follow(self, values):
+        reached = []
+        value = evaluate(self.term, values, reached)
+        words, position = find(self.place, values, reached)
+        words[position] = value
+        yield Outcome(self.heading, reached, value)
+
+
+@dataclass
+class Swap:
+    heading: str
+    places: list
+
+    def follow(self, values):
+        reached, found = [], []
+        for place in self.places:
+            found.append(find(place, values, reached))
+            if not isinstance(place, str):
+                reached.append(reached[-1])  # The item is both read and assigned.
+        (a, i), (b, j) = found
+        a[i], b[j] = b[j], a[i]
+        yield Outcome(self.heading, reached, value=None)  # It may end with either of its values.
+
+
+@dataclass
+class Loop:
+    heading: str
+    count: object
+    variable: str | None
+    body: list
+
+    def follow(self, values):
+        reached = []
+        passes = evaluate(self.count, values, reached)
+        yield Outcome(self.heading, reached, passes)
+        if self.variable:
+            values[self.variable][0] = 0
+            # After the 0, the counter may be loaded for the test on the way in.
+            yield Outcome(f"{self.heading} (start at 0)", [], 0, shown_at=0)
+        for done in range(1, passes + 1):
+            yield from follow(self.body, values)
+            if self.variable:
+                values[self.variable][0] = done
+                yield Outcome(f"{self.heading} (count up)", [], done)
+            yield Outcome(f"{self.heading} (count down)", [], passes - done)
+
+
+def follow(statements, values):
+    for statement in statements:
+        yield from statement.follow(values)
+
+
 class Calculation:
     def __init__(self, most_names, has_lists, has_swaps):
         self.most_names, self.has_swaps, self.lines = most_names, has_swaps, []
         self.first = {}  # each name's words at the start
         self.variables, self.lists, self.loop_variables = [], [], []
+        self.swap_headings = set()
         if has_lists:
             self.give("small", [2, 0, 3, 1])
         for index in range(random.randint(1, most_names)):
@@ -342,92 +416,55 @@ class Calculation:
         self.variables.append(name)
         return name
 
-    # Returns a heading, an expression, the name or item that's assigned, if any, and a loop's body.
     def statement(self, depth):
         if depth < 2 and random.random() < 0.3:
-            count = random.choice([3, ("%", expression(1, self), 5)])
-            names = [self.variable_to_assign()] if self.lists and random.random() < 0.7 else []
-            text = " as ".join([f"repeat {written(count)}", *names])
-            self.lines.append(f"{text} {{")
-            heading, outer = f"line {len(self.lines)}: {text}", self.loop_variables
-            self.loop_variables = outer + names
-            body = [self.statement(depth + 1) for _ in range(2)]
-            self.loop_variables = outer
-            self.lines.append("}")
-            return heading, count, names[0] if names else None, body
+            return self.loop(depth)
         if self.has_swaps and (self.lists or self.free_variables()) and random.random() < 0.6:
             is_by_index = self.lists and random.random() < 0.2
             return self.swap_by_index() if is_by_index else self.swap(self.place(), self.place())
         term = expression(random.randrange(6), self)
         is_item = self.lists and random.random() < 0.5
-        target = item(random.randrange(4), self) if is_item else self.variable_to_assign()
-        return self.assignment(target, term)
+        place = item(random.randrange(4), self) if is_item else self.variable_to_assign()
+        return self.assignment(place, term)
 
-    def line(self, text):
-        self.lines.append(text)
+    def line(self, text, ending=""):
+        """Adds a statement's line, and returns its heading."""
+        self.lines.append(text + ending)
         return f"line {len(self.lines)}: {text}"
 
-    def assignment(self, target, term):
-        return self.line(f"{written(target)} = {written(term)}"), term, target, None
+    def loop(self, depth):
+        count = random.choice([3, ("%", expression(1, self), 5)])
+        names = [self.variable_to_assign()] if self.lists and random.random() < 0.7 else []
+        heading = self.line(" as ".join([f"repeat {written(count)}", *names]), " {")
+        outer = self.loop_variables
+        self.loop_variables = outer + names
+        body = [self.statement(depth + 1) for _ in range(2)]
+        self.loop_variables = outer
+        self.lines.append("}")
+        return Loop(heading, count, names[0] if names else None, body)
+
+    def assignment(self, place, term):
+        return Assignment(self.line(f"{written(place)} = {written(term)}"), place, term)
 
     def place(self):
         if self.free_variables() and (not self.lists or random.random() < 0.5):
             return random.choice(self.free_variables())
         return item(random.randrange(4), self)
 
-    # A swap has one place as its expression, and the other as what's assigned.
     def swap(self, *places):
         a, b = random.sample(places, 2)
-        return self.line(f"swap {written(a)}, {written(b)}"), a, b, None
+        heading = self.line(f"swap {written(a)}, {written(b)}")
+        self.swap_headings.add(heading)
+        return Swap(heading, [a, b])
 
     # Sets a variable, and swaps the item that it's the index of, often with that same variable.
     def swap_by_index(self):
-        heading, index = self.line("repeat 1 {").removesuffix(" {"), self.variable_to_assign()
+        heading, index = self.line("repeat 1", " {"), self.variable_to_assign()
         body = [self.assignment(index, random.randrange(4))]
         other = random.choice([index, self.place()])
         body.append(self.swap(("[", random.choice(self.lists), index), other))
         self.lines.append("}")
-        return heading, 1, None, body
-
-
-def exchange(places, values):
-    """Returns the items that a swap reaches: its own twice, and those in their indexes once."""
-    reached, found = [], []
-    for place in places:
-        if isinstance(place, tuple):
-            found.append((values[place[1]], locate(place, values, reached)))
-            reached.append(reached[-1])
-        else:
-            found.append((values[place], 0))
-    (a, i), (b, j) = found
-    a[i], b[j] = b[j], a[i]
-    return sorted(reached)
-
-
-def follow(statements, values):
-    """Yields the heading of each statement that's executed, the value that it ends with, and the
-    items that it reaches."""
-    for heading, term, target, body in statements:
-        if is_swap(heading):
-            yield heading, None, exchange([term, target], values)
-            continue
-        reached = []
-        value = evaluate(term, values, reached)
-        if isinstance(target, tuple):
-            values[target[1]][locate(target, values, reached)] = value
-        elif target:
-            values[target][0] = value if body is None else 0
-        yield heading, value, sorted(reached)
-        if body is None:
-            continue
-        if target:
-            yield f"{heading} (start at 0)", 0, []
-        for done in range(1, value + 1):
-            yield from follow(body, values)
-            if target:
-                values[target][0] = done
-                yield f"{heading} (count up)", done, []
-            yield f"{heading} (count down)", value - done, []
+        return Loop(heading, count=1, variable=None, body=body)
 
 
 def answer_rows(values):
@@ -450,17 +487,13 @@ def traced_sections(pages, machine):
     return [(heading, cells) for heading, cells in sections if cells]
 
 
-# Once a loop's variable is set to 0, its counter may be loaded for the test on the way in. A swap
-# may end with either of its values.
-def assigned_value(heading, cells):
-    if is_swap(heading):
-        return None
-    values = [cell.value for cell in cells if cell.value not in ("", "taken")]
-    return int(values[0 if heading.endswith("(start at 0)") else -1])
-
-
-def items_reached(cells):
-    return sorted(name for cell in cells for name in cell.items)
+def check_outcome(heading, cells, expected, case):
+    assert heading == expected.heading, (case, heading, expected)
+    items = [name for cell in cells for name in cell.items]
+    assert sorted(items) == sorted(expected.items), (case, items, expected)
+    if expected.value is not None:
+        values = [cell.value for cell in cells if cell.value not in ("", "taken")]
+        assert int(values[expected.shown_at]) == expected.value, (case, values, expected)
 
 
 def check(calculation, register_count):
@@ -487,7 +520,7 @@ def check(calculation, register_count):
             assembly[len(code)] = text, heading
             code += bytes.fromhex(encoded)
         printed = [int(row[machine].replace(",", "")) for row in rows]
-        emulator = Emulator(code, names, given, register_count)
+        emulator = Emulator(code, names, given, register_count, calculation.swap_headings)
         replayed, memory = emulator.run(machine, assembly)
         assert replayed == printed, (case, replayed, printed)
         assert memory == sum(values.values(), []), case
@@ -496,9 +529,8 @@ def check(calculation, register_count):
         for shown, expected in zip(sections, emulator.sections, strict=True):
             assert shown == expected, (case, shown, expected)
         statements = [section for section in sections if section[0] not in ("start", "finish")]
-        done = [(heading, assigned_value(heading, cells), items_reached(cells))
-                for heading, cells in statements]
-        assert done == executed, case
+        for (heading, cells), expected in zip(statements, executed, strict=True):
+            check_outcome(heading, cells, expected, case)
 
 
 random.seed(1)
