@@ -42,13 +42,21 @@ class Value:
     stored_at: Cell = None
 
 
+@dataclass
+class Section:
+    """The cells under one heading of the trace."""
+    heading: str
+    cells: list = field(default_factory=list)
+
+
 class Emulator:
     def __init__(self, code, names, given, register_count, swap_headings):
         """`names` has each word's name, which for an item is its list's."""
         self.code, self.names, self.swap_headings, self.pc = code, names, swap_headings, 0
         self.memory = {address: Value(number) for address, number in enumerate(given)}
         self.registers, self.stack = [Value(0)] * register_count, []
-        self.sections, self.cell, self.shown = [], None, None
+        self.sections, self.cell, self.shown, self.is_halted = [], None, None, False
+        self.assigned_indexes = []  # of the items that this statement has assigned
         self.steps = self.fetched = self.read = self.written = self.temporaries = 0
 
     def take(self, size, signed=False):
@@ -84,6 +92,10 @@ class Emulator:
         self.read += 4
         return self.computed(self.memory[self.item(start, index)].number)
 
+    def item_to_assign(self, start, index):
+        self.assigned_indexes.append(index)
+        return self.item(start, index)
+
     def source(self, is_item, mode):
         if not is_item:
             return self.operand(mode)
@@ -95,7 +107,7 @@ class Emulator:
             return self.address()
         (start, name), (index, shown) = self.address(), self.operand(mode)
         self.use(index)
-        return self.item(start, index), f"{name}[{shown}]"
+        return self.item_to_assign(start, index), f"{name}[{shown}]"
 
     def show(self, value):
         self.cell.value, self.shown = str(value.number), value
@@ -106,23 +118,28 @@ class Emulator:
     # it never was, a + where it was computed, provided that the other operand was computed later.
     # An index is an operand too. Nothing waits for an item that the same instruction reads.
     def use(self, *operands):
-        partial = [value for value in operands if value.statement == len(self.sections)]
+        partial = [value for value in operands if self.is_computed_here(value)]
         for value in partial:
             if value.stored_at:
                 value.stored_at.mark = "*"
             elif any(self.steps > other.step > value.step for other in partial):
                 value.computed_at.mark = "+"
 
-    # A swap has to keep the value that it assigns last, and each index that it computes. That gets
+    # A swap has to keep the value that it assigns last, and each index that it computes. Each gets
     # a * where it was stored, or else a + where this statement first handled it.
-    def keep(self, value):
-        if self.is_recent(value.stored_at):
-            value.stored_at.mark = "*"
-        else:
-            (value.computed_at if self.is_recent(value.computed_at) else self.cell).mark = "+"
+    def mark_swap(self):
+        computed_indexes = [index for index in self.assigned_indexes if self.is_computed_here(index)]
+        for value in [self.shown, *computed_indexes]:
+            if self.is_recent(value.stored_at):
+                value.stored_at.mark = "*"
+            else:
+                (value.computed_at if self.is_recent(value.computed_at) else self.cell).mark = "+"
+
+    def is_computed_here(self, value):
+        return value.statement == len(self.sections)
 
     def is_recent(self, cell):
-        return any(cell is other for other in self.sections[-1][1])
+        return any(cell is other for other in self.sections[-1].cells)
 
     def copied(self, value):
         return Value(value.number, computed_at=self.cell)
@@ -172,7 +189,7 @@ class Emulator:
                 return f"push {name}[]"
             value = self.stack.pop()
             self.use(index, value)
-            return f"pop {self.store((self.item(start, index), name), value)}[]"
+            return f"pop {self.store((self.item_to_assign(start, index), name), value)}[]"
         if operation == 1:
             value, name = self.operand(mode)
             self.stack.append(self.show(value))
@@ -211,9 +228,7 @@ class Emulator:
                 registers[r] = self.show(self.look_up(start, registers[s]))
                 return f"load r{r}, {name}[r{s}]"
             self.use(registers[s], registers[r])
-            if self.sections[-1][0] in self.swap_headings and registers[s].statement == len(self.sections):
-                self.keep(registers[s])
-            self.store((self.item(start, registers[s]), name), registers[r])
+            self.store((self.item_to_assign(start, registers[s]), name), registers[r])
             return f"store {name}[r{s}], r{r}"
         if operation == 1:
             registers[r], name = self.operand(mode) if mode else (registers[s], f"r{s}")
@@ -231,21 +246,29 @@ class Emulator:
         registers[r] = self.show(self.compute(operation, registers[s], value))
         return f"{MNEMONICS[operation]} r{r}, r{s}, {name}"
 
-    def run(self, machine, assembly):
+    def step(self, machine, listed):
         handlers = [self.accumulator, self.stack_machine, self.memory_memory, self.load_store]
-        while True:
-            (listed, heading), opcode = assembly[self.pc], self.take(1)
-            if heading:
-                self.sections.append((heading, []))
-            self.cell = Cell(listed)
-            self.sections[-1][1].append(self.cell)
-            self.steps += 1
-            text = handlers[machine](opcode >> 4, opcode >> 2 & 3, opcode & 3) if opcode else "halt"
-            assert text == listed, (text, listed)
-            if not opcode:
-                break
-            if self.sections[-1][0] in self.swap_headings and assembly[self.pc][1]:
-                self.keep(self.shown)
+        self.cell = Cell(listed)
+        self.sections[-1].cells.append(self.cell)
+        self.steps += 1
+        opcode = self.take(1)
+        self.is_halted = opcode == 0
+        text = handlers[machine](opcode >> 4, opcode >> 2 & 3, opcode & 3) if opcode else "halt"
+        assert text == listed, (text, listed)
+
+    def run_statement(self, machine, assembly, headings):
+        heading = headings[self.pc]
+        self.sections.append(Section(heading))
+        self.assigned_indexes = []
+        self.step(machine, assembly[self.pc])
+        while not self.is_halted and self.pc not in headings:
+            self.step(machine, assembly[self.pc])
+        if heading in self.swap_headings:
+            self.mark_swap()
+
+    def run(self, machine, assembly, headings):
+        while not self.is_halted:
+            self.run_statement(machine, assembly, headings)
         traffic = [self.fetched, self.read, self.written]
         answers = [self.memory.get(address, Value(0)).number for address in range(len(self.names))]
         return [len(self.code), self.steps, *traffic, sum(traffic), self.temporaries], answers
@@ -479,20 +502,20 @@ def traced_sections(pages, machine):
     sections = []
     for line in [line for page in pages for line in page.split("\n")[1:]]:
         if not line.startswith(" "):
-            sections.append((line, []))
+            sections.append(Section(line))
         elif text := line.split("|")[machine].strip():
             pattern = r"(.+?)(?: \((.+)\))?(?: {2,}(\S+)(?: ([*+]))?)?"
             assembly, items, value, mark = re.fullmatch(pattern, text).groups("")
-            sections[-1][1].append(Cell(assembly, value, mark, items.split(", ") if items else []))
-    return [(heading, cells) for heading, cells in sections if cells]
+            sections[-1].cells.append(Cell(assembly, value, mark, items.split(", ") if items else []))
+    return [section for section in sections if section.cells]
 
 
-def check_outcome(heading, cells, expected, case):
-    assert heading == expected.heading, (case, heading, expected)
-    items = [name for cell in cells for name in cell.items]
+def check_outcome(section, expected, case):
+    assert section.heading == expected.heading, (case, section.heading, expected)
+    items = [name for cell in section.cells for name in cell.items]
     assert sorted(items) == sorted(expected.items), (case, items, expected)
     if expected.value is not None:
-        values = [cell.value for cell in cells if cell.value not in ("", "taken")]
+        values = [cell.value for cell in section.cells if cell.value not in ("", "taken")]
         assert int(values[expected.shown_at]) == expected.value, (case, values, expected)
 
 
@@ -512,25 +535,27 @@ def check(calculation, register_count):
     assert [row.split() for row in answers.split("\n")] == list(answer_rows(values)), source
     for machine, listing in enumerate(listings):
         case = source, register_count, MACHINES[machine]
-        code, assembly = b"", {}
+        code, assembly, headings = b"", {}, {}
         for line in listing.split("\n")[1:]:
             instruction, _, heading = line.partition("; ")
             address, encoded, text = re.split(" {2,}", instruction.strip())
             assert int(address) == len(code)
-            assembly[len(code)] = text, heading
+            assembly[len(code)] = text
+            if heading:
+                headings[len(code)] = heading
             code += bytes.fromhex(encoded)
         printed = [int(row[machine].replace(",", "")) for row in rows]
         emulator = Emulator(code, names, given, register_count, calculation.swap_headings)
-        replayed, memory = emulator.run(machine, assembly)
+        replayed, memory = emulator.run(machine, assembly, headings)
         assert replayed == printed, (case, replayed, printed)
         assert memory == sum(values.values(), []), case
 
         sections = traced_sections(pages, machine)
         for shown, expected in zip(sections, emulator.sections, strict=True):
             assert shown == expected, (case, shown, expected)
-        statements = [section for section in sections if section[0] not in ("start", "finish")]
-        for (heading, cells), expected in zip(statements, executed, strict=True):
-            check_outcome(heading, cells, expected, case)
+        statements = [section for section in sections if section.heading not in ("start", "finish")]
+        for section, expected in zip(statements, executed, strict=True):
+            check_outcome(section, expected, case)
 
 
 random.seed(1)
