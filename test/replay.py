@@ -22,6 +22,19 @@ def arithmetic(operation, x, y):
     return (exact + 2**31) % 2**32 - 2**31
 
 
+def all_words(values):
+    return [word for words in values.values() for word in words]
+
+
+@dataclass
+class Listing:
+    """One machine's code. The assembly and the headings are by address."""
+    title: str
+    code: bytes = b""
+    assembly: dict = field(default_factory=dict)
+    headings: dict = field(default_factory=dict)
+
+
 @dataclass
 class Cell:
     """What the trace should show for one executed instruction."""
@@ -50,9 +63,11 @@ class Section:
 
 
 class Emulator:
-    def __init__(self, code, names, given, register_count, swap_headings):
-        """`names` has each word's name, which for an item is its list's."""
-        self.code, self.names, self.swap_headings, self.pc = code, names, swap_headings, 0
+    def __init__(self, listing, calculation, register_count):
+        self.listing, self.swap_headings, self.pc = listing, calculation.swap_headings, 0
+        # Each word of memory has a name, which for an item is its list's.
+        self.names = [name for name, words in calculation.first.items() for _ in words]
+        given = all_words(calculation.first)
         self.memory = {address: Value(number) for address, number in enumerate(given)}
         self.registers, self.stack = [Value(0)] * register_count, []
         self.sections, self.cell, self.shown, self.is_halted = [], None, None, False
@@ -62,7 +77,7 @@ class Emulator:
     def take(self, size, signed=False):
         self.pc += size
         self.fetched += size
-        return int.from_bytes(self.code[self.pc - size:self.pc], "little", signed=signed)
+        return int.from_bytes(self.listing.code[self.pc - size:self.pc], "little", signed=signed)
 
     def address(self):
         address = self.take(2)
@@ -246,32 +261,38 @@ class Emulator:
         registers[r] = self.show(self.compute(operation, registers[s], value))
         return f"{MNEMONICS[operation]} r{r}, r{s}, {name}"
 
-    def step(self, machine, listed):
+    def step(self):
         handlers = [self.accumulator, self.stack_machine, self.memory_memory, self.load_store]
+        execute, listed = handlers[MACHINES.index(self.listing.title)], self.listing.assembly[self.pc]
         self.cell = Cell(listed)
         self.sections[-1].cells.append(self.cell)
         self.steps += 1
         opcode = self.take(1)
         self.is_halted = opcode == 0
-        text = handlers[machine](opcode >> 4, opcode >> 2 & 3, opcode & 3) if opcode else "halt"
+        text = execute(opcode >> 4, opcode >> 2 & 3, opcode & 3) if opcode else "halt"
         assert text == listed, (text, listed)
 
-    def run_statement(self, machine, assembly, headings):
-        heading = headings[self.pc]
+    def run_statement(self):
+        heading = self.listing.headings[self.pc]
         self.sections.append(Section(heading))
         self.assigned_indexes = []
-        self.step(machine, assembly[self.pc])
-        while not self.is_halted and self.pc not in headings:
-            self.step(machine, assembly[self.pc])
+        self.step()
+        while not self.is_halted and self.pc not in self.listing.headings:
+            self.step()
         if heading in self.swap_headings:
             self.mark_swap()
 
-    def run(self, machine, assembly, headings):
+    def run(self):
         while not self.is_halted:
-            self.run_statement(machine, assembly, headings)
+            self.run_statement()
+
+    def figures(self):
+        """Returns them in the order of the table's rows."""
         traffic = [self.fetched, self.read, self.written]
-        answers = [self.memory.get(address, Value(0)).number for address in range(len(self.names))]
-        return [len(self.code), self.steps, *traffic, sum(traffic), self.temporaries], answers
+        return [len(self.listing.code), self.steps, *traffic, sum(traffic), self.temporaries]
+
+    def answers(self):
+        return [self.memory[address].number for address in range(len(self.names))]
 
 
 # An expression is a number, a name, ("-", operand), ("[", list, index) or (operator, left, right).
@@ -422,6 +443,7 @@ class Calculation:
             self.give(f"v{index}", [random.randrange(-2**31, 2**31) for _ in range(size)])
             (self.lists if is_list else self.variables).append(f"v{index}")
         self.statements = [self.statement(0) for _ in range(4 + most_names // 4)]
+        self.source = "\n".join(self.lines)
 
     def give(self, name, words):
         self.first[name] = words
@@ -490,6 +512,58 @@ class Calculation:
         return Loop(heading, count=1, variable=None, body=body)
 
 
+def run_program(source, register_count):
+    command = [os.environ["PROGRAM"], "--code", "--trace", "--registers", str(register_count)]
+    return subprocess.run(command, input=source, text=True, capture_output=True, check=True).stdout
+
+
+@dataclass
+class Report:
+    """What the program printed about one machine."""
+    listing: Listing
+    trace: list
+    figures: list
+
+
+def read_output(output):
+    """Returns a Report for each machine, and the words in each row of the answers."""
+    parts = output.strip().split("\n\n")
+    listings, (_legend, *pages, figures, answers) = parts[:4], parts[4:]
+    reports = [Report(read_listing(listing), read_trace(pages, column), read_figures(figures, column))
+               for column, listing in enumerate(listings)]
+    return reports, [row.split() for row in answers.split("\n")]
+
+
+def read_listing(text):
+    title, *lines = text.split("\n")
+    listing = Listing(title)
+    for line in lines:
+        instruction, _, heading = line.partition("; ")
+        address, encoded, assembly = re.split(" {2,}", instruction.strip())
+        assert int(address) == len(listing.code)
+        listing.assembly[int(address)] = assembly
+        if heading:
+            listing.headings[int(address)] = heading
+        listing.code += bytes.fromhex(encoded)
+    return listing
+
+
+def read_figures(table, column):
+    return [int(row.split()[-4:][column].replace(",", "")) for row in table.split("\n")[1:]]
+
+
+def read_trace(pages, column):
+    sections = []
+    for line in [line for page in pages for line in page.split("\n")[1:]]:
+        if not line.startswith(" "):
+            sections.append(Section(line))
+        elif text := line.split("|")[column].strip():
+            pattern = r"(.+?)(?: \((.+)\))?(?: {2,}(\S+)(?: ([*+]))?)?"
+            assembly, items, value, mark = re.fullmatch(pattern, text).groups("")
+            sections[-1].cells.append(Cell(assembly, value, mark, items.split(", ") if items else []))
+    return [section for section in sections if section.cells]
+
+
 def answer_rows(values):
     for name, words in values.items():
         for index, word in enumerate(words[:10]):
@@ -498,64 +572,39 @@ def answer_rows(values):
             yield ["...", str(len(words) - 10), "more"]
 
 
-def traced_sections(pages, machine):
-    sections = []
-    for line in [line for page in pages for line in page.split("\n")[1:]]:
-        if not line.startswith(" "):
-            sections.append(Section(line))
-        elif text := line.split("|")[machine].strip():
-            pattern = r"(.+?)(?: \((.+)\))?(?: {2,}(\S+)(?: ([*+]))?)?"
-            assembly, items, value, mark = re.fullmatch(pattern, text).groups("")
-            sections[-1].cells.append(Cell(assembly, value, mark, items.split(", ") if items else []))
-    return [section for section in sections if section.cells]
+def check_against_emulator(report, emulator, values, case):
+    """The listed bytes have to give the figures, the answers and every cell of the trace."""
+    emulator.run()
+    assert emulator.figures() == report.figures, (case, emulator.figures(), report.figures)
+    assert emulator.answers() == all_words(values), case
+    for shown, expected in zip(report.trace, emulator.sections, strict=True):
+        assert shown == expected, (case, shown, expected)
 
 
-def check_outcome(section, expected, case):
-    assert section.heading == expected.heading, (case, section.heading, expected)
-    items = [name for cell in section.cells for name in cell.items]
-    assert sorted(items) == sorted(expected.items), (case, items, expected)
-    if expected.value is not None:
-        values = [cell.value for cell in section.cells if cell.value not in ("", "taken")]
-        assert int(values[expected.shown_at]) == expected.value, (case, values, expected)
+def check_against_statements(trace, outcomes, case):
+    """The trace has to follow the statements, with their values and every item that they name."""
+    sections = [section for section in trace if section.heading not in ("start", "finish")]
+    for section, expected in zip(sections, outcomes, strict=True):
+        assert section.heading == expected.heading, (case, section.heading, expected)
+        items = [name for cell in section.cells for name in cell.items]
+        assert sorted(items) == sorted(expected.items), (case, items, expected)
+        if expected.value is not None:
+            shown = [cell.value for cell in section.cells if cell.value not in ("", "taken")]
+            assert int(shown[expected.shown_at]) == expected.value, (case, shown, expected)
 
 
 def check(calculation, register_count):
-    source = "\n".join(calculation.lines)
     values = {name: list(words) for name, words in calculation.first.items()}
-    names = [name for name, words in values.items() for _ in words]
-    given = sum(values.values(), [])
-    executed = list(follow(calculation.statements, values))
+    outcomes = list(follow(calculation.statements, values))
+    reports, answers = read_output(run_program(calculation.source, register_count))
 
-    command = [os.environ["PROGRAM"], "--code", "--trace", "--registers", str(register_count)]
-    output = subprocess.run(command, input=source, text=True, capture_output=True, check=True).stdout
-    parts = output.strip().split("\n\n")
-    listings, (_legend, *pages, figures, answers) = parts[:4], parts[4:]
-    rows = [row.split()[-4:] for row in figures.split("\n")[1:]]
-    assert [listing.split("\n")[0] for listing in listings] == MACHINES
-    assert [row.split() for row in answers.split("\n")] == list(answer_rows(values)), source
-    for machine, listing in enumerate(listings):
-        case = source, register_count, MACHINES[machine]
-        code, assembly, headings = b"", {}, {}
-        for line in listing.split("\n")[1:]:
-            instruction, _, heading = line.partition("; ")
-            address, encoded, text = re.split(" {2,}", instruction.strip())
-            assert int(address) == len(code)
-            assembly[len(code)] = text
-            if heading:
-                headings[len(code)] = heading
-            code += bytes.fromhex(encoded)
-        printed = [int(row[machine].replace(",", "")) for row in rows]
-        emulator = Emulator(code, names, given, register_count, calculation.swap_headings)
-        replayed, memory = emulator.run(machine, assembly, headings)
-        assert replayed == printed, (case, replayed, printed)
-        assert memory == sum(values.values(), []), case
-
-        sections = traced_sections(pages, machine)
-        for shown, expected in zip(sections, emulator.sections, strict=True):
-            assert shown == expected, (case, shown, expected)
-        statements = [section for section in sections if section.heading not in ("start", "finish")]
-        for section, expected in zip(statements, executed, strict=True):
-            check_outcome(section, expected, case)
+    assert [report.listing.title for report in reports] == MACHINES
+    assert answers == list(answer_rows(values)), calculation.source
+    for report in reports:
+        case = calculation.source, register_count, report.listing.title
+        emulator = Emulator(report.listing, calculation, register_count)
+        check_against_emulator(report, emulator, values, case)
+        check_against_statements(report.trace, outcomes, case)
 
 
 random.seed(1)
