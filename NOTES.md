@@ -17,7 +17,7 @@
 - `given` takes only numbers and lists of them, only for new names, and can't be inside a loop. A list's size is a number too.
 - These are refused with their line and column, even in a skipped loop:
   - a number that doesn't fit in 32 bits
-  - a variable that's read or swapped before the statement that first gives it a value
+  - a variable that's read or swapped when no earlier statement gives it a value
   - an empty list, a list that doesn't fit, a list's name without an index, and an index on anything but a list
   - assigning or swapping a loop's `as` variable inside that loop, even by an inner `as`
   - a swap that hasn't just two places with a comma between them, or has a place in parentheses
