@@ -195,7 +195,6 @@ proof fn statement_leads(
     // An assignment or a swap is a single step.
     prove values_after(steps[at].work, values) == later
     does_the_same(steps[at].work, lists, values, live)
-    prove values_after(steps[at].work, live) == later + counters
     change_leads(steps, lists, at, live, later + counters, answers)
   }
 
